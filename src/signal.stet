@@ -1,0 +1,23 @@
+// What every stage agrees on: the sample rates, and how angles and frequencies are written.
+
+pub const meadow_rate = 384_000  // Samples a second, at the microphone.
+pub const audio_rate = 24_000    // Samples a second, at the listener's ear.
+pub const thinning = meadow_rate / audio_rate
+
+// A frequency that the meadow's sample rate can carry.
+pub type Hertz = Int where 0 <= it < meadow_rate / 2
+
+// An angle, where 2^32 is a whole turn. Angles are the only numbers here that are meant to wrap.
+pub type Phase = u32
+
+// Returns how far an oscillator turns from one meadow sample to the next.
+pub fn phase_step(frequency: Hertz) -> Phase {
+  // The oscillator's real frequency, result * rate / 2^32, is within 0.00005 Hz of the one asked
+  // for.
+  claim 20_000 * (Int(result) * meadow_rate - frequency * (1 << 32)).abs() <= 1 << 32
+
+  u32(((frequency << 32) + meadow_rate / 2) / meadow_rate)
+}
+
+expect phase_step(0) == 0
+expect phase_step(96_000) == 1 << 30
