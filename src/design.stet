@@ -23,6 +23,11 @@ fn bessel(x: F64) -> F64 {
 // The ideal Hilbert transformer's tap at an odd offset. Those at even offsets are zero.
 pub fn hilbert(offset: F64) -> F64 { 2.0 / (pi * offset) }
 
+// The ideal low-pass filter's tap, for a cutoff that's given as a fraction of the sample rate.
+pub fn low_pass(offset: F64, cutoff: F64) -> F64 {
+  if offset == 0.0 { 2.0 * cutoff } else { (2.0 * pi * cutoff * offset).sin() / (pi * offset) }
+}
+
 // Rounds to a fixed-point number with that many bits after the point.
 pub fn fixed_point(value: F64, bits: Size) -> i32 {
   scaled = (value * F64(2.0).powi(bits)).round().to_int() else panic("the formulas are finite")

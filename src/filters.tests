@@ -1,0 +1,42 @@
+import ./tones
+
+// Returns the gain of both filters for a point that turns steadily, as the mixer's does for a tone.
+fn gain_at(hertz: Int) -> F64 {
+  // Of two phases a quarter turn apart, one gives the height's cosine and the other its sine.
+  first = first_sample(hertz, 0.0)
+  second = first_sample(hertz, tau / 4.0)
+  F64(first).hypot(F64(second)) / 16_000.0
+}
+
+fn first_sample(hertz: Int, phase: F64) -> i16 {
+  height = 32_000.0 * 16.0 * mixer.gain
+  size = (sharp_size - 1) * coarse_stride + coarse_size
+  var real: [Thinned; sharp_size] = [0; sharp_size]
+  var imaginary = copy real
+  thin(wave(hertz, phase, height, size), edit real)
+  thin(wave(hertz, phase - tau / 4.0, height, size), edit imaginary)
+  var audio = [i16(0)]
+  select_band(real, imaginary, edit audio)
+  audio[0]
+}
+
+fn wave(hertz: Int, phase: F64, height: F64, size: Size) -> List<mixer.Output> {
+  List.filled_by(size, n => {
+    design.fixed_point(height * (tones.angle_at(F64(hertz), n, 384_000) + phase).cos(), 0)
+  })
+}
+
+test "the band is flat to within a thousandth" {
+  for hertz in 1000..=11_000 by 125 { expect (gain_at(hertz) - 1.0).abs() <= 0.001 }
+}
+
+test "everything below the dial, or 12 kHz and more above it, is 70 dB down" {
+  // The steps are finest next to the band, where the ripples are tallest.
+  for distance in 0..2000 by 25 {
+    expect gain_at(-distance) <= 0.000316 and gain_at(12_000 + distance) <= 0.000316
+  }
+
+  for distance in 2000..186_000 by 1130 {
+    expect gain_at(-distance) <= 0.000316 and gain_at(12_000 + distance) <= 0.000316
+  }
+}
