@@ -1,0 +1,91 @@
+import math { tau }
+import random
+import ./tones
+
+type Pitch = Int where 1000 <= it <= 11_000
+
+fn detect(dial: Dial, samples: [i16]) -> List<i16> {
+  var detector = Detector(dial), audio = List<i16>()
+  detector.feed(samples, edit audio)
+  detector.finish(edit audio)
+  audio
+}
+
+fn noise(seed: Int, size: Size) -> List<i16> {
+  var rng = random.new(seed)
+  List.filled_by(size, _ => i16.wrap(rng.next()))
+}
+
+// A tone that's off its pitch drifts in phase. This compares two stretches, in different blocks.
+fn check_pitch(dial: Dial, pitch: Pitch) {
+  audio = detect(dial, tones.cosine(dial + pitch, 32_767, 34_000))
+  (height, early) = tones.measure(audio, pitch, 100, 580)
+  (_, late) = tones.measure(audio, pitch, 1540, 2020)
+  drift = (late - early).sin().atan2((late - early).cos())
+  expect (drift / tau / (1440.0 / 24_000.0)).abs() <= 0.01
+
+  // Every sample is that of a pure tone at half the height, even where two blocks meet.
+  expect (height / 16_383.5 - 1.0).abs() <= 0.002
+  for n in 100..2020 {
+    expect (F64(audio[n]) - height * (tones.angle_at(F64(pitch), n, 24_000) + early).cos()).abs()
+      <= 3.0
+  }
+}
+
+test "the loudest tone in the band comes out at its frequency minus the dial's" (
+  dial: Dial,
+  pitch: Pitch,
+) {
+  check_pitch(dial, pitch)
+}
+
+test "so do tones at the ends of the band and the dial" {
+  check_pitch(each(15_000, 44_321, 120_000), each(1000, 11_000))
+}
+
+test "a tone outside the band isn't heard" {
+  dial = each(15_000, 42_000, 120_000)
+
+  // These include the mirror image of the band, and those that thinning would fold into it.
+  offset = each(-14_000, -6000, -100, 0, 12_000, 18_000, 30_000, 42_000, 54_000)
+  audio = detect(dial, tones.cosine(dial + offset, 32_767, 4800))
+  expect tones.peak(audio[80..220]) <= 5  // 70 dB below a tone in the band
+}
+
+test "the audio is the same however the input is divided" (seed: u8, sizes: [u16; 6]) {
+  samples = noise(seed, 36_000)
+  var detector = Detector(42_123), audio = List<i16>(), at = 0
+  for size in sizes {
+    end = min(at + size, samples.size)
+    detector.feed(samples[at..end], edit audio)
+    at = end
+  }
+
+  detector.feed(samples[at..], edit audio)
+  detector.finish(edit audio)
+  expect audio == detect(42_123, samples)
+}
+
+test "chunks of one sample, and those that end near a window's edge, change nothing" {
+  samples = noise(1, 52_000)
+  size = each(1, hop, window_size - lead_in - 1, window_size - lead_in, window_size - lead_in + 1)
+  var detector = Detector(77_777), audio = List<i16>()
+  for chunk in samples.chunks(size) { detector.feed(chunk, edit audio) }
+  detector.finish(edit audio)
+  expect audio == detect(77_777, samples)
+}
+
+test "there's one audio sample for every 16 of input" {
+  size = each(0, 1, 16, 17, hop, hop + 1, window_size - lead_in - 1, window_size - lead_in)
+  expect detect(40_000, noise(2, size)).size == (size + 15) / 16
+}
+
+test "a click is heard when it happened" {
+  var samples = List.filled(3200, i16(0))
+  samples[1600] = 32_767
+
+  // At this dial the oscillator is on an axis at each sample, so the ringing is even on both sides.
+  audio = detect(96_000, samples[..])
+  energy = audio.map(sample => Int(sample) * sample)
+  expect energy[..100].sum() == energy[101..].sum()
+}
