@@ -1,5 +1,6 @@
 import math { tau }
 import random
+import ./plain
 import ./tones
 
 type Pitch = Int where 1000 <= it <= 11_000
@@ -88,4 +89,47 @@ test "a click is heard when it happened" {
   audio = detect(96_000, samples[..])
   energy = audio.map(sample => Int(sample) * sample)
   expect energy[..100].sum() == energy[101..].sum()
+}
+
+// A wrap anywhere would put a sample thousands away from the plain version's.
+fn check_against_plain(dial: Dial, samples: [i16]) {
+  audio = detect(dial, samples)
+  expected = plain.detect(dial, lead_in - hilbert.reach, samples)
+  expect audio.size == expected.size
+  for n, sample in audio {
+    expect (F64(sample) - expected[n].clamp(-32_768.0, 32_767.0)).abs() <= 4.0
+  }
+}
+
+fn full_scale(is_high: Bool) -> i16 {
+  if is_high { 32_767 } else { -32_768 }
+}
+
+test "the loudest noise agrees with the plain version" (dial: Dial, seed: u8) {
+  check_against_plain(dial, noise(seed, 2000).map(sample => full_scale(sample > 0)))
+}
+
+test "so does a long stretch of it, across several windows" {
+  check_against_plain(61_001, noise(3, 40_000))
+}
+
+test "the loudest square wave neither wraps nor clips" {
+  dial = each(15_000, 45_000, 120_000)
+  samples = List.filled_by(6000, n => full_scale(2 * n * (dial + 3000) / 384_000 % 2 == 0))
+  check_against_plain(dial, samples)
+  expect 20_000 < tones.peak(detect(dial, samples)) < 26_000
+}
+
+test "input that's built to overload the filters is limited, and doesn't wrap" {
+  // Each sample has the sign of the whole detector's response to it, at audio sample 100.
+  is_up = each(true, false)
+  samples = List.filled_by(3200, n => {
+    envelope = tones.angle_at(5500.0, n - 1600, 384_000).sin() * F64((n - 1600).sign())
+    oscillator = tones.angle_at(40_000.0, n + lead_in - hilbert.reach, 384_000)
+    carrier = (oscillator + tones.angle_at(6000.0, n - 1600, 384_000)).cos()
+    full_scale((envelope * carrier >= 0.0) == is_up)
+  })
+
+  check_against_plain(40_000, samples)
+  expect detect(40_000, samples)[100] == full_scale(is_up)
 }
