@@ -43,8 +43,21 @@ pub fn Detector.new(dial: Dial) -> Detector {
 pub fn Detector.feed(edit self, samples: [i16], edit audio: List<i16>) {
   claim never panics
 
+  // What it gives and what it keeps depend only on the stream, and not on how much came before.
+  spec stream = old @pending + samples
+  claim audio == old audio + audio_of(stream, old @phase, @step)
+  claim @pending == rest_of(stream) and @phase == phase_after(stream, old @phase, @step)
+  claim @step == old @step
+
   var at: Size = 0
   while samples.size - at >= window_size - @pending.size {
+    invariant at <= samples.size and lead_in <= @pending.size < window_size
+    invariant audio + audio_of(@pending + samples[at..], @phase, @step)
+      == old audio + audio_of(stream, old @phase, @step)
+    invariant rest_of(@pending + samples[at..]) == rest_of(stream)
+    invariant phase_after(@pending + samples[at..], @phase, @step)
+      == phase_after(stream, old @phase, @step)
+
     end = at + window_size - @pending.size
     @pending.extend(samples[at..end])
     audio.extend(convert(@pending, @phase, @step))
@@ -88,4 +101,54 @@ fn convert(window: [i16], phase: Phase, step: Phase) -> [i16; block_size] {
   var block = [i16(0); block_size]
   filters.select_band(thin_real, thin_imaginary, edit block)
   block
+}
+
+// The audio of each whole window in a stream.
+spec fn audio_of(stream: [i16], phase: Phase, step: Phase) -> [i16] {
+  if stream.size < window_size { return [] }
+  convert(stream[..window_size], phase, step)[..]
+    + audio_of(stream[hop..], after_hop(phase, step), step)
+}
+
+// What's left of a stream after its whole windows.
+spec fn rest_of(stream: [i16]) -> [i16] {
+  if stream.size < window_size { stream } else { rest_of(stream[hop..]) }
+}
+
+spec fn phase_after(stream: [i16], phase: Phase, step: Phase) -> Phase {
+  if stream.size < window_size { return phase }
+  phase_after(stream[hop..], after_hop(phase, step), step)
+}
+
+proof fn resumes(first: [i16], second: [i16], phase: Phase, step: Phase) {
+  spec rest = rest_of(first) + second
+  spec later = phase_after(first, phase, step)
+  claim audio_of(first + second, phase, step)
+    == audio_of(first, phase, step) + audio_of(rest, later, step)
+  claim rest_of(first + second) == rest_of(rest)
+  claim phase_after(first + second, phase, step) == phase_after(rest, later, step)
+
+  if first.size >= window_size {
+    prove (first + second)[..window_size] == first[..window_size]
+    prove (first + second)[hop..] == first[hop..] + second
+    resumes(first[hop..], second, after_hop(phase, step), step)
+  }
+}
+
+// Cutting a chunk in two, anywhere, changes neither the audio nor the detector that's left. Any
+// division of the input is a series of such cuts. Nothing calls this: it's here for its claim.
+pub fn cut_changes_nothing(start: Detector, samples: [i16], cut: Size) -> Bool {
+  require cut <= samples.size
+  claim result
+
+  var whole = copy start, whole_audio = List<i16>()
+  whole.feed(samples, edit whole_audio)
+
+  var divided = copy start, divided_audio = List<i16>()
+  divided.feed(samples[..cut], edit divided_audio)
+  divided.feed(samples[cut..], edit divided_audio)
+
+  proof resumes(start.pending + samples[..cut], samples[cut..], start.phase, start.step)
+  prove start.pending + samples[..cut] + samples[cut..] == start.pending + samples
+  divided_audio == whole_audio and divided == whole
 }
