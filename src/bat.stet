@@ -1,0 +1,136 @@
+// One hunting bat. It flies to and fro, calling in its own rhythm, and every few seconds it closes
+// on an insect with a feeding buzz.
+must only panic explicitly
+
+import random
+import ./call { Call, Loudness, Voice }
+import ./signal { Hertz, Phase, meadow_rate }
+import ./species { Species }
+
+const millisecond = meadow_rate / 1000  // Times in this file are in samples.
+
+const faintest = 2000  // The loudness at the far end of the meadow.
+const seesaw_rise = 5000
+const period_in_group = 70 * millisecond
+const buzz_calls = 36
+const swallowing = 250 * millisecond
+
+type Span = Int where 0 <= it <= 10 * meadow_rate
+type BuzzCall = Int where 0 <= it < buzz_calls
+
+// Each case holds the number of the next call, in its group or in the buzz.
+type Activity = searching(u8) | buzzing(BuzzCall)
+
+// A call, and the time from its start to the next one's.
+data Beat { call: Call, period: Span } where call.length <= period
+
+// Decides what the bat calls, and when.
+type Flight {
+  species: Species,
+  rng: random.Rng,
+  tuning: Tuning,
+  lap: Lap,
+  place_in_lap: Span,
+  until_buzz: Span,
+  activity: Activity = :searching(0),
+}
+
+type Tuning = Int where 990 <= it <= 1010  // Each bat's voice is a little off, in thousandths.
+type Lap = Int where 5 * meadow_rate <= it <= 9 * meadow_rate  // The time to fly away and back.
+
+pub type Bat { flight: Flight, beat: Beat, elapsed: Span, phase: Phase = 0 }
+
+pub fn Bat.new(species: Species, take rng: random.Rng) -> Bat {
+  tuning = rng.between(990, 1010)
+  lap = rng.between(5 * meadow_rate, 9 * meadow_rate)
+  place_in_lap = rng.below(lap)
+  until_buzz = rng.between(meadow_rate, 8 * meadow_rate)
+  var flight = Flight { species, rng, tuning, lap, place_in_lap, until_buzz }
+  beat = flight.next_beat()
+
+  // It's already calling when the listener arrives, so the bats don't all start together.
+  elapsed = flight.rng.between(0, beat.period)
+  Bat { flight, beat, elapsed }
+}
+
+// Fills `voice` with the bat's next samples.
+pub fn Bat.sing(edit self, edit voice: [Voice]) {
+  var at: Size = 0
+  while at < voice.size {
+    if @elapsed >= @beat.period {
+      @beat = @flight.next_beat()
+      @elapsed = 0
+    }
+
+    is_calling = @elapsed < @beat.call.length
+    until = if is_calling { @beat.call.length } else { @beat.period }
+    count = min(until - @elapsed, voice.size - at)
+    if is_calling {
+      @beat.call.sing(@elapsed, edit @phase, edit voice[at..at + count])
+    } else {
+      voice[at..at + count].fill(0)
+    }
+
+    @elapsed += count
+    at += count
+  }
+}
+
+fn Flight.next_beat(edit self) -> Beat {
+  beat = match @activity {
+    :searching(number) => @search(number)
+    :buzzing(number) => @buzz(number)
+  }
+
+  @place_in_lap = (@place_in_lap + beat.period) % @lap
+  @until_buzz = max(@until_buzz - beat.period, 0)
+  beat
+}
+
+fn Flight.search(edit self, number: u8) -> Beat {
+  rhythm = @species.rhythm
+  is_last = Int(number) + 1 >= rhythm.calls_in_group
+  @activity = if not is_last {
+    :searching(number + 1)
+  } else if @until_buzz == 0 {
+    :buzzing(0)
+  } else {
+    :searching(0)
+  }
+
+  rise = if rhythm is :seesaw and is_last { seesaw_rise } else { 0 }
+  usual = if is_last or rhythm is :seesaw { @species.period * millisecond } else { period_in_group }
+  period = usual * @rng.between(95, 105) / 100
+  Beat { call: @call(rise, @species.length * millisecond), period }
+}
+
+// The calls get shorter, faster and a little lower, from about 25 a second to 170.
+fn Flight.buzz(edit self, number: BuzzCall) -> Beat {
+  left = buzz_calls - 1 - number
+  if left > 0 {
+    @activity = :buzzing(number + 1)
+  } else {
+    @activity = :searching(0)
+    @until_buzz = @rng.between(5 * meadow_rate, 9 * meadow_rate)
+  }
+
+  period =
+    6 * millisecond + 34 * millisecond * left * left * left / (buzz_calls * buzz_calls * buzz_calls)
+  call = @call(-60 * number, min(@species.length * millisecond, period / 2))
+  Beat { call, period: if left > 0 { period } else { swallowing } }
+}
+
+fn Flight.call(self, shift: Int, length: call.Length) -> Call {
+  require -seesaw_rise <= shift <= seesaw_rise
+  claim result.length == length
+
+  from: Hertz = @species.from * @tuning + shift
+  to: Hertz = @species.to * @tuning + shift
+  Call { from, to, curve: @species.curve, length, loudness: @loudness() }
+}
+
+// The bat is overhead at the start of a lap, and farthest away in the middle.
+fn Flight.loudness(self) -> Loudness {
+  nearness = (2000 * (@place_in_lap % @lap) / @lap - 1000).abs()
+  faintest + (call.loudest - faintest) * nearness * nearness / 1_000_000
+}

@@ -1,0 +1,65 @@
+fn beats_of(species: Species, seed: Int, seconds: Int) -> List<Beat> {
+  var bat = Bat(species, random.new(seed)), time = 0
+  var beats: List<Beat> = [bat.beat]
+  while time < seconds * meadow_rate {
+    beat = bat.flight.next_beat()
+    beats.push(beat)
+    time += beat.period
+  }
+
+  beats
+}
+
+fn is_near(value: Int, expected: Int, percent: Int) -> Bool {
+  (value - expected).abs() * 100 <= expected * percent + 100
+}
+
+test "a searching bat calls as the table says" (species: Species, seed: u16) {
+  first = beats_of(species, seed, 1)[0].call
+  expect is_near(first.from, species.from * 1000, 1) and is_near(first.to, species.to * 1000, 1)
+  expect first.length == species.length * 384 and first.curve == species.curve
+}
+
+test "each rhythm has its pattern" (seed: u16) {
+  for (species, periods) in [
+    (Species.pip, [110, 110, 110]),
+    (Species.stitcher, [70, 280, 70]),
+    (Species.sprite, [70, 70, 300]),
+    (Species.seesaw, [190, 190, 190]),
+  ] {
+    beats = beats_of(species, seed, 1)
+    for i, period in periods { expect is_near(beats[i].period, period * 384, 5) }
+  }
+
+  seesaw = beats_of(:seesaw, seed, 1).map(beat => beat.call.to)
+  expect seesaw[1] == seesaw[0] + 5000 and seesaw[2] == seesaw[0]
+}
+
+test "every bat buzzes several times a minute, faster and faster" (species: Species, seed: u16) {
+  beats = beats_of(species, seed, 60)
+  buzzes = beats
+    .chunks_by(beat => beat.period < 45 * 384)
+    .list()
+    .filter(run => run.size == buzz_calls - 1 and run[0].period < 45 * 384)
+  expect 4 <= buzzes.size <= 11
+  for buzz in buzzes {
+    expect buzz.map(beat => -beat.period).is_sorted()
+    expect buzz[buzz.size - 1].period == 6 * 384
+  }
+}
+
+test "a bat comes near and goes far" (species: Species, seed: u16) {
+  loudness = beats_of(species, seed, 30).map(beat => beat.call.loudness)
+  expect loudness.any(level => level > 8000) and loudness.any(level => level < 2500)
+}
+
+test "a bat sings the same in pieces of any size" {
+  species = each(Species.pip, Species.whistler)
+  var whole: List<Voice> = List.filled(200_000, 0)
+  var pieces: List<Voice> = List.filled(200_000, 1)
+  var first = Bat(species, random.new(1)), second = Bat(species, random.new(1))
+  first.sing(edit whole)
+  size = each(1, 1000, 77_777)
+  for at in 0..pieces.size by size { second.sing(edit pieces[at..min(at + size, pieces.size)]) }
+  expect pieces == whole and whole.any(sample => sample != 0)
+}
