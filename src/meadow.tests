@@ -1,0 +1,43 @@
+fn samples_of(seed: Int, size: Size, chunk_size: Size) -> List<i16> {
+  var meadow = Meadow(seed), samples = List.filled(size, i16(0))
+  for at in 0..size by chunk_size { meadow.fill(edit samples[at..min(at + chunk_size, size)]) }
+  samples
+}
+
+test "three different species are out" (seed: Int) {
+  hunters = Meadow(seed).hunters
+  expect hunters.size == 3 and Set.of(hunters).size == 3
+}
+
+test "every species has its nights" {
+  var seen = Set<Species>()
+  for seed in 0..20 { seen.extend(Meadow(seed).hunters) }
+  expect seen.size == Species.all.size
+}
+
+test "the meadow is the same in chunks of any size, and differs from seed to seed" {
+  whole = samples_of(5, 150_000, 150_000)
+  expect samples_of(5, 150_000, each(1, 999, 4096, 4097)) == whole
+  expect samples_of(6, 150_000, 150_000) != whole
+}
+
+test "three of the loudest calls at once, with noise, add up exactly" {
+  height: Voice = each(i16(-10_000), i16(10_000))
+  var samples = [i16(0); piece_size]
+  mix([[height; piece_size]; 3], 0, edit samples)
+  for n, sample in samples { expect Int(sample) == 3 * Int(height) + noise_at(u32(n)) }
+}
+
+test "the noise is centered, and one sample says nothing of the next" {
+  var sum = 0, power = 0, correlation = 0
+  for n in 0..100_000 {
+    sample = Int(noise_at(u32(n)))
+    sum += sample
+    power += sample * sample
+    correlation += sample * noise_at(u32(n + 1))
+  }
+
+  expect sum.abs() < 5 * 100_000
+  expect 410 <= (power / 100_000).isqrt() <= 425
+  expect correlation.abs() < power / 100
+}
