@@ -1,0 +1,54 @@
+import ./tones
+
+fn tone(pitch: Int, height: Int, size: Size) -> List<i16> { tones.cosine(16 * pitch, height, size) }
+
+fn drawn(audio: [i16], chunk_size: Size) -> Text {
+  var trace = Trace(40_000, 6), text = ""
+  for chunk in audio.chunks(chunk_size) { trace.feed(chunk, edit text) }
+  trace.finish(edit text)
+  text
+}
+
+test "a quiet tone is drawn on its row, while it lasts" {
+  silence = List.filled(6000, i16(0))
+  expect drawn(silence + tone(3000, 80, 6000) + silence + tone(11_000, 80, 6000), 1000) == """
+         51 |                        ........|
+         50 |                                |
+         49 |                                |
+         48 |                                |
+         47 |                                |
+         46 |                                |
+         45 |                                |
+         44 |                                |
+         43 |        ........                |
+         42 |                                |
+         41 |                                |
+        kHz +- 6 s --------------------------+
+
+    """
+}
+
+test "a louder tone has a darker mark, and stays on its row" {
+  (height, mark) = each((30, ' '), (80, '.'), (200, ':'), (700, '+'), (2000, '*'), (32_767, '#'))
+  row = each(0..rows)
+  column = column_of(tone(1000 * (row + 1), height, column_span))
+  expect Char(column[row]) == mark and column.count(other => other != ' ') <= 1
+}
+
+test "a click isn't missed, wherever it falls in a column" {
+  for at in column_size..2 * column_size {
+    var audio = List.filled(3 * column_size, i16(0))
+    audio[at] = 4000  // This gives a height of 333 in the middle of a frame, and half between two.
+    expect drawn(audio, 5000).contains(":")
+  }
+}
+
+test "five seconds make two strips and a half, however they're divided" {
+  audio = tone(5500, 900, 5 * audio_rate)
+  text = drawn(audio, audio.size)
+  expect text.lines().map(line => line.size) == List.filled(24, 74) + List.filled(12, 42)
+  expect text.contains("- 9 s -") and text.contains("- 10 s -")
+  expect drawn(audio, each(1, 749, 1024)) == text
+}
+
+expect kilohertz(42_000) == "42" and kilohertz(40_500) == "40.5" and kilohertz(100_001) == "100.001"
