@@ -7,6 +7,9 @@ pub const thinning = meadow_rate / audio_rate
 // A frequency that the meadow's sample rate can carry.
 pub type Hertz = Int where 0 <= it < meadow_rate / 2
 
+// A frequency as people type it. Its units are hertz.
+pub type Kilohertz = Decimal(3)
+
 // An angle, where 2^32 is a whole turn. Angles are the only numbers here that are meant to wrap.
 pub type Phase = u32
 

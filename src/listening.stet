@@ -1,0 +1,66 @@
+// Streams sound through the detector and the trace, a chunk at a time.
+must only panic explicitly
+
+import ./call
+import ./detector { Detector, Dial }
+import ./meadow { Meadow }
+import ./signal { Hertz, Phase, meadow_rate }
+import ./trace { Trace }
+
+// A WAV file can hold a little more than a day of the audio.
+pub type Seconds = Int where 1 <= it <= 86_400
+pub type ChunkSize = Int where 1 <= it <= meadow_rate
+
+pub const usual_chunk_size = 16_384
+
+// What the microphone hears. A steady tone is for checking the detector.
+pub type Source = meadow(Box<Meadow>) | tone(Oscillator)
+
+pub type Oscillator { step: Phase, phase: Phase = 0 }
+
+pub fn meadow_source(seed: Int) -> Source { :meadow(Box.of(Meadow(seed))) }
+
+pub fn tone_source(frequency: Hertz) -> Source {
+  :tone(Oscillator { step: signal.phase_step(frequency) })
+}
+
+fn Source.fill(edit self, edit samples: [i16]) {
+  match edit self {
+    :meadow(meadow) => meadow.fill(edit samples)
+    :tone(oscillator) => for edit sample in samples {
+      sample = call.wave(oscillator.phase, call.loudest)
+      oscillator.phase = oscillator.phase +% oscillator.step
+    }
+  }
+}
+
+// A stretch of listening with the dial left alone. `start_second` only labels the trace.
+pub data Stretch {
+  dial: Dial,
+  seconds: Seconds,
+  start_second: Size = 0,
+  chunk_size: ChunkSize = usual_chunk_size,
+}
+
+// Listens to the source's next seconds, and passes on the audio and the trace as they're made.
+pub fn listen<E>(edit source: Source, stretch: Stretch, emit: fn([i16], Str) fails E) {
+  var detector = Detector(stretch.dial), trace = Trace(stretch.dial, stretch.start_second)
+  var chunk = List.filled(stretch.chunk_size, i16(0)), audio = List<i16>(), text = ""
+  total = stretch.seconds * meadow_rate
+  for start in 0..total by stretch.chunk_size {
+    chunk.truncate(total - start)
+    source.fill(edit chunk)
+    detector.feed(chunk, edit audio)
+    if not audio.is_empty() {
+      trace.feed(audio, edit text)
+      emit(audio, text)
+      audio.clear()
+      text.clear()
+    }
+  }
+
+  detector.finish(edit audio)
+  trace.feed(audio, edit text)
+  trace.finish(edit text)
+  emit(audio, text)
+}
