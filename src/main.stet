@@ -6,6 +6,7 @@ import io
 import ./detector { Dial }
 import ./listening { ChunkSize, Seconds, Stretch }
 import ./signal { Hertz, Kilohertz }
+import ./wav { Recording }
 
 // A bat detector for a made-up meadow. Turn the dial, and find out who is hunting.
 type Command =
@@ -15,6 +16,7 @@ data Listen {
   dial: DialOption,                               // hear from 1 to 11 kHz above this frequency
   seconds: Seconds = 6,                           // how long to listen
   seed: Int = 1,                                  // which night it is
+  out: cli.File?,                                 // save the audio as a WAV file
   tone: ToneOption?,                              // listen to a steady tone, in place of the meadow
   chunk: ChunkSize = listening.usual_chunk_size,  // feed the detector this many samples at a time
 }
@@ -25,7 +27,10 @@ type ToneOption = Kilohertz
   where Hertz.of(it.units) is not none, "has to be from 0 to below 192 kHz"
 
 Command is cli.Cli
-Listen is cli.Cli { dial as "--dial KHZ", tone as "--tone KHZ" }
+
+Listen is cli.Cli {
+  dial as "--dial KHZ", out as "-o --out FILE", tone as "--tone KHZ"
+}
 
 fn listen(options: Listen) {
   var source = if options.tone is some(tone) {
@@ -40,7 +45,18 @@ fn listen(options: Listen) {
     chunk_size: options.chunk,
   }
 
-  listening.listen(edit source, stretch, (_, text) => show(text))
+  var recording = start_recording(options.out?.path())
+  hear(edit source, stretch, edit recording)
+  if recording is some(saved) { saved.finish() }
+}
+
+fn start_recording(path: Path?) -> Recording? { Recording(try path) }
+
+fn hear(edit source: listening.Source, stretch: Stretch, edit recording: Recording?) {
+  listening.listen(edit source, stretch, (audio, text) => {
+    if edit recording is some(saved) { saved.add(audio) }
+    show(text)
+  })
 }
 
 fn show(text: Str) {

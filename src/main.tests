@@ -1,5 +1,7 @@
 // These tests run the real main on a simulated machine.
-import server/scenarios { CommandResult, run_command, start_command }
+import codec
+import server/scenarios { CommandResult, read_file_bytes, run_command, start_command, write_file }
+import ./tones
 
 fn with_tool(scene: fn()) { scenarios.run(main, autostart: false, scene) }
 
@@ -19,6 +21,37 @@ test "the trace is the same for any chunk size, and differs from night to night"
     expect run_command("listen --dial 40 --seconds 1 --chunk 37") == usual
     expect run_command("listen --dial 40 --seconds 1 --chunk 384000") == usual
     expect run_command("listen --dial 40 --seconds 1 --seed 2") != usual
+  })
+}
+
+test "the audio is saved as a WAV file, in place of what was there" with scenarios {
+  with_tool(() => {
+    write_file("a.wav", "x".repeat(100_000))
+    expect run_command("listen --dial 40 --tone 43 --seconds 1 --out a.wav").exit_code == 0
+    saved = read_file_bytes("a.wav") else panic("it was saved")
+    expect saved.size == 44 + 48_000
+    expect codec.hex(saved[..44])
+      == "52494646a4bb000057415645666d74201000000001000100c05d000080bb0000020010006461746180bb0000"
+
+    // At 3 kHz, a cycle is eight samples.
+    samples = List.filled_by(24_000, n => i16.wrap(saved.load_le16(44 + 2 * n)))
+    for n in 100..23_900 { expect (Int(samples[n]) + samples[n + 4]).abs() <= 3 }
+    expect (tones.measure(samples, 3000, 0, 24_000).0 - 5000.0).abs() < 10.0
+  })
+}
+
+test "the saved audio is the same for any chunk size" with scenarios {
+  with_tool(() => {
+    expect run_command("listen --dial 40 --seconds 1 -o a.wav").exit_code == 0
+    expect run_command("listen --dial 40 --seconds 1 -o b.wav --chunk 1001").exit_code == 0
+    expect read_file_bytes("a.wav") is some(first) and read_file_bytes("b.wav") == first
+  })
+}
+
+test "a file that can't be made is reported before any listening" with scenarios {
+  with_tool(() => {
+    expect run_command("listen --dial 40 --out nowhere/a.wav")
+      == CommandResult { exit_code: 1, stderr: "bats: \"nowhere/a.wav\": no such file or folder\n" }
   })
 }
 

@@ -1,0 +1,48 @@
+// Saves audio as a WAV file: one channel of 16-bit samples.
+must only panic explicitly
+
+import io
+import ./signal { audio_rate }
+
+const header_size = 44
+
+type DataSize = Int where 0 <= it <= (1 << 32) - header_size
+
+// A game's length isn't known until it ends, so the header is rewritten after each addition. That
+// also leaves a file that plays if the listener presses Ctrl-C.
+pub type Recording { file: io.File, data_size: DataSize = 0 }
+
+// Replaces whatever the file held.
+pub fn Recording.new(path: Path) -> Recording {
+  file = io.open_to_write(path)
+  file.resize(0)
+  file.write_at(0, header(0))
+  Recording { file }
+}
+
+pub fn Recording.add(edit self, audio: [i16]) {
+  grown = DataSize.of(@data_size + 2 * audio.size) else fail @file.error(:too_large)
+  var bytes = List<u8>()
+  for sample in audio { bytes.put_le16(u16.wrap(sample)) }
+  @file.write_at(header_size + @data_size, bytes)
+  @file.write_at(0, header(grown))
+  @data_size = grown
+}
+
+pub fn Recording.finish(self) { @file.sync() }
+
+fn header(data_size: DataSize) -> List<u8> {
+  var bytes = copy "RIFF".bytes
+  bytes.put_le32(u32(header_size - 8 + data_size))
+  bytes.extend("WAVEfmt ")
+  bytes.put_le32(16)  // The size of the six fields that follow
+  bytes.put_le16(1)   // Plain samples
+  bytes.put_le16(1)   // Channels
+  bytes.put_le32(audio_rate)
+  bytes.put_le32(2 * audio_rate)  // Bytes a second
+  bytes.put_le16(2)               // Bytes a sample
+  bytes.put_le16(16)              // Bits a sample
+  bytes.extend("data")
+  bytes.put_le32(u32(data_size))
+  bytes
+}
