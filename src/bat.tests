@@ -1,3 +1,6 @@
+import ./detector { Detector }
+import ./trace { Trace }
+
 fn beats_of(species: Species, seed: Int, seconds: Int) -> List<Beat> {
   var bat = Bat(species, random.new(seed)), time = 0
   var beats: List<Beat> = [bat.beat]
@@ -62,4 +65,24 @@ test "a bat sings the same in pieces of any size" {
   size = each(1, 1000, 77_777)
   for at in 0..pieces.size by size { second.sing(edit pieces[at..min(at + size, pieces.size)]) }
   expect pieces == whole and whole.any(sample => sample != 0)
+}
+
+test "even from the far end of the meadow, a bat leaves a mark that noise can't" {
+  species = each(Species.all)
+  bat = Bat(species, random.new(1))
+  faint = Call { ..bat.beat.call, loudness: faintest }
+  var voice: List<Voice> = List.filled(meadow_rate / 4, 0), phase: Phase = 0
+  faint.sing(0, edit phase, edit voice[..faint.length])
+
+  var detector = Detector((species.to - 4) * 1000), audio = List<i16>()
+  detector.feed(voice.map(sample => i16(sample)), edit audio)
+  detector.finish(edit audio)
+  var trace = Trace(20_000, 0), text = ""
+  trace.feed(audio, edit text)
+  trace.finish(edit text)
+  expect text.lines()[..11].any(row => row.contains(":") or row.contains("+"))
+}
+
+test "no bat is silent for as long as half a second" (species: Species, seed: u16) {
+  expect beats_of(species, seed, 60).all(beat => beat.period < meadow_rate / 2)
 }
