@@ -38,9 +38,9 @@ fn marks_at(edit source: listening.Source, dial: Int) -> Text {
 
 test "one turn at its frequency shows each hunter, and an empty band shows only specks" {
   set_time_limit(120s)
-  seed = each(0..8)
-  var source = listening.meadow_source(seed)
-  for bat in meadow.Meadow(seed).hunters {
+  field = meadow.Meadow(each(0..8))
+  var source = listening.meadow_source(field)
+  for bat in field.hunters {
     expect marks_at(edit source, (bat.to - 4) * 1000).contains("+")
   }
 

@@ -18,7 +18,7 @@ pub type Source = meadow(Box<Meadow>) | tone(Oscillator)
 
 pub type Oscillator { step: Phase, phase: Phase = 0 }
 
-pub fn meadow_source(seed: Int) -> Source { :meadow(Box.of(Meadow(seed))) }
+pub fn meadow_source(take field: Meadow) -> Source { :meadow(Box.of(field)) }
 
 pub fn tone_source(frequency: Hertz) -> Source {
   :tone(Oscillator { step: signal.phase_step(frequency) })

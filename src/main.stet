@@ -4,13 +4,23 @@ must only panic explicitly
 import cli
 import io
 import ./detector { Dial }
+import ./dialogue
+import ./game { Game }
 import ./listening { ChunkSize, Seconds, Stretch }
+import ./meadow { Meadow }
 import ./signal { Hertz, Kilohertz }
 import ./wav { Recording }
 
 // A bat detector for a made-up meadow. Turn the dial, and find out who is hunting.
 type Command =
+  | play(Play)      // tune across the meadow, and name the hunters before dark
   | listen(Listen)  // leave the dial at one frequency, and print the trace
+  | guide           // print the field guide
+
+data Play {
+  seed: Int?,      // which night it is (a random one by default)
+  out: cli.File?,  // save all that you hear as a WAV file
+}
 
 data Listen {
   dial: DialOption,                               // hear from 1 to 11 kHz above this frequency
@@ -27,16 +37,56 @@ type ToneOption = Kilohertz
   where Hertz.of(it.units) is not none, "has to be from 0 to below 192 kHz"
 
 Command is cli.Cli
+Play is cli.Cli { out as "-o --out FILE" }
 
 Listen is cli.Cli {
   dial as "--dial KHZ", out as "-o --out FILE", tone as "--tone KHZ"
+}
+
+const first_dial = 16_000  // The lowest bat is in this band, so the player can work upward.
+
+fn play(options: Play) {
+  seed = options.seed else Random.below(1_000_000)
+  field = Meadow(seed)
+  var night = Game(field.hunters), dial: Dial = first_dial
+  var source = listening.meadow_source(field)
+  var recording = start_recording(options.out?.path())
+  var input = io.stdin()
+  show(dialogue.welcome(seed))
+  while not night.is_over() {
+    show(dialogue.prompt(night, dial))
+    line = input.read_line() else break
+    if not Terminal.is_terminal(:input) { show("\n") }  // Nothing echoed the end of the line.
+
+    match dialogue.parse(line.utf8_lossy(), dial) {
+      :listen(wanted) => if night.take_turn() is some(start_second) {
+        dial = wanted
+        hear(
+          edit source,
+          Stretch { dial, seconds: game.turn_seconds, start_second },
+          edit recording,
+        )
+      } else {
+        show(dialogue.too_dark)
+      }
+      :guess(bat) => show(dialogue.reply(night.guess(bat), bat))
+      :off_the_dial => show(dialogue.off_the_dial)
+      :unknown => show(dialogue.unknown)
+      :guide => show(dialogue.guide())
+      :help => show(dialogue.help)
+      :quit => break
+    }
+  }
+
+  show(dialogue.farewell(night))
+  if recording is some(saved) { saved.finish() }
 }
 
 fn listen(options: Listen) {
   var source = if options.tone is some(tone) {
     listening.tone_source(tone.units)
   } else {
-    listening.meadow_source(options.seed)
+    listening.meadow_source(Meadow(options.seed))
   }
 
   stretch = Stretch {
@@ -66,7 +116,9 @@ fn show(text: Str) {
 fn main() -> u8 {
   command = cli.read<Command>("bats") catch e { return cli.report(e) }
   match command {
+    :play(options) => play(options)
     :listen(options) => listen(options)
+    :guide => show(dialogue.guide())
   } catch e {
     return if e.reason is :closed { 141 } else { io.report(1, "bats: {e}") }
   }

@@ -12,3 +12,9 @@ for size in 1 4099 384000; do
   cmp usual.wav other.wav
   cmp usual.txt other.txt
 done
+
+# A game can use the whole minute too, and no more.
+{ yes + | head -n 31; printf 'gong\npip\nsprite\n'; } | "$PROGRAM" play --seed 3 --out game.wav > game.txt
+test "$(wc -c < game.wav)" -eq 2880044
+test "$(grep -c 'too dark' game.txt)" -eq 1
+test "$(tail -n 1 game.txt)" = 'Score: 300'
