@@ -1,7 +1,6 @@
 // One call of a bat: a sweep from one frequency to another, which fades in and out.
 must only panic explicitly
 
-import arrays
 import math { tau }
 import ./design
 import ./signal { Hertz, Phase, meadow_rate }
@@ -22,7 +21,7 @@ const one = 1 << 16
 type Fraction = Int where 0 <= it <= one
 
 type Sine = i32 where -one <= it <= one
-const sines: [Sine; 4096] = arrays.filled_by(k => sine_of(F64(k) / 4096.0))
+const sines: [Sine; 4096] = design.tabulate(k => sine_of(F64(k) / 4096.0))
 
 fn sine_of(turns: F64) -> Sine {
   Sine.of(design.fixed_point((tau * turns).sin(), 16)) else panic("a sine is from -1 to 1")

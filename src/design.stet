@@ -1,6 +1,14 @@
-// Formulas for the filters' taps. Only constants call these, so they run when the program is built,
-// and the floats in them never touch a sample.
+// Formulas for the filters' taps and other tables. Only constants call these, so they run when the
+// program is built, and the floats in them never touch a sample.
 import math { pi }
+
+pub fn tabulate<T: Copy, n>(item_at: fn(Size) -> T) -> [T; n] {
+  require n > 0
+
+  var items = [item_at(0); n]
+  for k in 1..n { items[k] = item_at(k) }
+  items
+}
 
 // A Kaiser window, at `offset` taps from the middle of a filter that reaches `reach` taps each way.
 // A larger `shape` gives deeper stop bands and softer edges.

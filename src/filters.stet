@@ -6,7 +6,6 @@
 // which are the sounds below the dial.
 must only panic explicitly
 
-import arrays
 import math { tau }
 import ./design
 import ./hilbert
@@ -33,11 +32,11 @@ const volume = 0.5
 type Tap = i32 where -(1 << 17) <= it <= 1 << 17
 pub type Thinned = i32 where -(1 << 27) <= it <= 1 << 27
 
-const coarse_taps: [Tap; coarse_size] = arrays.filled_by(k => coarse_tap(F64(k - coarse_reach)))
-const real_taps: [Tap; sharp_size] = arrays.filled_by(k => sharp_tap(F64(k - sharp_reach), 0.0))
+const coarse_taps: [Tap; coarse_size] = design.tabulate(k => coarse_tap(F64(k - coarse_reach)))
+const real_taps: [Tap; sharp_size] = design.tabulate(k => sharp_tap(F64(k - sharp_reach), 0.0))
 
 const imaginary_taps: [Tap; sharp_size] =
-  arrays.filled_by(k => sharp_tap(F64(k - sharp_reach), 0.25))
+  design.tabulate(k => sharp_tap(F64(k - sharp_reach), 0.25))
 
 fn to_tap(value: F64) -> Tap {
   Tap.of(design.fixed_point(value, tap_bits)) else panic("no tap is over an eighth")

@@ -2,7 +2,6 @@
 // in which every frequency lags by a quarter turn. It's accurate from 15 to 177 kHz.
 must only panic explicitly
 
-import arrays
 import ./design
 import ./mixer
 
@@ -15,7 +14,7 @@ pub const fraction_bits = 4
 const tap_bits = 14
 
 // The taps at offsets 1, 3, 5 and so on. Those on the other side are their negatives.
-const taps: [i32; 16] = arrays.filled_by(k => tap_at(2.0 * F64(k) + 1.0))
+const taps: [i32; 16] = design.tabulate(k => tap_at(2.0 * F64(k) + 1.0))
 
 fn tap_at(offset: F64) -> i32 {
   design.fixed_point(design.hilbert(offset) * design.window(offset, F64(reach + 1), 7.0), tap_bits)

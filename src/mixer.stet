@@ -2,8 +2,8 @@
 // through a growing angle. It turns them by CORDIC, which needs only shifts and additions.
 must only panic explicitly
 
-import arrays
 import math { tau }
+import ./design
 import ./signal { Phase }
 
 pub type Input = i32 where -(1 << 21) <= it <= 1 << 21
@@ -14,7 +14,7 @@ const eighth_turn = 1 << 29
 
 // Round k turns by the angle whose tangent is 2^-(k + 1). These add up to 55 degrees, which is
 // enough for what's left after the nearest quarter turn.
-const round_angles: [i32; rounds] = arrays.filled_by(k => round_angle(k))
+const round_angles: [i32; rounds] = design.tabulate(k => round_angle(k))
 
 // Each round also stretches the point a little. The filters make up for that.
 pub const gain: F64 = total_stretch()

@@ -2,7 +2,6 @@
 // for each kHz of the band, and the darker a mark is, the louder the sound.
 must only panic explicitly
 
-import arrays
 import math { tau }
 import ./design
 import ./detector { Dial }
@@ -31,11 +30,11 @@ table mark_for(height: Int) -> u8 {
 
 // These pick one row's pitch out of a frame, and are scaled to give a tone's height times 2^16.
 type Probe = [i16; frame_size]
-const cosine_probes: [Probe; rows] = arrays.filled_by(row => probe(row, 0.0))
-const sine_probes: [Probe; rows] = arrays.filled_by(row => probe(row, 0.25))
+const cosine_probes: [Probe; rows] = design.tabulate(row => probe(row, 0.0))
+const sine_probes: [Probe; rows] = design.tabulate(row => probe(row, 0.25))
 
 fn probe(row: Int, lag: F64) -> Probe {
-  arrays.filled_by(n => {
+  design.tabulate(n => {
     hann = 1.0 - (tau * F64(n) / F64(frame_size)).cos()
     wave = (tau * ((F64(row) + 1.0) * 1000.0 * F64(n) / F64(audio_rate) - lag)).cos()
     weight = design.fixed_point(2.0 * hann * wave / F64(frame_size), 16)
@@ -75,7 +74,8 @@ const column_span = column_size + frame_size - frame_hop
 simd fn column_of(audio: [i16]) -> [u8; rows] {
   require audio.size == column_span
 
-  arrays.filled_by(row => {
+  var column = [u8(' '); rows]
+  for row in 0..rows {
     var strongest = 0
     for frame in 0..column_size / frame_hop {
       var x = 0, y = 0
@@ -87,8 +87,10 @@ simd fn column_of(audio: [i16]) -> [u8; rows] {
       strongest = max(strongest, (x >> 16) * (x >> 16) + (y >> 16) * (y >> 16))
     }
 
-    mark_for(strongest.isqrt())
-  })
+    column[row] = mark_for(strongest.isqrt())
+  }
+
+  column
 }
 
 // Each row is labeled with the frequency in the meadow, and not the pitch that's heard.
