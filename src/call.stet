@@ -42,7 +42,7 @@ pub fn Call.sing(self, start: Size, edit phase: Phase, edit voice: [Voice]) {
     done = fraction(start + n, @length)
     fade = min(8 * min(done, one - done), one)
     voice[n] = wave(phase, @loudness * fade / one)
-    phase = phase +% u32.wrap(last_step + (first_step - last_step) * @curve.left_at(done) / one)
+    phase = phase +% u32(last_step + (first_step - last_step) * @curve.left_at(done) / one)
   }
 }
 
