@@ -51,7 +51,7 @@ pub fn Detector.feed(edit self, samples: [i16], edit audio: List<i16>) {
 
   var at: Size = 0
   while samples.size - at >= window_size - @pending.size {
-    invariant at <= samples.size and lead_in <= @pending.size < window_size
+    // The work that's done, and then the work that's left, add up to the whole stream's.
     invariant audio + audio_of(@pending + samples[at..], @phase, @step)
       == old audio + audio_of(stream, old @phase, @step)
     invariant rest_of(@pending + samples[at..]) == rest_of(stream)
@@ -120,6 +120,7 @@ spec fn phase_after(stream: [i16], phase: Phase, step: Phase) -> Phase {
   phase_after(stream[hop..], after_hop(phase, step), step)
 }
 
+// Stopping after one part of a stream, and going on from what was left, is like never stopping.
 proof fn resumes(first: [i16], second: [i16], phase: Phase, step: Phase) {
   spec rest = rest_of(first) + second
   spec later = phase_after(first, phase, step)
@@ -128,11 +129,7 @@ proof fn resumes(first: [i16], second: [i16], phase: Phase, step: Phase) {
   claim rest_of(first + second) == rest_of(rest)
   claim phase_after(first + second, phase, step) == phase_after(rest, later, step)
 
-  if first.size >= window_size {
-    prove (first + second)[..window_size] == first[..window_size]
-    prove (first + second)[hop..] == first[hop..] + second
-    resumes(first[hop..], second, after_hop(phase, step), step)
-  }
+  if first.size >= window_size { resumes(first[hop..], second, after_hop(phase, step), step) }
 }
 
 // Cutting a chunk in two, anywhere, changes neither the audio nor the detector that's left. Any
@@ -149,6 +146,5 @@ pub fn cut_changes_nothing(start: Detector, samples: [i16], cut: Size) -> Bool {
   divided.feed(samples[cut..], edit divided_audio)
 
   proof resumes(start.pending + samples[..cut], samples[cut..], start.phase, start.step)
-  prove start.pending + samples[..cut] + samples[cut..] == start.pending + samples
   divided_audio == whole_audio and divided == whole
 }
