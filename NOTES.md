@@ -13,3 +13,14 @@
 5. A minute of meadow takes seconds at most, and a longer one takes no more memory.
 6. The game is fair: I can hear every hunter that's out, and a guess is right exactly when that bat
    is hunting.
+
+## Other rules
+- Guessing takes no light, and goes on after dark. A repeated guess or a mistyped line costs nothing.
+- A bat answers to either word of its name, in any case.
+- The end of input is like `quit`: it shows the hunters and the score, which can be below zero.
+- The meadow only moves on while you listen. A game's recording is its turns, end to end.
+- `--out` has to be an ordinary file, and is overwritten as soon as the command starts. It can be
+  played even if the command is interrupted.
+- `listen` runs for a day at most, since a WAV file holds little more. A chunk is a second at most.
+- Frequencies are in kHz, with up to three decimals.
+- The exit code is 2 for a wrong option, 1 if reading or writing fails, and 141 for a closed pipe.
