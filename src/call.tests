@@ -1,3 +1,5 @@
+import ./signal
+
 fn samples_of(call: Call) -> List<Voice> {
   var voice: List<Voice> = List.filled(call.length, 0), phase: Phase = 0
   call.sing(0, edit phase, edit voice)
@@ -46,4 +48,46 @@ test "a call can be sung in two parts" (cut: u16) {
   sweep.sing(0, edit phase, edit voice[..at])
   sweep.sing(at, edit phase, edit voice[at..])
   expect voice == samples_of(sweep)
+}
+
+// The call's samples and its last phase, worked out the slow and obvious way.
+fn plain_song(call: Call, start: Phase) -> (List<Int>, Phase) {
+  first_step = Int(signal.phase_step(call.from))
+  last_step = Int(signal.phase_step(call.to))
+  var samples = List<Int>(), phase = start
+  for n in 0..call.length {
+    done = n * 65_536 / call.length
+    fade = min(8 * min(done, 65_536 - done), 65_536)
+    sine = design.fixed_point((tau * F64(phase >> 20) / 4096.0).sin(), 16)
+    samples.push(Int(sine) * (call.loudness * fade / 65_536) / 65_536)
+
+    var left = 65_536 - done
+    if call.curve is :hook {
+      for _ in 0..2 { left = left * left / 65_536 }
+    }
+
+    phase = phase +% u32(last_step + (first_step - last_step) * left / 65_536)
+  }
+
+  (samples, phase)
+}
+
+fn check_song(call: Call, start: Phase, piece_size: Size) {
+  var voice: List<Voice> = List.filled(call.length, 0), phase = start
+  for at in 0..call.length by piece_size {
+    call.sing(at, edit phase, edit voice[at..min(at + piece_size, call.length)])
+  }
+
+  expect (voice.map(sample => Int(sample)), phase) == plain_song(call, start)
+}
+
+test "any call is exactly the slow version's" (call: Call, start: Phase, piece_size: u16) {
+  check_song(Call { ..call, length: 1 + call.length % 9000 }, start, Int(piece_size) + 1)
+}
+
+test "so are the longest, the shortest and the widest" {
+  (from, to) = each((0, 191_999), (191_999, 0))
+  (curve, length) =
+    each((Curve.hook, meadow_rate), (:straight, 84_480), (:hook, 1), (:straight, 33))
+  check_song(Call { from, to, curve, length, loudness: loudest }, 12_345, 2001)
 }

@@ -1,5 +1,6 @@
 import math { tau }
 import random
+import ./exact
 import ./plain
 import ./tones
 
@@ -95,7 +96,7 @@ test "a click is heard when it happened" {
 fn check_against_plain(dial: Dial, samples: [i16]) {
   audio = detect(dial, samples)
   expected = plain.detect(dial, lead_in - hilbert.reach, samples)
-  expect audio.size == expected.size
+  expect audio == exact.detect(dial, samples) and audio.size == expected.size
   for n, sample in audio {
     expect (F64(sample) - expected[n].clamp(-32_768.0, 32_767.0)).abs() <= 4.0
   }
@@ -132,4 +133,35 @@ test "input that's built to overload the filters is limited, and doesn't wrap" {
 
   check_against_plain(40_000, samples)
   expect detect(40_000, samples)[100] == full_scale(is_up)
+}
+
+// Stretches of noise and tones, from silent to the loudest, with the odd click.
+fn medley(seed: Int, dial: Dial, size: Size) -> List<i16> {
+  var rng = random.new(seed), samples = List<i16>()
+  heights = [0, 1, 500, 1023, 1100, 1400, 2000, 10_000, 32_767]
+  while samples.size < size {
+    length = rng.between(1, 3000)
+    height = heights[rng.below(heights.size)]
+    if rng.chance(0.5) {
+      for _ in 0..length { samples.push(i16(rng.between(-height, height))) }
+    } else {
+      samples.append(tones.cosine(dial + rng.between(-10_000, 30_000), height, length))
+    }
+
+    if rng.chance(0.3) { samples.push(i16.wrap(rng.next())) }
+  }
+
+  samples.truncate(size)
+  samples
+}
+
+test "a medley gives exactly the slow version's audio, at any dial" (dial: Dial, seed: u32) {
+  samples = medley(seed, dial, 12_000)
+  expect detect(dial, samples) == exact.detect(dial, samples)
+}
+
+test "so does a long one, at the dials that people choose" {
+  dial = each(18_000, 41_500, 55_000, 77_250, 82_200)
+  samples = medley(dial, dial, 100_000)
+  expect detect(dial, samples) == exact.detect(dial, samples)
 }

@@ -1,3 +1,4 @@
+import random
 import ./tones
 
 fn tone(pitch: Int, height: Int, size: Size) -> List<i16> { tones.cosine(16 * pitch, height, size) }
@@ -49,6 +50,37 @@ test "five seconds make two strips and a half, however they're divided" {
   expect text.lines().map(line => line.size) == List.filled(24, 74) + List.filled(12, 42)
   expect text.contains("- 9 s -") and text.contains("- 10 s -")
   expect drawn(audio, each(1, 749, 1024)) == text
+}
+
+// One row's mark, worked out the slow and obvious way.
+fn plain_mark(audio: [i16], row: Int) -> u8 {
+  (cosines, sines) = (probe(row, 0.0), probe(row, 0.25))
+  var height = 0
+  for start in 0..750 by 25 {
+    var x = 0, y = 0
+    for n in 0..48 {
+      x += Int(audio[start + n]) * cosines[n]
+      y += Int(audio[start + n]) * sines[n]
+    }
+
+    height = max(height, ((x >> 16).pow(2) + (y >> 16).pow(2)).isqrt())
+  }
+
+  " .:+*#"[[46, 110, 350, 1100, 3000].count(least => height >= least)]
+}
+
+test "a column has exactly the slow version's marks" (seed: u32) {
+  var rng = random.new(seed)
+  for height in [160, 400, 1200, 4000, 11_000, 32_767] {
+    audio = List.filled_by(column_span, _ => i16(rng.between(-height - 1, height)))
+    expect column_of(audio)[..] == List.filled_by(rows, row => plain_mark(audio, row))
+  }
+}
+
+test "so has the loudest square wave's" {
+  pitch = 1000 * each(1..=rows)
+  audio = tone(pitch, 100, column_span).map(x => if x < 0 { i16(-32_768) } else { i16(32_767) })
+  expect column_of(audio)[..] == List.filled_by(rows, row => plain_mark(audio, row))
 }
 
 expect kilohertz(42_000) == "42" and kilohertz(40_500) == "40.5" and kilohertz(100_001) == "100.001"

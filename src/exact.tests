@@ -1,0 +1,92 @@
+// The detector's integer arithmetic, written the slow and obvious way: on the whole signal at once,
+// a sample at a time, in 64 bits. The real one has to give exactly these numbers.
+import math { tau }
+import ./design
+
+fn tap(value: F64, bits: Size) -> Int { design.fixed_point(value, bits) }
+
+const hilbert_taps: List<Int> = List.filled_by(63, k => {
+  offset = F64(31 - k)
+  if k % 2 == 1 {
+    0
+  } else {
+    tap(design.hilbert(offset) * design.window(offset, 32.0, 7.0), 14)
+  }
+})
+
+const angles: List<Int> = List.filled_by(16, k => tap(F64(0.5).powi(k + 1).atan() / tau, 32))
+
+fn stretch() -> F64 {
+  var product = 1.0
+  for k in 0..16 { product *= F64(0.5).powi(k + 1).hypot(1.0) }
+  product
+}
+
+const coarse_taps: List<Int> = List.filled_by(95, k => {
+  offset = F64(k - 47)
+  tap(design.low_pass(offset, 24.0 / 384.0) * design.window(offset, 47.0, 8.0) / stretch(), 20)
+})
+
+fn sharp_taps(lag: F64) -> List<Int> {
+  List.filled_by(255, k => {
+    offset = F64(k - 127)
+    carrier = (tau * (offset / 8.0 - lag)).cos()
+    tap(0.5 * design.low_pass(offset, 5.5 / 48.0) * carrier * design.window(offset, 127.0, 7.0), 20)
+  })
+}
+
+const real_taps: List<Int> = sharp_taps(0.0)
+const imaginary_taps: List<Int> = sharp_taps(0.25)
+
+fn apply(taps: [Int], signal: [Int], start: Int) -> Int {
+  var sum = 0
+  for k, weight in taps { sum += weight * signal[start + k] }
+  sum
+}
+
+// Item n belongs to `samples[n + 31]`.
+pub fn quadrature(samples: [Int]) -> List<Int> {
+  List.filled_by(samples.size - 62, n => apply(hilbert_taps, samples, n) >> 10)
+}
+
+pub fn rotate(from_x: Int, from_y: Int, angle: u32) -> (Int, Int) {
+  var x = from_x, y = from_y
+  quarters = (Int(angle) + (1 << 29)) >> 30
+  for _ in 0..quarters { (x, y) = (-y, x) }
+
+  var left = Int(angle) - (quarters << 30)
+  for k, turn in angles {
+    sign = if left >= 0 { 1 } else { -1 }
+    (x, y) = (x - sign * (y >> (k + 1)), y + sign * (x >> (k + 1)))
+    left -= sign * turn
+  }
+
+  (x, y)
+}
+
+// Item n belongs to `mixed[8 * n + 47]`.
+pub fn thin(mixed: [Int]) -> List<Int> {
+  List.filled_by((mixed.size - 95) / 8 + 1, n => apply(coarse_taps, mixed, 8 * n) >> 20)
+}
+
+// Item n belongs to `real[2 * n + 127]`.
+pub fn select_band(real: [Int], imaginary: [Int]) -> List<i16> {
+  List.filled_by((real.size - 255) / 2 + 1, n => {
+    sum = apply(real_taps, real, 2 * n) + apply(imaginary_taps, imaginary, 2 * n)
+    i16(((sum + (1 << 23)) >> 24).clamp(-32_768, 32_767))
+  })
+}
+
+pub fn detect(dial: Int, samples: [i16]) -> List<i16> {
+  reach = 31 + 47 + 8 * 127
+  input = List.filled(reach, 0) + samples.map(sample => Int(sample)) + List.filled(reach, 0)
+  step = ((dial << 32) + 192_000) / 384_000
+  var real = List<Int>(), imaginary = List<Int>()
+  for n, lagging in quadrature(input) {
+    (x, y) = rotate(16 * input[n + 31], lagging, u32.wrap(-n * step))
+    real.push(x)
+    imaginary.push(y)
+  }
+
+  select_band(thin(real), thin(imaginary))
+}
