@@ -1,6 +1,7 @@
 import math { tau }
 import random
 import ./exact
+import ./hilbert
 import ./plain
 import ./tones
 
@@ -68,9 +69,9 @@ test "the audio is the same however the input is divided" (seed: u8, sizes: [u16
   expect audio == detect(42_123, samples)
 }
 
-test "chunks of one sample, and those that end near a window's edge, change nothing" {
+test "chunks of one sample, and those that end near a block's edge, change nothing" {
   samples = noise(1, 52_000)
-  size = each(1, hop, window_size - lead_in - 1, window_size - lead_in, window_size - lead_in + 1)
+  size = each(1, block_size - 1, block_size, block_size + 1, 16 * block_size)
   var detector = Detector(77_777), audio = List<i16>()
   for chunk in samples.chunks(size) { detector.feed(chunk, edit audio) }
   detector.finish(edit audio)
@@ -78,7 +79,7 @@ test "chunks of one sample, and those that end near a window's edge, change noth
 }
 
 test "there's one audio sample for every 16 of input" {
-  size = each(0, 1, 16, 17, hop, hop + 1, window_size - lead_in - 1, window_size - lead_in)
+  size = each(0, 1, 16, 17, block_size - 1, block_size, block_size + 1, reach, 16_384, 16_385)
   expect detect(40_000, noise(2, size)).size == (size + 15) / 16
 }
 
@@ -95,7 +96,7 @@ test "a click is heard when it happened" {
 // A wrap anywhere would put a sample thousands away from the plain version's.
 fn check_against_plain(dial: Dial, samples: [i16]) {
   audio = detect(dial, samples)
-  expected = plain.detect(dial, lead_in - hilbert.reach, samples)
+  expected = plain.detect(dial, reach - hilbert.reach, samples)
   expect audio == exact.detect(dial, samples) and audio.size == expected.size
   for n, sample in audio {
     expect (F64(sample) - expected[n].clamp(-32_768.0, 32_767.0)).abs() <= 4.0
@@ -110,7 +111,7 @@ test "the loudest noise agrees with the plain version" (dial: Dial, seed: u8) {
   check_against_plain(dial, noise(seed, 2000).map(sample => full_scale(sample > 0)))
 }
 
-test "so does a long stretch of it, across several windows" {
+test "so does a long stretch of it, across many blocks" {
   check_against_plain(61_001, noise(3, 40_000))
 }
 
@@ -126,7 +127,7 @@ test "input that's built to overload the filters is limited, and doesn't wrap" {
   is_up = each(true, false)
   samples = List.filled_by(3200, n => {
     envelope = tones.angle_at(5500.0, n - 1600, 384_000).sin() * F64((n - 1600).sign())
-    oscillator = tones.angle_at(40_000.0, n + lead_in - hilbert.reach, 384_000)
+    oscillator = tones.angle_at(40_000.0, n + reach - hilbert.reach, 384_000)
     carrier = (oscillator + tones.angle_at(6000.0, n - 1600, 384_000)).cos()
     full_scale((envelope * carrier >= 0.0) == is_up)
   })
