@@ -8,14 +8,13 @@ must only panic explicitly
 
 import math { tau }
 import ./design
-import ./hilbert
 import ./mixer
 import ./signal { audio_rate, meadow_rate }
 
 pub const band_low = 1000
 pub const band_high = 11_000
 
-// Each filter is an odd number of taps and then a zero, which makes a whole number of vectors.
+// Each filter is an odd number of taps and a zero, which makes a whole number of vectors.
 pub const coarse_size = 96
 pub const coarse_reach = coarse_size / 2 - 1
 pub const coarse_stride = 8
@@ -32,7 +31,7 @@ const volume = 0.5
 type Tap = i32 where -(1 << 17) <= it <= 1 << 17
 pub type Thinned = i32 where -(1 << 27) <= it <= 1 << 27
 
-const coarse_taps: [Tap; coarse_size] = design.tabulate(k => coarse_tap(F64(k - coarse_reach)))
+const coarse_taps: [Tap; coarse_size] = design.tabulate(k => coarse_tap(F64(k - coarse_reach - 1)))
 const real_taps: [Tap; sharp_size] = design.tabulate(k => sharp_tap(F64(k - sharp_reach), 0.0))
 
 const imaginary_taps: [Tap; sharp_size] =
@@ -56,7 +55,7 @@ fn sharp_tap(offset: F64, lag: F64) -> Tap {
   to_tap(volume * ideal * carrier * design.window(offset, F64(sharp_reach), 7.0))
 }
 
-// Item n of the output belongs to `mixed[n * coarse_stride + coarse_reach]`.
+// Item n of the output belongs to `mixed[n * coarse_stride + coarse_reach + 1]`.
 pub simd fn thin(mixed: [mixer.Output], edit output: [Thinned]) {
   require mixed.size == (output.size - 1) * coarse_stride + coarse_size
 
@@ -74,7 +73,7 @@ pub simd fn thin(mixed: [mixer.Output], edit output: [Thinned]) {
 pub simd fn select_band(real: [Thinned], imaginary: [Thinned], edit audio: [i16]) {
   require real.size == (audio.size - 1) * sharp_stride + sharp_size, imaginary.size == real.size
 
-  shift = tap_bits + hilbert.fraction_bits
+  shift = tap_bits + mixer.fraction_bits
   for n in 0..audio.size {
     var sum = 0
     for k in 0..sharp_size {

@@ -6,6 +6,10 @@ import math { tau }
 import ./design
 import ./signal { Phase }
 
+// The pair keeps this many bits after the point, so that the mixer's rounding isn't heard. The
+// quadrature comes with them already.
+pub const fraction_bits = 4
+
 pub type Input = i32 where -(1 << 21) <= it <= 1 << 21
 pub type Output = i32 where -(1 << 23) <= it <= 1 << 23
 
@@ -58,7 +62,7 @@ inline fn rotate(from_x: Input, from_y: Input, angle: Phase) -> (Output, Output)
 
 // Shifts the pair down by the frequency of an oscillator that begins at `start`.
 pub simd fn shift_down(
-  in_phase: [Input],
+  in_phase: [i16],
   quadrature: [Input],
   start: Phase,
   step: Phase,
@@ -70,7 +74,7 @@ pub simd fn shift_down(
 
   var angle: Phase = 0 -% start
   for n in 0..in_phase.size {
-    (x, y) = rotate(in_phase[n], quadrature[n], angle)
+    (x, y) = rotate(i32(in_phase[n]) * (1 << fraction_bits), quadrature[n], angle)
     real[n] = x
     imaginary[n] = y
     angle = angle -% step

@@ -27,7 +27,7 @@ test "the largest points turn well all the way around, and on both sides of each
 
 test "a tone at the oscillator's own frequency stands still" {
   // At a quarter of the sample rate, the tone's point visits the four axes in turn.
-  in_phase: [Input; 4] = [0, -100_000, 0, 100_000]
+  in_phase: [i16; 4] = [0, -6250, 0, 6250]
   quadrature: [Input; 4] = [100_000, 0, -100_000, 0]
   var real: [Output; 4] = [0; 4], imaginary: [Output; 4] = [0; 4]
   shift_down(in_phase, quadrature, 1 << 30, signal.phase_step(96_000), edit real, edit imaginary)

@@ -14,7 +14,6 @@ pub const reach = hilbert.reach + filters.coarse_reach + filters.sharp_reach * f
 const delay = reach / signal.thinning
 
 const thinned_size = block_size / filters.coarse_stride
-const input_history = 2 * hilbert.reach
 const mixed_history = filters.coarse_size - filters.coarse_stride
 const thinned_history = filters.sharp_size - filters.sharp_stride
 
@@ -25,9 +24,7 @@ pub type Stages {
   step: Phase,
   phase: Phase,                 // The oscillator's angle at the start of the next block.
   pub readonly owed: Owed = 0,  // How many audio samples are still on their way through.
-  window: [i16; input_history + block_size] = [0; input_history + block_size],
-  in_phase: [mixer.Input; block_size] = [0; block_size],
-  quadrature: [mixer.Input; block_size] = [0; block_size],
+  transformer: hilbert.Transformer = hilbert.Transformer(),
   real: [mixer.Output; mixed_history + block_size] = [0; mixed_history + block_size],
   imaginary: [mixer.Output; mixed_history + block_size] = [0; mixed_history + block_size],
   thin_real: [filters.Thinned; thinned_history + thinned_size] =
@@ -40,22 +37,20 @@ pub type Stages {
 // on.
 pub fn Stages.new(dial: Hertz) -> Stages {
   step = signal.phase_step(dial)
-  Stages { step, phase: step *% (reach - 2 * hilbert.reach) }
+  Stages { step, phase: step *% (reach - hilbert.reach - hilbert.delay) }
 }
 
 // Takes the next block of input, and appends the audio that it completes.
 pub fn Stages.run(edit self, block: [i16], edit audio: List<i16>) {
   require block.size == block_size
 
-  @window.copy_items(block_size, 0, input_history)
-  @window[input_history..].copy_from(block)
-  hilbert.transform(@window, edit @in_phase, edit @quadrature)
+  @transformer.transform(block)
 
   @real.copy_items(block_size, 0, mixed_history)
   @imaginary.copy_items(block_size, 0, mixed_history)
   mixer.shift_down(
-    @in_phase,
-    @quadrature,
+    @transformer.in_phase(),
+    @transformer.quadrature,
     @phase,
     @step,
     edit @real[mixed_history..],
