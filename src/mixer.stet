@@ -2,9 +2,9 @@
 // through a growing angle. It turns them by CORDIC, which needs only shifts and additions.
 must only panic explicitly
 
-import math { tau }
 import ./design
-import ./signal { Phase }
+import ./oscillator { Oscillator, Quarters, directions_size, group_size, rounds }
+import ./signal { Hertz, block_size }
 
 // The pair keeps this many bits after the point, so that the mixer's rounding isn't heard. The
 // quadrature comes with them already.
@@ -13,70 +13,146 @@ pub const fraction_bits = 4
 pub type Input = i32 where -(1 << 21) <= it <= 1 << 21
 pub type Output = i32 where -(1 << 23) <= it <= 1 << 23
 
-const rounds = 16
-const eighth_turn = 1 << 29
-
-// Round k turns by the angle whose tangent is 2^-(k + 1). These add up to 55 degrees, which is
-// enough for what's left after the nearest quarter turn.
-const round_angles: [i32; rounds] = design.tabulate(k => round_angle(k))
-
 // Each round also stretches the point a little. The filters make up for that.
 pub const gain: F64 = total_stretch()
 
-fn round_tangent(round: Size) -> F64 { F64(0.5).powi(round + 1) }
-
-fn round_angle(round: Size) -> i32 {
-  angle = round_tangent(round).atan() / tau * F64(1 << 32)
-  i32(angle.round().to_int(0, eighth_turn) else panic("a round turns by less than 45 degrees"))
-}
-
 fn total_stretch() -> F64 {
   var stretch = 1.0
-  for round in 0..rounds { stretch *= round_tangent(round).hypot(1.0) }
+  for round in 0..rounds { stretch *= oscillator.round_tangent(round).hypot(1.0) }
   stretch
 }
 
-// Turns the point counterclockwise, and stretches it by `gain`.
-inline fn rotate(from_x: Input, from_y: Input, angle: Phase) -> (Output, Output) {
-  // The top two bits give the nearest quarter turn, which takes only swaps and changes of sign.
-  centered = angle +% eighth_turn
-  has_quarter = (centered & (1 << 30)) != 0
-  has_half = (centered & (1 << 31)) != 0
-  var x: i32 = if has_quarter { -from_y } else { from_x }
-  var y: i32 = if has_quarter { from_x } else { from_y }
-  x = if has_half { -x } else { x }
-  y = if has_half { -y } else { y }
+// How large a coordinate can be before each round, and after the last.
+const room: [Output; rounds + 1] = room_from(1 << 21)
 
-  var left = i32(centered & ((1 << 30) - 1)) - eighth_turn
-  for round in 0..rounds {
-    is_short = left >= 0
-    dx = y >> (round + 1)
-    dy = x >> (round + 1)
-    x = if is_short { x - dx } else { x + dx }
-    y = if is_short { y + dy } else { y - dy }
-    left = if is_short { left - round_angles[round] } else { left + round_angles[round] }
+fn room_from(start: Output) -> [Output; rounds + 1] {
+  var sizes: [Output; rounds + 1] = [start; rounds + 1]
+  for k in 0..rounds {
+    grown = sizes[k] + (sizes[k] >> (k + 1)) + 1
+    sizes[k + 1] = Output.of(grown) else panic("the rounds stretch a coordinate by less than 4")
+  }
+
+  sizes
+}
+
+inline fn is_set(mask: u32, k: Int) -> Bool { (mask >> k) & 1 != 0 }
+
+inline fn turn_by_quarters(x: i32, y: i32, quarters: Quarters, k: Int) -> (i32, i32) {
+  a = if is_set(quarters.has_quarter, k) { -y } else { x }
+  b = if is_set(quarters.has_quarter, k) { x } else { y }
+  if is_set(quarters.has_half, k) { (-a, -b) } else { (a, b) }
+}
+
+inline fn turn(x: i32, y: i32, shift: Int, is_forward: Bool) -> (i32, i32) {
+  (dx, dy) = (y >> shift, x >> shift)
+  (if is_forward { x - dx } else { x + dx }, if is_forward { y + dy } else { y - dy })
+}
+
+spec fn fits(x: Int, y: Int, size: Int) -> Bool { -size <= x <= size and -size <= y <= size }
+
+type Row = [Output; 16]
+
+// One round, for half a group.
+inline fn turn_row(edit x: Row, edit y: Row, round: Size, forward: u16) {
+  proved require round < rounds and every k in 0..16 { fits(x[k], y[k], room[round]) }
+  claim every k in 0..16 { fits(x[k], y[k], room[round + 1]) }
+
+  for k in 0..16 {
+    invariant every j in 0..k { fits(x[j], y[j], room[round + 1]) }
+    invariant every j in k..16 { fits(x[j], y[j], room[round]) }
+
+    (x[k], y[k]) = turn(x[k], y[k], round + 1, (forward >> k) & 1 != 0)
+  }
+}
+
+inline fn start_row(
+  in_phase: [i16],
+  quadrature: [Input],
+  quarters: Quarters,
+  first: Size,
+) -> (Row, Row) {
+  require in_phase.size == group_size, quadrature.size == group_size, first <= 16
+  claim every k in 0..16 { fits(result.0[k], result.1[k], room[0]) }
+
+  var x: Row = [0; 16], y: Row = [0; 16]
+  own = Quarters {
+    has_quarter: quarters.has_quarter >> first,
+    has_half: quarters.has_half >> first,
+  }
+
+  for k in 0..16 {
+    invariant every j in 0..16 { fits(x[j], y[j], room[0]) }
+
+    (x[k], y[k]) = turn_by_quarters(
+      i32(in_phase[first + k]) * (1 << fraction_bits),
+      quadrature[first + k],
+      own,
+      k,
+    )
   }
 
   (x, y)
 }
 
-// Shifts the pair down by the frequency of an oscillator that begins at `start`.
-pub simd fn shift_down(
+// Turns a group of points counterclockwise, and stretches them by `gain`.
+inline fn rotate(
   in_phase: [i16],
   quadrature: [Input],
-  start: Phase,
-  step: Phase,
+  quarters: Quarters,
+  directions: [u8],
+) -> ([Row; 2], [Row; 2]) {
+  require in_phase.size == group_size, quadrature.size == group_size
+  require directions.size == directions_size
+
+  var (x0, y0) = start_row(in_phase, quadrature, quarters, 0)
+  var (x1, y1) = start_row(in_phase, quadrature, quarters, 16)
+  for round in 0..rounds {
+    invariant every k in 0..16 {
+      fits(x0[k], y0[k], room[round]) and fits(x1[k], y1[k], room[round])
+    }
+
+    turn_row(edit x0, edit y0, round, directions.load_le16(4 * round))
+    turn_row(edit x1, edit y1, round, directions.load_le16(4 * round + 2))
+  }
+
+  ([x0, x1], [y0, y1])
+}
+
+const groups = block_size / group_size
+
+pub type Mixer {
+  oscillator: Oscillator,
+  quarters: [Quarters; groups] = [Quarters {}; groups],
+  directions: [u8; groups * directions_size] = [0; groups * directions_size],
+}
+
+// Its oscillator was at angle zero `head_start` samples before the first.
+pub fn Mixer.new(frequency: Hertz, head_start: Size) -> Mixer {
+  Mixer { oscillator: Oscillator(frequency, head_start) }
+}
+
+// Shifts the next block's pair down by the oscillator's frequency.
+pub simd fn Mixer.shift_down(
+  edit self,
+  in_phase: [i16],
+  quadrature: [Input; block_size],
   edit real: [Output],
   edit imaginary: [Output],
 ) {
-  require quadrature.size == in_phase.size
-  require real.size == in_phase.size, imaginary.size == in_phase.size
+  require in_phase.size == block_size, real.size == block_size, imaginary.size == block_size
 
-  var angle: Phase = 0 -% start
-  for n in 0..in_phase.size {
-    (x, y) = rotate(i32(in_phase[n]) * (1 << fraction_bits), quadrature[n], angle)
-    real[n] = x
-    imaginary[n] = y
-    angle = angle -% step
+  @oscillator.advance(edit @quarters, edit @directions)
+  for group in 0..groups {
+    at = group * group_size
+    (x, y) = rotate(
+      in_phase[at..at + group_size],
+      quadrature[at..at + group_size],
+      @quarters[group],
+      @directions.chunk(group, directions_size),
+    )
+    for half in 0..2 {
+      for k in 0..16 { real[at + 16 * half + k] = x[half][k] }
+      for k in 0..16 { imaginary[at + 16 * half + k] = y[half][k] }
+    }
   }
 }

@@ -1,25 +1,39 @@
-import ./signal
+import math { tau }
+import ./exact
+import ./signal { Phase }
+
+// Turns one point, in a group where all the others are at rest.
+fn rotated(x: i16, y: Input, angle: Phase, lane: Size) -> (Int, Int) {
+  var in_phase = [i16(0); group_size], quadrature: [Input; group_size] = [0; group_size]
+  (in_phase[lane], quadrature[lane]) = (x, y)
+  var directions = [u8(0); directions_size]
+  quarters = oscillator.choose(angle, [0; group_size], edit directions).quarters
+  (xs, ys) = rotate(in_phase, quadrature, quarters, directions)
+  (xs[lane / 16][lane % 16], ys[lane / 16][lane % 16])
+}
 
 // Whether `rotate` lands where trigonometry says. The last round leaves up to 2^-16 radians, and
 // each round may drop a fraction.
-fn rotates_well(x: Input, y: Input, angle: Phase) -> Bool {
+fn rotates_well(sample: i16, y: Input, angle: Phase) -> Bool {
+  x = 16 * Int(sample)
   radians = F64(angle) / F64(1 << 32) * tau
   exact_x = gain * (F64(x) * radians.cos() - F64(y) * radians.sin())
   exact_y = gain * (F64(x) * radians.sin() + F64(y) * radians.cos())
-  (found_x, found_y) = rotate(x, y, angle)
+  (found_x, found_y) = rotated(sample, y, angle, Int(angle % 31) + Int(y & 1))
   error = (F64(found_x) - exact_x).hypot(F64(found_y) - exact_y)
   error <= exact_x.hypot(exact_y) / 65536.0 + F64(rounds)
+    and (found_x, found_y) == exact.rotate(x, y, angle)
 }
 
-test "a rotation agrees with trigonometry" (x: Input, y: Input, angle: Phase) {
+test "a rotation agrees with trigonometry" (x: i16, y: Input, angle: Phase) {
   expect rotates_well(x, y, angle)
 }
 
 test "the largest points turn well all the way around, and on both sides of each eighth" {
-  for (x, y) in [(1 << 21, 1 << 21), (-(1 << 21), 1 << 21), (-(1 << 21), 0)] {
+  for (x, y) in [(32_767, 1 << 21), (-32_768, 1 << 21), (-32_768, 0), (0, -(1 << 21))] {
     for part in 0..256 {
       for offset in -1..=1 {
-        expect rotates_well(i32(x), i32(y), u32.wrap((part << 24) + offset))
+        expect rotates_well(i16(x), i32(y), u32.wrap((part << 24) + offset))
       }
     }
   }
@@ -27,11 +41,13 @@ test "the largest points turn well all the way around, and on both sides of each
 
 test "a tone at the oscillator's own frequency stands still" {
   // At a quarter of the sample rate, the tone's point visits the four axes in turn.
-  in_phase: [i16; 4] = [0, -6250, 0, 6250]
-  quadrature: [Input; 4] = [100_000, 0, -100_000, 0]
-  var real: [Output; 4] = [0; 4], imaginary: [Output; 4] = [0; 4]
-  shift_down(in_phase, quadrature, 1 << 30, signal.phase_step(96_000), edit real, edit imaginary)
-  for n in 0..4 {
+  in_phase: [i16; block_size] = design.tabulate(n => [i16(0), -6250, 0, 6250][n % 4])
+  quadrature: [Input; block_size] = design.tabulate(n => [i32(100_000), 0, -100_000, 0][n % 4])
+  var real: [Output; block_size] = [0; block_size]
+  var imaginary: [Output; block_size] = [0; block_size]
+  var mixer = Mixer(96_000, 1)
+  mixer.shift_down(in_phase, quadrature, edit real, edit imaginary)
+  for n in 0..block_size {
     expect (real[n] - 116_443).abs() <= 16 and imaginary[n].abs() <= 16
   }
 }

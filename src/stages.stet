@@ -5,7 +5,7 @@ must only panic explicitly
 import ./filters
 import ./hilbert
 import ./mixer
-import ./signal { Hertz, Phase, audio_block_size, block_size }
+import ./signal { Hertz, audio_block_size, block_size }
 
 // An audio sample depends on this many input samples on each side of the one that it belongs to.
 pub const reach = hilbert.reach + filters.coarse_reach + filters.sharp_reach * filters.coarse_stride
@@ -21,8 +21,7 @@ type Owed = Int where 0 <= it <= delay
 
 // The buffers are kept from block to block, since clearing new ones would take time.
 pub type Stages {
-  step: Phase,
-  phase: Phase,                 // The oscillator's angle at the start of the next block.
+  mixer: mixer.Mixer,
   pub readonly owed: Owed = 0,  // How many audio samples are still on their way through.
   transformer: hilbert.Transformer = hilbert.Transformer(),
   real: [mixer.Output; mixed_history + block_size] = [0; mixed_history + block_size],
@@ -36,8 +35,7 @@ pub type Stages {
 // The oscillator is at angle zero for the first mixed sample that the first audio sample depends
 // on.
 pub fn Stages.new(dial: Hertz) -> Stages {
-  step = signal.phase_step(dial)
-  Stages { step, phase: step *% (reach - hilbert.reach - hilbert.delay) }
+  Stages { mixer: mixer.Mixer(dial, reach - hilbert.reach - hilbert.delay) }
 }
 
 // Takes the next block of input, and appends the audio that it completes.
@@ -48,15 +46,12 @@ pub fn Stages.run(edit self, block: [i16], edit audio: List<i16>) {
 
   @real.copy_items(block_size, 0, mixed_history)
   @imaginary.copy_items(block_size, 0, mixed_history)
-  mixer.shift_down(
+  @mixer.shift_down(
     @transformer.in_phase(),
     @transformer.quadrature,
-    @phase,
-    @step,
     edit @real[mixed_history..],
     edit @imaginary[mixed_history..],
   )
-  @phase = @phase +% (@step *% block_size)
 
   @thin_real.copy_items(thinned_size, 0, thinned_history)
   @thin_imaginary.copy_items(thinned_size, 0, thinned_history)
