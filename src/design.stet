@@ -1,6 +1,7 @@
 // Formulas for the filters' taps and other tables. Only constants call these, so they run when the
 // program is built, and the floats in them never touch a sample.
 import math { pi }
+import ./signal { Within }
 
 pub fn tabulate<T: Copy, n>(item_at: fn(Size) -> T) -> [T; n] {
   require n > 0
@@ -42,6 +43,24 @@ pub fn fixed_point(value: F64, bits: Size) -> i32 {
   i32.of(scaled) else panic("a tap fits in 32 bits")
 }
 
+// A tap that's too large for 16 bits is split in two, as major * 2^minor_bits + minor.
+pub type Part = whole | major | minor
+pub const minor_bits = 7
+
+pub type Taps<most, count> = [[Within<most>; 2]; count]
+
+pub fn Part.of<most>(self, tap: i32) -> Within<most> {
+  major = (Int(tap) + (1 << (minor_bits - 1))) >> minor_bits
+  part = match self {
+    :whole => Int(tap)
+    :major => major
+    :minor => Int(tap) - major * (1 << minor_bits)
+  }
+
+  Within<most>.of(part) else panic("a tap is within its run's limit")
+}
+
+expect Part.major.of<600>(-70_001) == -547 and Part.minor.of<600>(-70_001) == 15
 expect window(0.0, 5.0, 8.0) == 1.0 and window(6.0, 5.0, 8.0) == 0.0
 expect (bessel(1.0) - 1.2660658778).abs() < 1e-9
 expect fixed_point(-0.75, 4) == -12

@@ -4,7 +4,7 @@ must only panic explicitly
 
 import ./design
 import ./oscillator { Oscillator, Quarters, directions_size, group_size, rounds }
-import ./signal { Hertz, block_size }
+import ./signal { Hertz, Within, block_size }
 
 // The pair keeps this many bits after the point, so that the mixer's rounding isn't heard. The
 // quadrature comes with them already.
@@ -120,6 +120,17 @@ inline fn rotate(
 
 const groups = block_size / group_size
 
+pub const highest = 128
+
+// A block of the mixer's output. Each sample is in two parts, as high * 2^16 + low.
+pub data Mixed {
+  real_low: [Within<32_768>; block_size] = [0; block_size],
+  imaginary_low: [Within<32_768>; block_size] = [0; block_size],
+  real_high: [Within<highest>; block_size] = [0; block_size],
+  imaginary_high: [Within<highest>; block_size] = [0; block_size],
+  loud_groups: u32 = 0,  // A bit for each group that has a high part other than zero.
+}
+
 pub type Mixer {
   oscillator: Oscillator,
   quarters: [Quarters; groups] = [Quarters {}; groups],
@@ -136,12 +147,12 @@ pub simd fn Mixer.shift_down(
   edit self,
   in_phase: [i16],
   quadrature: [Input; block_size],
-  edit real: [Output],
-  edit imaginary: [Output],
+  edit mixed: Mixed,
 ) {
-  require in_phase.size == block_size, real.size == block_size, imaginary.size == block_size
+  require in_phase.size == block_size
 
   @oscillator.advance(edit @quarters, edit @directions)
+  var loud_groups: u32 = 0
   for group in 0..groups {
     at = group * group_size
     (x, y) = rotate(
@@ -150,9 +161,37 @@ pub simd fn Mixer.shift_down(
       @quarters[group],
       @directions.chunk(group, directions_size),
     )
-    for half in 0..2 {
-      for k in 0..16 { real[at + 16 * half + k] = x[half][k] }
-      for k in 0..16 { imaginary[at + 16 * half + k] = y[half][k] }
+    (x_high, x_low) = parts_of(x)
+    (y_high, y_low) = parts_of(y)
+    for k in 0..group_size { mixed.real_low[at + k] = x_low[k] }
+    for k in 0..group_size { mixed.imaginary_low[at + k] = y_low[k] }
+    for k in 0..group_size { mixed.real_high[at + k] = x_high[k] }
+    for k in 0..group_size { mixed.imaginary_high[at + k] = y_high[k] }
+    var loud: u32 = 0
+    for k in 0..group_size {
+      loud |= if (x_high[k] | y_high[k]) != 0 { u32(1) << k } else { 0 }
     }
+
+    loud_groups |= if loud != 0 { u32(1) << group } else { 0 }
   }
+
+  mixed.loud_groups = loud_groups
+}
+
+inline fn parts_of(
+  rows: [Row; 2],
+) -> ([Within<highest>; group_size], [Within<32_768>; group_size]) {
+  var whole: [Output; group_size] = [0; group_size]
+  for half in 0..2 {
+    for k in 0..16 { whole[16 * half + k] = rows[half][k] }
+  }
+
+  var high: [Within<highest>; group_size] = [0; group_size]
+  var low: [Within<32_768>; group_size] = [0; group_size]
+  for k in 0..group_size {
+    high[k] = i16((whole[k] + (1 << 15)) >> 16)
+    low[k] = i16.wrap(whole[k])
+  }
+
+  (high, low)
 }

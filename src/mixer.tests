@@ -43,11 +43,12 @@ test "a tone at the oscillator's own frequency stands still" {
   // At a quarter of the sample rate, the tone's point visits the four axes in turn.
   in_phase: [i16; block_size] = design.tabulate(n => [i16(0), -6250, 0, 6250][n % 4])
   quadrature: [Input; block_size] = design.tabulate(n => [i32(100_000), 0, -100_000, 0][n % 4])
-  var real: [Output; block_size] = [0; block_size]
-  var imaginary: [Output; block_size] = [0; block_size]
-  var mixer = Mixer(96_000, 1)
-  mixer.shift_down(in_phase, quadrature, edit real, edit imaginary)
+  var mixer = Mixer(96_000, 1), mixed = Mixed {}
+  mixer.shift_down(in_phase, quadrature, edit mixed)
   for n in 0..block_size {
-    expect (real[n] - 116_443).abs() <= 16 and imaginary[n].abs() <= 16
+    expect (65_536 * Int(mixed.real_high[n]) + mixed.real_low[n] - 116_443).abs() <= 16
+    expect (65_536 * Int(mixed.imaginary_high[n]) + mixed.imaginary_low[n]).abs() <= 16
   }
+
+  expect mixed.loud_groups == u32.max_value()
 }

@@ -8,6 +8,10 @@ pub const thinning = meadow_rate / audio_rate
 pub const block_size = 1024
 pub const audio_block_size = block_size / thinning
 
+// Numbers that are no further than this from zero, in 16 bits and in 32.
+pub type Within<most> = i16 where -most <= it <= most
+pub type Sum<most> = i32 where -most <= it <= most
+
 // A frequency that the meadow's sample rate can carry.
 pub type Hertz = Int where 0 <= it < meadow_rate / 2
 

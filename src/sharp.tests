@@ -1,3 +1,4 @@
+import ./blocks
 import ./tones
 
 // Returns the gain of both filters for a point that turns steadily, as the mixer's does for a tone.
@@ -10,17 +11,15 @@ fn gain_at(hertz: Int) -> F64 {
 
 fn first_sample(hertz: Int, phase: F64) -> i16 {
   height = 32_000.0 * 16.0 * mixer.gain
-  size = (sharp_size - 1) * coarse_stride + coarse_size
-  var real: [Thinned; sharp_size] = [0; sharp_size]
-  var imaginary = copy real
-  thin(wave(hertz, phase, height, size), edit real)
-  thin(wave(hertz, phase - tau / 4.0, height, size), edit imaginary)
+  size = (sharp_size - 1) * coarse.stride + 96
+  (real, imaginary) =
+    blocks.thin(wave(hertz, phase, height, size), wave(hertz, phase - tau / 4.0, height, size))
   var audio = [i16(0)]
-  select_band(real, imaginary, edit audio)
+  select_band(real.map(x => Thinned(i32(x))), imaginary.map(x => Thinned(i32(x))), edit audio)
   audio[0]
 }
 
-fn wave(hertz: Int, phase: F64, height: F64, size: Size) -> List<mixer.Output> {
+fn wave(hertz: Int, phase: F64, height: F64, size: Size) -> List<Int> {
   List.filled_by(size, n => {
     design.fixed_point(height * (tones.angle_at(F64(hertz), n, 384_000) + phase).cos(), 0)
   })

@@ -1,28 +1,23 @@
-// Two filters take the mixer's output down to the audio rate. Each works out only the samples that
-// it keeps.
-//
-// The coarse one is a short low-pass, which keeps one sample in 8. The sharp one keeps every second
-// of those. Its taps are complex, so it can pass 1 to 11 kHz and stop the negative frequencies,
-// which are the sounds below the dial.
+// The sharp filter works out every second sample of the coarse one's output. Its taps are complex,
+// so it can pass 1 to 11 kHz and stop the negative frequencies, which are the sounds below the
+// dial.
 must only panic explicitly
 
 import math { tau }
+import ./coarse
 import ./design
 import ./mixer
-import ./signal { audio_rate, meadow_rate }
+import ./signal { meadow_rate }
 
 pub const band_low = 1000
 pub const band_high = 11_000
 
 // Each filter is an odd number of taps and a zero, which makes a whole number of vectors.
-pub const coarse_size = 96
-pub const coarse_reach = coarse_size / 2 - 1
-pub const coarse_stride = 8
 pub const sharp_size = 256
 pub const sharp_reach = sharp_size / 2 - 1
-pub const sharp_stride = signal.thinning / coarse_stride
+pub const sharp_stride = signal.thinning / coarse.stride
 
-const thinned_rate = meadow_rate / coarse_stride
+const thinned_rate = meadow_rate / coarse.stride
 const tap_bits = 20
 
 // A tone comes out at half its height, which leaves room for the ringing of a sudden, loud call.
@@ -31,7 +26,6 @@ const volume = 0.5
 type Tap = i32 where -(1 << 17) <= it <= 1 << 17
 pub type Thinned = i32 where -(1 << 27) <= it <= 1 << 27
 
-const coarse_taps: [Tap; coarse_size] = design.tabulate(k => coarse_tap(F64(k - coarse_reach - 1)))
 const real_taps: [Tap; sharp_size] = design.tabulate(k => sharp_tap(F64(k - sharp_reach), 0.0))
 
 const imaginary_taps: [Tap; sharp_size] =
@@ -41,11 +35,6 @@ fn to_tap(value: F64) -> Tap {
   Tap.of(design.fixed_point(value, tap_bits)) else panic("no tap is over an eighth")
 }
 
-fn coarse_tap(offset: F64) -> Tap {
-  ideal = design.low_pass(offset, F64(audio_rate) / F64(meadow_rate))
-  to_tap(ideal * design.window(offset, F64(coarse_reach), 8.0) / mixer.gain)
-}
-
 // A low-pass that's moved up to the middle of the band, by a cosine that lags by `lag` turns.
 fn sharp_tap(offset: F64, lag: F64) -> Tap {
   middle = F64(band_low + band_high) / 2.0
@@ -53,20 +42,6 @@ fn sharp_tap(offset: F64, lag: F64) -> Tap {
   ideal = design.low_pass(offset, cutoff / F64(thinned_rate))
   carrier = (tau * (middle * offset / F64(thinned_rate) - lag)).cos()
   to_tap(volume * ideal * carrier * design.window(offset, F64(sharp_reach), 7.0))
-}
-
-// Item n of the output belongs to `mixed[n * coarse_stride + coarse_reach + 1]`.
-pub simd fn thin(mixed: [mixer.Output], edit output: [Thinned]) {
-  require mixed.size == (output.size - 1) * coarse_stride + coarse_size
-
-  for n in 0..output.size {
-    var sum = 0
-    for k in 0..coarse_size {
-      sum += Int(mixed[n * coarse_stride + k]) * Int(coarse_taps[k])
-    }
-
-    output[n] = i32(sum >> tap_bits)
-  }
 }
 
 // Item n of the audio belongs to `real[n * sharp_stride + sharp_reach]`.
