@@ -2,6 +2,7 @@
 import random
 import ./coarse
 import ./mixer { Mixed }
+import ./sharp
 import ./signal { block_size }
 
 fn mixed_of(real: [Int], imaginary: [Int]) -> Mixed {
@@ -31,6 +32,26 @@ pub fn thin(real: [Int], imaginary: [Int]) -> (List<Int>, List<Int>) {
   }
 
   (copy thin_real[11..real.size / 8], copy thin_imaginary[11..real.size / 8])
+}
+
+fn thinned_of(samples: [Int]) -> coarse.Thinned {
+  var thinned = coarse.Thinned {}
+  for n, sample in samples {
+    if n % 2 == 0 { thinned.even[n / 2] = i32(sample) } else { thinned.odd[n / 2] = i32(sample) }
+  }
+
+  thinned
+}
+
+// Item n of the result belongs to the input's item 2 n + 127.
+pub fn select_band(real: [Int], imaginary: [Int]) -> List<i16> {
+  var filter = sharp.Filter(), audio = List<i16>()
+  for at in 0..real.size by block_size / 8 {
+    end = min(at + block_size / 8, real.size)
+    audio.extend(filter.select_band(thinned_of(real[at..end]), thinned_of(imaginary[at..end])))
+  }
+
+  copy audio[127..real.size / 2]
 }
 
 // Noise that's no higher than `quiet`, apart from a few bursts that reach `loud`.

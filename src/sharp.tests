@@ -1,4 +1,6 @@
+import random
 import ./blocks
+import ./exact
 import ./tones
 
 // Returns the gain of both filters for a point that turns steadily, as the mixer's does for a tone.
@@ -11,12 +13,10 @@ fn gain_at(hertz: Int) -> F64 {
 
 fn first_sample(hertz: Int, phase: F64) -> i16 {
   height = 32_000.0 * 16.0 * mixer.gain
-  size = (sharp_size - 1) * coarse.stride + 96
+  size = 255 * coarse.stride + 96
   (real, imaginary) =
     blocks.thin(wave(hertz, phase, height, size), wave(hertz, phase - tau / 4.0, height, size))
-  var audio = [i16(0)]
-  select_band(real.map(x => Thinned(i32(x))), imaginary.map(x => Thinned(i32(x))), edit audio)
-  audio[0]
+  blocks.select_band(real, imaginary)[0]
 }
 
 fn wave(hertz: Int, phase: F64, height: F64, size: Size) -> List<Int> {
@@ -38,4 +38,25 @@ test "everything below the dial, or 12 kHz and more above it, is 70 dB down" {
   for distance in 2000..186_000 by 1130 {
     expect gain_at(-distance) <= 0.000316 and gain_at(12_000 + distance) <= 0.000316
   }
+}
+
+fn check(real: [Int], imaginary: [Int]) {
+  expect blocks.select_band(real, imaginary) == exact.select_band(real, imaginary)
+}
+
+test "noise with loud bursts gives exactly the slow version's audio" (seed: u32) {
+  var rng = random.new(seed)
+  loud = [20_000, 1 << 20, 1 << 27][rng.below(3)]
+  real = blocks.bursts(edit rng, 1536, 8000, loud)
+  check(real, blocks.bursts(edit rng, real.size, 8000, loud))
+}
+
+test "so does the input that pushes every tap the same way" {
+  height = each(16_383, -16_384, 1 << 27, -(1 << 27))
+  real = List.filled_by(512, n => if n % 4 == 1 { 0 } else { height * tap_at(n % 256).sign() })
+  check(real, List.filled_by(512, n => if n % 4 == 1 {
+    height * tap_at(n % 256).sign()
+  } else {
+    0
+  }))
 }

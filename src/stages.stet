@@ -9,13 +9,10 @@ import ./sharp
 import ./signal { Hertz, audio_block_size, block_size }
 
 // An audio sample depends on this many input samples on each side of the one that it belongs to.
-pub const reach = hilbert.reach + coarse.reach + sharp.sharp_reach * coarse.stride
+pub const reach = hilbert.reach + coarse.reach + sharp.reach * coarse.stride
 
 // An audio sample comes out this many places late, since the filters have to see past it.
 const delay = reach / signal.thinning
-
-const thinned_size = block_size / coarse.stride
-const thinned_history = sharp.sharp_size - sharp.sharp_stride
 
 type Owed = Int where 0 <= it <= delay
 
@@ -26,9 +23,7 @@ pub type Stages {
   transformer: hilbert.Transformer = hilbert.Transformer(),
   mixed: mixer.Mixed = mixer.Mixed {},
   coarse: coarse.Filter = coarse.Filter(),
-  thin_real: [sharp.Thinned; thinned_history + thinned_size] = [0; thinned_history + thinned_size],
-  thin_imaginary: [sharp.Thinned; thinned_history + thinned_size] =
-    [0; thinned_history + thinned_size],
+  sharp: sharp.Filter = sharp.Filter(),
 }
 
 // The oscillator is at angle zero for the first mixed sample that the first audio sample depends
@@ -44,18 +39,7 @@ pub fn Stages.run(edit self, block: [i16], edit audio: List<i16>) {
   @transformer.transform(block)
   @mixer.shift_down(@transformer.in_phase(), @transformer.quadrature, edit @mixed)
   @coarse.thin(@mixed)
-
-  @thin_real.copy_items(thinned_size, 0, thinned_history)
-  @thin_imaginary.copy_items(thinned_size, 0, thinned_history)
-  for n in 0..audio_block_size {
-    at = thinned_history + 2 * n
-    (@thin_real[at], @thin_real[at + 1]) = (@coarse.real.even[n], @coarse.real.odd[n])
-    (@thin_imaginary[at], @thin_imaginary[at + 1]) =
-      (@coarse.imaginary.even[n], @coarse.imaginary.odd[n])
-  }
-
-  var heard = [i16(0); audio_block_size]
-  sharp.select_band(@thin_real, @thin_imaginary, edit heard)
+  heard = @sharp.select_band(@coarse.real, @coarse.imaginary)
 
   // The first few belong to the silence before the input.
   early = min(delay - @owed, audio_block_size)
