@@ -4,6 +4,7 @@ must only panic explicitly
 
 import ./design
 import ./oscillator { Oscillator, Quarters, directions_size, group_size, rounds }
+import ./quiet { Points }
 import ./signal { Hertz, Within, block_size }
 
 // The pair keeps this many bits after the point, so that the mixer's rounding isn't heard. The
@@ -133,6 +134,7 @@ pub data Mixed {
 
 pub type Mixer {
   oscillator: Oscillator,
+  points: [Points; groups] = [Points {}; groups],
   quarters: [Quarters; groups] = [Quarters {}; groups],
   directions: [u8; groups * directions_size] = [0; groups * directions_size],
 }
@@ -152,8 +154,45 @@ pub simd fn Mixer.shift_down(
   require in_phase.size == block_size
 
   @oscillator.advance(edit @quarters, edit @directions)
-  var loud_groups: u32 = 0
-  for group in 0..groups {
+
+  // These have a bit for each group.
+  var quiet_groups: u32 = 0, loud_groups: u32 = 0
+  for at in 0..block_size by group_size {
+    is_quiet = narrow(
+      in_phase[at..at + group_size],
+      quadrature[at..at + group_size],
+      edit @points[at / group_size],
+    )
+    quiet_groups |= u32(is_quiet) << (at / group_size)
+  }
+
+  for n in 0..block_size { (mixed.real_high[n], mixed.imaginary_high[n]) = (0, 0) }
+
+  // If there's an odd number of quiet groups, the last is paired with itself.
+  var left = quiet_groups
+  while left != 0 {
+    first = left.trailing_zeros()
+    left &= left - 1
+    second = if left != 0 { left.trailing_zeros() } else { first }
+    left &= left -% 1
+    (one, other) = quiet.rotate_two(
+      @points[first],
+      @quarters[first],
+      @directions.chunk(first, directions_size),
+      @points[second],
+      @quarters[second],
+      @directions.chunk(second, directions_size),
+    )
+    for k in 0..group_size { mixed.real_low[first * group_size + k] = one.x[k] }
+    for k in 0..group_size { mixed.imaginary_low[first * group_size + k] = one.y[k] }
+    for k in 0..group_size { mixed.real_low[second * group_size + k] = other.x[k] }
+    for k in 0..group_size { mixed.imaginary_low[second * group_size + k] = other.y[k] }
+  }
+
+  left = ~quiet_groups
+  while left != 0 {
+    group = left.trailing_zeros()
+    left &= left - 1
     at = group * group_size
     (x, y) = rotate(
       in_phase[at..at + group_size],
@@ -176,6 +215,25 @@ pub simd fn Mixer.shift_down(
   }
 
   mixed.loud_groups = loud_groups
+}
+
+// Puts a group in 16 bits, and returns true if all of it is within the limits for that.
+inline fn narrow(in_phase: [i16], quadrature: [Input], edit points: Points) -> Bool {
+  require in_phase.size == group_size, quadrature.size == group_size
+
+  var too_large: u32 = 0, ys = [i16(0); group_size]
+  for k in 0..group_size { ys[k] = i16(quadrature[k].clamp(-32_768, 32_767)) }
+  var x: [Within<quiet.largest_x>; group_size] = [0; group_size]
+  var y: [Within<quiet.largest_y>; group_size] = [0; group_size]
+  for k in 0..group_size {
+    sample = in_phase[k].clamp(-1024, 1024)
+    x[k] = sample * (1 << fraction_bits)
+    y[k] = ys[k].clamp(-quiet.largest_y, quiet.largest_y)
+    too_large |= if ((sample ^ in_phase[k]) | (y[k] ^ ys[k])) != 0 { u32(1) << k } else { 0 }
+  }
+
+  points = Points { x, y }
+  too_large == 0
 }
 
 inline fn parts_of(

@@ -52,3 +52,17 @@ test "a tone at the oscillator's own frequency stands still" {
 
   expect mixed.loud_groups == u32.max_value()
 }
+
+test "points on either side of the limits for 16 bits are shifted exactly" {
+  (x, y) = each((1024, 20_000), (1025, 0), (-1024, -20_000), (-1025, 0), (0, 20_001), (0, -65_536))
+  var in_phase = [i16(7); block_size], quadrature: [Input; block_size] = [-9; block_size]
+  for n in 0..block_size by 97 { (in_phase[n], quadrature[n]) = (i16(x), i32(y)) }
+  var mixer = Mixer(41_500, 0), mixed = Mixed {}
+  mixer.shift_down(in_phase, quadrature, edit mixed)
+  for n in 0..block_size {
+    real = 65_536 * Int(mixed.real_high[n]) + mixed.real_low[n]
+    imaginary = 65_536 * Int(mixed.imaginary_high[n]) + mixed.imaginary_low[n]
+    angle = u32.wrap(-n * signal.phase_step(41_500))
+    expect (real, imaginary) == exact.rotate(16 * Int(in_phase[n]), quadrature[n], angle)
+  }
+}
