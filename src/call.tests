@@ -1,3 +1,5 @@
+import math { tau }
+import ./design
 import ./signal
 
 fn samples_of(call: Call) -> List<Voice> {
