@@ -53,6 +53,13 @@ pub fn Bat.new(species: Species, take rng: random.Rng) -> Bat {
   Bat { flight, beat, elapsed }
 }
 
+// If the bat is silent for its next `count` samples, moves on past them and returns true.
+pub fn Bat.rest(edit self, count: Size) -> Bool {
+  if @elapsed < @beat.call.length or @beat.period - @elapsed < count { return false }
+  @elapsed += count
+  true
+}
+
 // Fills `voice` with the bat's next samples.
 pub fn Bat.sing(edit self, edit voice: [Voice]) {
   var at: Size = 0

@@ -5,6 +5,7 @@ import ./call
 import ./detector { Detector, Dial }
 import ./meadow { Meadow }
 import ./signal { Hertz, Phase, meadow_rate }
+import ./sine
 import ./trace { Trace }
 
 // A WAV file can hold a little more than a day of the audio.
@@ -27,11 +28,26 @@ pub fn tone_source(frequency: Hertz) -> Source {
 fn Source.fill(edit self, edit samples: [i16]) {
   match edit self {
     :meadow(meadow) => meadow.fill(edit samples)
-    :tone(oscillator) => for edit sample in samples {
-      sample = call.wave(oscillator.phase, call.loudest)
-      oscillator.phase = oscillator.phase +% oscillator.step
-    }
+    :tone(oscillator) => oscillator.fill(edit samples)
   }
+}
+
+simd fn Oscillator.fill(edit self, edit samples: [i16]) {
+  (phase, step) = (@phase, @step)
+  whole = samples.size / 32 * 32
+  for at in 0..whole by 32 {
+    first = phase +% (step *% u32.wrap(at))
+    var angles = [u16(0); 32], row = [i16(0); 32]
+    for k in 0..32 { angles[k] = u16((first +% (step *% u32(k))) >> 16) }
+    for k in 0..32 { row[k] = sine.wave<call.loudest>(angles[k], call.loudest) }
+    for k in 0..32 { samples[at + k] = row[k] }
+  }
+
+  for n in whole..samples.size {
+    samples[n] = call.wave(phase +% (step *% u32.wrap(n)), call.loudest)
+  }
+
+  @phase = phase +% (step *% u32.wrap(samples.size))
 }
 
 // A stretch of listening with the dial left alone. `start_second` only labels the trace.

@@ -8,12 +8,15 @@ import ./species { Species }
 
 pub const hunter_count = 3
 
-const piece_size = 4096  // The voices are mixed in pieces that fit in the processor's cache.
+const piece_size = 2048  // The voices are mixed in pieces that fit in the processor's cache.
+
+type Filled = Int where 0 <= it <= piece_size
 
 pub type Meadow {
   pub readonly hunters: List<Species>,
   bats: [Bat; hunter_count],
   voices: [[Voice; piece_size]; hunter_count] = [[0; piece_size]; hunter_count],
+  sung: [Filled; hunter_count] = [0; hunter_count],  // Each voice is silent from here on.
   noise_position: u32,
 }
 
@@ -35,7 +38,17 @@ pub fn Meadow.fill(edit self, edit samples: [i16]) {
 
   for start in 0..samples.size by piece_size {
     size = min(piece_size, samples.size - start)
-    for i in 0..hunter_count { @bats[i].sing(edit @voices[i][..size]) }
+    for i in 0..hunter_count {
+      // A bat is silent for most of the time, and its voice needn't be cleared again and again.
+      if @bats[i].rest(size) {
+        @voices[i][..@sung[i]].fill(0)
+        @sung[i] = 0
+      } else {
+        @bats[i].sing(edit @voices[i][..size])
+        @sung[i] = max(@sung[i], size)
+      }
+    }
+
     mix(@voices, @noise_position, edit samples[start..start + size])
     @noise_position = @noise_position +% u32(size)
   }
@@ -45,15 +58,47 @@ pub fn Meadow.fill(edit self, edit samples: [i16]) {
 simd fn mix(voices: [[Voice; piece_size]; hunter_count], noise_position: u32, edit samples: [i16]) {
   require samples.size <= piece_size
 
-  for n in 0..samples.size {
+  // Each lane works out the hashes of two neighbors, which then take half a lane each.
+  var positions = [u32(0); 16]
+  for k in 0..16 { positions[k] = noise_position +% u32(2 * k) }
+  whole = samples.size / 32 * 32
+  for at in 0..whole by 32 {
+    var even = [u32(0); 16], odd = [u32(0); 16], high = [u16(0); 32], low = [u16(0); 32]
+    for k in 0..16 {
+      (even[k], odd[k]) = (hash(positions[k]), hash(positions[k] +% 1))
+    }
+
+    for k in 0..16 { positions[k] = positions[k] +% 32 }
+    for k in 0..16 {
+      (high[2 * k], high[2 * k + 1]) = (u16(even[k] >> 16), u16(odd[k] >> 16))
+    }
+
+    for k in 0..16 {
+      (low[2 * k], low[2 * k + 1]) = (u16.wrap(even[k]), u16.wrap(odd[k]))
+    }
+
+    var sums = [i16(0); 32]
+    for k in 0..32 {
+      sums[k] =
+        voices[0][at + k] + voices[1][at + k] + voices[2][at + k] + noise_of(high[k], low[k])
+    }
+
+    for k in 0..32 { samples[at + k] = sums[k] }
+  }
+
+  for n in whole..samples.size {
     samples[n] = voices[0][n] + voices[1][n] + voices[2][n] + noise_at(noise_position +% u32(n))
   }
 }
 
 // White noise, from -1023 to 1023. It's a hash of the position, so each sample stands alone.
 inline fn noise_at(position: u32) -> i16 {
-  var hash = (position ^ (position >> 16)) *% 0x85eb_ca6b
-  hash = (hash ^ (hash >> 13)) *% 0xc2b2_ae35
-  hash ^= hash >> 16
-  i16(hash & 1023) - i16(hash >> 22)
+  noise_of(u16(hash(position) >> 16), u16.wrap(hash(position)))
 }
+
+inline fn hash(position: u32) -> u32 {
+  mixed = (position ^ (position >> 16)) *% 0x85eb_ca6b
+  (mixed ^ (mixed >> 13)) *% 0xc2b2_ae35
+}
+
+inline fn noise_of(high: u16, low: u16) -> i16 { i16((high ^ low) & 1023) - i16(high >> 6) }

@@ -17,7 +17,7 @@ test "every species has its nights" {
 
 test "the meadow is the same in chunks of any size, and differs from seed to seed" {
   whole = samples_of(5, 150_000, 150_000)
-  expect samples_of(5, 150_000, each(1, 999, 4096, 4097)) == whole
+  expect samples_of(5, 150_000, each(1, 999, piece_size, 4096, 4097)) == whole
   expect samples_of(6, 150_000, 150_000) != whole
 }
 
@@ -40,4 +40,23 @@ test "the noise is centered, and one sample says nothing of the next" {
   expect sum.abs() < 5 * 100_000
   expect 410 <= (power / 100_000).isqrt() <= 425
   expect correlation.abs() < power / 100
+}
+
+test "the meadow is exactly its bats and the plain hash, added up" (seed: Int, chunk_size: u16) {
+  var meadow = Meadow(seed), expected = List.filled(100_000, 0)
+  for edit bat in meadow.bats {
+    var voice: List<Voice> = List.filled(expected.size, 0)
+    bat.sing(edit voice)
+    for n, sample in voice { expected[n] += sample }
+  }
+
+  for n in 0..expected.size {
+    var bits = meadow.noise_position +% u32(n)
+    bits = (bits ^ (bits >> 16)) *% 0x85eb_ca6b
+    bits = (bits ^ (bits >> 13)) *% 0xc2b2_ae35
+    bits ^= bits >> 16
+    expected[n] += Int(bits & 1023) - Int(bits >> 22)
+  }
+
+  expect samples_of(seed, expected.size, Int(chunk_size) + 1).map(sample => Int(sample)) == expected
 }
