@@ -5,7 +5,8 @@ must only panic explicitly
 import math { tau }
 import ./design
 import ./detector { Dial }
-import ./signal { audio_rate }
+import ./products { add, fits, zeros }
+import ./signal { Within, audio_rate }
 
 pub const strip_seconds = 2
 
@@ -29,16 +30,30 @@ table mark_for(height: Int) -> u8 {
 }
 
 // These pick one row's pitch out of a frame, and are scaled to give a tone's height times 2^16.
-type Probe = [i16; frame_size]
+const largest_weight = 5461
+type Probe = [Within<largest_weight>; frame_size]
 const cosine_probes: [Probe; rows] = design.tabulate(row => probe(row, 0.0))
 const sine_probes: [Probe; rows] = design.tabulate(row => probe(row, 0.25))
+
+// The same weights for vectors, which have a lane for each row, and take two samples at a time.
+type Weights = [[Within<largest_weight>; 32]; frame_size / 2]
+const cosine_weights: Weights = design.tabulate(pair => weights_of(cosine_probes, pair))
+const sine_weights: Weights = design.tabulate(pair => weights_of(sine_probes, pair))
+
+fn weights_of(probes: [Probe; rows], pair: Size) -> [Within<largest_weight>; 32] {
+  require pair < frame_size / 2
+
+  var weights: [Within<largest_weight>; 32] = [0; 32]
+  for k in 0..2 * rows { weights[k] = probes[k / 2][2 * pair + k % 2] }
+  weights
+}
 
 fn probe(row: Int, lag: F64) -> Probe {
   design.tabulate(n => {
     hann = 1.0 - (tau * F64(n) / F64(frame_size)).cos()
     wave = (tau * ((F64(row) + 1.0) * 1000.0 * F64(n) / F64(audio_rate) - lag)).cos()
     weight = design.fixed_point(2.0 * hann * wave / F64(frame_size), 16)
-    i16.of(weight) else panic("no weight is over a twelfth")
+    Within<largest_weight>.of(weight) else panic("no weight is over a twelfth")
   })
 }
 
@@ -47,20 +62,23 @@ pub type Trace {
   second: Size,                                                 // When this strip starts.
   pending: List<i16> = List.filled(frame_size - frame_hop, 0),  // What the next column has so far.
   marks: List<[u8; rows]> = [],                                 // The strip's finished columns.
-}
+} where pending.size < column_span
 
 pub fn Trace.new(dial: Dial, start_second: Size) -> Trace { Trace { dial, second: start_second } }
 
 // Takes the next audio, and appends each strip that it completes to `text`.
 pub fn Trace.feed(edit self, audio: [i16], edit text: Text) {
-  for sample in audio {
-    @pending.push(sample)
-    if @pending.size == column_span {
-      @marks.push(column_of(@pending))
-      @pending.remove_range(0, column_size)
-      if @marks.size == columns { @draw(edit text) }
-    }
+  var rest = audio
+  while rest.size >= column_span - @pending.size {
+    needed = column_span - @pending.size
+    @pending.extend(rest[..needed])
+    rest = rest[needed..]
+    @marks.push(column_of(@pending))
+    @pending.remove_range(0, column_size)
+    if @marks.size == columns { @draw(edit text) }
   }
+
+  @pending.extend(rest)
 }
 
 // Appends the last strip, if it's a short one.
@@ -71,12 +89,32 @@ pub fn Trace.finish(take self, edit text: Text) {
 // A column's first frame reaches back into the column before.
 const column_span = column_size + frame_size - frame_hop
 
+// With no sample above this, a frame's sums fit in 32 bits. It takes two bats at once to get there.
+const moderate = 8191
+
 simd fn column_of(audio: [i16]) -> [u8; rows] {
   require audio.size == column_span
 
+  var samples: [Within<moderate>; column_span] = [0; column_span], changed: i16 = 0
+  for n in 0..column_span {
+    samples[n] = audio[n].clamp(-moderate, moderate)
+    changed |= samples[n] ^ audio[n]
+  }
+
+  powers = if changed == 0 { moderate_powers(samples) } else { any_powers(audio) }
   var column = [u8(' '); rows]
+  for row in 0..rows { column[row] = mark_for(powers[row].isqrt()) }
+  column
+}
+
+// The square of each row's height, in the frame where that's greatest.
+type Powers = [Size; rows]
+
+simd fn any_powers(audio: [i16]) -> Powers {
+  require audio.size == column_span
+
+  var powers: Powers = [0; rows]
   for row in 0..rows {
-    var strongest = 0
     for frame in 0..column_size / frame_hop {
       var x = 0, y = 0
       for n in 0..frame_size {
@@ -84,13 +122,63 @@ simd fn column_of(audio: [i16]) -> [u8; rows] {
         y += Int(audio[frame * frame_hop + n]) * sine_probes[row][n]
       }
 
-      strongest = max(strongest, (x >> 16) * (x >> 16) + (y >> 16) * (y >> 16))
+      powers[row] = max(powers[row], (x >> 16) * (x >> 16) + (y >> 16) * (y >> 16))
     }
-
-    column[row] = mark_for(strongest.isqrt())
   }
 
-  column
+  powers
+}
+
+simd fn moderate_powers(audio: [Within<moderate>; column_span]) -> Powers {
+  var strongest = [u32(0); 16]
+  for start in 0..column_size by 3 * frame_hop {
+    powers = powers_of_three(audio[start..start + 2 * frame_hop + frame_size])
+    for k in 0..16 { strongest[k] = max(strongest[k], powers[k]) }
+  }
+
+  var powers: Powers = [0; rows]
+  for row in 0..rows { powers[row] = strongest[row] }
+  powers
+}
+
+// Works on three frames side by side.
+simd fn powers_of_three(audio: [Within<moderate>]) -> [u32; 16] {
+  require audio.size == 2 * frame_hop + frame_size
+
+  var x0 = zeros, y0 = zeros, x1 = zeros, y1 = zeros, x2 = zeros, y2 = zeros
+  for pair in 0..frame_size / 2 {
+    invariant fits(x0, largest_term * pair) and fits(y0, largest_term * pair)
+    invariant fits(x1, largest_term * pair) and fits(y1, largest_term * pair)
+    invariant fits(x2, largest_term * pair) and fits(y2, largest_term * pair)
+
+    size = largest_term * pair
+    first = pair_at(audio, 2 * pair)
+    second = pair_at(audio, 2 * pair + frame_hop)
+    third = pair_at(audio, 2 * pair + 2 * frame_hop)
+    add(edit x0, size, cosine_weights[pair], first)
+    add(edit y0, size, sine_weights[pair], first)
+    add(edit x1, size, cosine_weights[pair], second)
+    add(edit y1, size, sine_weights[pair], second)
+    add(edit x2, size, cosine_weights[pair], third)
+    add(edit y2, size, sine_weights[pair], third)
+  }
+
+  var powers = [u32(0); 16]
+  for k in 0..16 {
+    powers[k] = max(power(x0[k], y0[k]), max(power(x1[k], y1[k]), power(x2[k], y2[k])))
+  }
+
+  powers
+}
+
+const largest_term = 2 * moderate * largest_weight
+
+inline fn pair_at(audio: [Within<moderate>], at: Size) -> [Within<moderate>; 2] {
+  [audio[at], audio[at + 1]]
+}
+
+inline fn power(x: i32, y: i32) -> u32 {
+  (x >> 16).abs() * (x >> 16).abs() + (y >> 16).abs() * (y >> 16).abs()
 }
 
 // Each row is labeled with the frequency in the meadow, and not the pitch that's heard.

@@ -71,15 +71,16 @@ fn plain_mark(audio: [i16], row: Int) -> u8 {
 
 test "a column has exactly the slow version's marks" (seed: u32) {
   var rng = random.new(seed)
-  for height in [160, 400, 1200, 4000, 11_000, 32_767] {
+  for height in [160, 400, 1200, 4000, 8190, 11_000, 32_767] {
     audio = List.filled_by(column_span, _ => i16(rng.between(-height - 1, height)))
     expect column_of(audio)[..] == List.filled_by(rows, row => plain_mark(audio, row))
   }
 }
 
-test "so has the loudest square wave's" {
+test "so has the loudest square wave's, and one that's just moderate" {
   pitch = 1000 * each(1..=rows)
-  audio = tone(pitch, 100, column_span).map(x => if x < 0 { i16(-32_768) } else { i16(32_767) })
+  (low, high) = each((i16(-32_768), i16(32_767)), (-8191, 8191), (-8192, 8191))
+  audio = tone(pitch, 100, column_span).map(x => if x < 0 { low } else { high })
   expect column_of(audio)[..] == List.filled_by(rows, row => plain_mark(audio, row))
 }
 

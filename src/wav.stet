@@ -22,14 +22,21 @@ pub fn Recording.new(path: Path) -> Recording {
 
 pub fn Recording.add(edit self, audio: [i16]) {
   grown = DataSize.of(@data_size + 2 * audio.size) else fail @file.error(:too_large)
-  var bytes = List<u8>()
-  for sample in audio { bytes.put_le16(u16.wrap(sample)) }
-  @file.write_at(header_size + @data_size, bytes)
+  @file.write_at(header_size + @data_size, bytes_of(audio))
   @file.write_at(0, header(grown))
   @data_size = grown
 }
 
 pub fn Recording.finish(self) { @file.sync() }
+
+simd fn bytes_of(audio: [i16]) -> List<u8> {
+  var bytes = List.filled(2 * audio.size, u8(0))
+  for n, sample in audio {
+    (bytes[2 * n], bytes[2 * n + 1]) = (u8.wrap(sample), u8.wrap(sample >> 8))
+  }
+
+  bytes
+}
 
 fn header(data_size: DataSize) -> List<u8> {
   var bytes = copy "RIFF".bytes
