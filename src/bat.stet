@@ -38,7 +38,13 @@ type Flight {
 type Tuning = Int where 990 <= it <= 1010  // Each bat's voice is a little off, in thousandths.
 type Lap = Int where 5 * meadow_rate <= it <= 9 * meadow_rate  // The time to fly away and back.
 
-pub type Bat { flight: Flight, beat: Beat, elapsed: Span, phase: Phase = 0 }
+pub type Bat {
+  flight: Flight,
+  beat: Beat,
+  elapsed: Span,
+  phase: Phase = 0,
+  skipped: (Call, Phase)? = none,  // The last whole call that was skipped, and how far it turns.
+}
 
 pub fn Bat.new(species: Species, take rng: random.Rng) -> Bat {
   tuning = rng.between(990, 1010)
@@ -81,6 +87,39 @@ pub fn Bat.sing(edit self, edit voice: [Voice]) {
     @elapsed += count
     at += count
   }
+}
+
+// Moves on past the next `count` samples, just as singing them would, but in far less time.
+pub fn Bat.skip(edit self, count: Size) {
+  var left = count
+  while left > 0 {
+    if @elapsed >= @beat.period {
+      @beat = @flight.next_beat()
+      @elapsed = 0
+    }
+
+    passed = min(@beat.period - @elapsed, left)
+    length = @beat.call.length
+    if @elapsed == 0 and passed >= length {
+      @phase = @phase +% @whole_turn()
+    } else if @elapsed < length {
+      @phase = @phase +% @beat.call.turn(@elapsed, min(passed, length - @elapsed))
+    }
+
+    @elapsed += passed
+    left -= passed
+  }
+}
+
+// A bat's calls mostly differ only in their loudness, which has no bearing on the phase.
+fn Bat.whole_turn(edit self) -> Phase {
+  claim @beat == old @beat and @elapsed == old @elapsed
+
+  shape = Call { ..@beat.call, loudness: 0 }
+  if @skipped is some((known, turn)) and known == shape { return turn }
+  turn = shape.turn(0, shape.length)
+  @skipped = (shape, turn)
+  turn
 }
 
 fn Flight.next_beat(edit self) -> Beat {

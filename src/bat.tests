@@ -67,6 +67,18 @@ test "a bat sings the same in pieces of any size" {
   expect pieces == whole and whole.any(sample => sample != 0)
 }
 
+test "a bat that skips ten seconds, with a buzz in them, is where one that sang them is" {
+  species = each(Species.all)
+  var singer = Bat(species, random.new(2)), skipper = Bat(species, random.new(2))
+  var voice: List<Voice> = List.filled(meadow_rate + 7, 0)
+  for _ in 0..10 {
+    singer.sing(edit voice)
+    skipper.skip(voice.size)
+    expect (skipper.beat, skipper.elapsed, skipper.phase)
+      == (singer.beat, singer.elapsed, singer.phase)
+  }
+}
+
 test "even from the far end of the meadow, a bat leaves a mark that noise can't" {
   species = each(Species.all)
   bat = Bat(species, random.new(1))

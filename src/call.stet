@@ -34,6 +34,17 @@ pub fn Call.sing(self, start: Size, edit phase: Phase, edit voice: [Voice]) {
   @sing_singly(start + to, edit phase, edit voice[to..])
 }
 
+// Returns how far `sing` would move the phase, for `count` samples from number `start` on.
+pub fn Call.turn(self, start: Size, count: Size) -> Phase {
+  require start + count <= @length
+
+  (from, to) = @rows_in(start, count)
+  var sum = if from < to { @turn_of_rows(start + from, (to - from) / row_size) } else { Phase(0) }
+  for n in 0..from { sum = sum +% @step_at(fraction(start + n, @length)) }
+  for n in to..count { sum = sum +% @step_at(fraction(start + n, @length)) }
+  sum
+}
+
 // Vectors work on rows of this many samples, with fractions in 16 bits.
 const row_size = 32
 type Row = [u16; row_size]
@@ -100,6 +111,20 @@ simd fn Call.sing_rows(self, start: Size, edit phase: Phase, edit voice: [Voice]
   }
 
   phase = carry[0]
+}
+
+simd fn Call.turn_of_rows(self, start: Size, rows: Size) -> Phase {
+  require start <= @length
+
+  var progress = Progress(start, @length), sums = [Phase(0); 16], sum: Phase = 0
+  sweep = Sweep(self)
+  for _ in 0..rows {
+    (even, odd) = sweep.steps_at(progress.next_row())
+    for k in 0..16 { sums[k] = sums[k] +% even[k] +% odd[k] }
+  }
+
+  for k in 0..16 { sum = sum +% sums[k] }
+  sum
 }
 
 inline fn add_earlier<distance>(row: [Phase; 16]) -> [Phase; 16] {

@@ -77,7 +77,10 @@ fn plain_song(call: Call, start: Phase) -> (List<Int>, Phase) {
 fn check_song(call: Call, start: Phase, piece_size: Size) {
   var voice: List<Voice> = List.filled(call.length, 0), phase = start
   for at in 0..call.length by piece_size {
-    call.sing(at, edit phase, edit voice[at..min(at + piece_size, call.length)])
+    end = min(at + piece_size, call.length)
+    expected = phase +% call.turn(at, end - at)
+    call.sing(at, edit phase, edit voice[at..end])
+    expect phase == expected
   }
 
   expect (voice.map(sample => Int(sample)), phase) == plain_song(call, start)

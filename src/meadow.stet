@@ -54,6 +54,12 @@ pub fn Meadow.fill(edit self, edit samples: [i16]) {
   }
 }
 
+// Moves on past the next `count` samples, without making them.
+pub fn Meadow.skip(edit self, count: Size) {
+  for edit bat in @bats { bat.skip(count) }
+  @noise_position = @noise_position +% u32.wrap(count)
+}
+
 // The ranges of the voices and the noise leave room for their sum, so nothing has to be clipped.
 simd fn mix(voices: [[Voice; piece_size]; hunter_count], noise_position: u32, edit samples: [i16]) {
   require samples.size <= piece_size

@@ -60,3 +60,17 @@ test "the meadow is exactly its bats and the plain hash, added up" (seed: Int, c
 
   expect samples_of(seed, expected.size, Int(chunk_size) + 1).map(sample => Int(sample)) == expected
 }
+
+test "skipping is like listening and forgetting" (seed: Int, counts: [u16; 3]) {
+  var heard = Meadow(seed), skipped = Meadow(seed)
+  for count in counts {
+    var forgotten = List.filled(9 * Int(count), i16(0))
+    heard.fill(edit forgotten)
+    skipped.skip(forgotten.size)
+
+    var expected = [i16(0); 3000], found = [i16(0); 3000]
+    heard.fill(edit expected)
+    skipped.fill(edit found)
+    expect found == expected
+  }
+}
