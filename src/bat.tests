@@ -1,5 +1,5 @@
 import ./detector { Detector }
-import ./trace { Trace }
+import ./trace { Trace, columns_of }
 
 fn beats_of(species: Species, seed: Int, seconds: Int) -> List<Beat> {
   var bat = Bat(species, random.new(seed)), time = 0
@@ -90,7 +90,7 @@ test "even from the far end of the meadow, a bat leaves a mark that noise can't"
   detector.feed(voice.map(sample => i16(sample)), edit audio)
   detector.finish(edit audio)
   var trace = Trace(20_000, 0), text = ""
-  trace.feed(audio, edit text)
+  trace.feed(columns_of(audio), edit text)
   trace.finish(edit text)
   expect text.lines()[..11].any(row => row.contains(":") or row.contains("+"))
 }

@@ -23,7 +23,11 @@ pub type Detector {
   // However much it's been fed, it holds less than one block.
   tested claim @pending.size < block_size
 
-pub fn Detector.new(dial: Dial) -> Detector { Detector { stages: Stages(dial) } }
+// Its oscillator starts where another's would be after `start` samples. So if that's a multiple of
+// 16, it gives the same audio as the other, once it's `reach` samples along.
+pub fn Detector.new(dial: Dial, start: Size = 0) -> Detector {
+  Detector { stages: Stages(dial, start) }
+}
 
 // Takes the next chunk of input, of any size, and appends the audio that it completes.
 pub fn Detector.feed(edit self, samples: [i16], edit audio: List<i16>) {

@@ -15,7 +15,7 @@ pub const second_points = 2
 
 pub type Verdict = right | wrong | repeated
 
-type Elapsed = Int where 0 <= it <= dusk_seconds
+pub type Elapsed = Int where 0 <= it <= dusk_seconds
 
 pub type Game {
   pub readonly hunters: List<Species>,
@@ -42,7 +42,7 @@ pub fn Game.is_over(self) -> Bool { @is_won() or @missed.size == misses_allowed 
 pub fn Game.seconds_left(self) -> Size { dusk_seconds - @elapsed }
 
 // Uses up one turn's light, and returns the second at which it starts, or none if it's dark.
-pub fn Game.take_turn(edit self) -> Size? {
+pub fn Game.take_turn(edit self) -> Elapsed? {
   if @seconds_left() < turn_seconds { return none }
   @elapsed += turn_seconds
   @elapsed - turn_seconds

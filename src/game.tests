@@ -1,3 +1,4 @@
+import ./listener
 import ./listening { Stretch }
 
 fn night() -> Game { Game([:gong, :pip, :piper]) }
@@ -29,10 +30,8 @@ test "there's light for thirty turns, and guessing goes on in the dark" {
 // Returns the trace's rows for one turn, without their labels.
 fn marks_at(edit source: listening.Source, dial: Int) -> Text {
   var marks = ""
-  listening.listen(edit source, Stretch { dial, seconds: turn_seconds }, (_, text) => {
-    for line in text.lines().first_items(11) { marks.add(line[8..]) }
-  })
-
+  text = listener.hear(edit source, Stretch { dial, seconds: turn_seconds }).text
+  for line in text.lines().first_items(11) { marks.add(line[8..]) }
   marks
 }
 

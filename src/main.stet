@@ -50,7 +50,7 @@ fn play(options: Play) {
   field = Meadow(seed)
   var night = Game(field.hunters), dial: Dial = first_dial
   var source = listening.meadow_source(field)
-  var recording = start_recording(options.out?.path())
+  recording = start_recording(options.out?.path())
   var input = io.stdin()
   show(dialogue.welcome(seed))
   while not night.is_over() {
@@ -61,11 +61,7 @@ fn play(options: Play) {
     match dialogue.parse(line.utf8_lossy(), dial) {
       :listen(wanted) => if night.take_turn() is some(start_second) {
         dial = wanted
-        hear(
-          edit source,
-          Stretch { dial, seconds: game.turn_seconds, start_second },
-          edit recording,
-        )
+        source = hear(source, Stretch { dial, seconds: game.turn_seconds, start_second }, recording)
       } else {
         show(dialogue.too_dark)
       }
@@ -83,7 +79,7 @@ fn play(options: Play) {
 }
 
 fn listen(options: Listen) {
-  var source = if options.tone is some(tone) {
+  source = if options.tone is some(tone) {
     listening.tone_source(tone.units)
   } else {
     listening.meadow_source(Meadow(options.seed))
@@ -95,16 +91,20 @@ fn listen(options: Listen) {
     chunk_size: options.chunk,
   }
 
-  var recording = start_recording(options.out?.path())
-  hear(edit source, stretch, edit recording)
+  recording = start_recording(options.out?.path())
+  _ = hear(source, stretch, recording)
   if recording is some(saved) { saved.finish() }
 }
 
 fn start_recording(path: Path?) -> Recording? { Recording(try path) }
 
-fn hear(edit source: listening.Source, stretch: Stretch, edit recording: Recording?) {
-  listening.listen(edit source, stretch, (audio, text) => {
-    if edit recording is some(saved) { saved.add(audio) }
+fn hear(
+  take source: listening.Source,
+  stretch: Stretch,
+  recording: Recording?,
+) -> listening.Source {
+  listening.listen(source, stretch, (position, audio, text) => {
+    if recording is some(saved) { saved.add(position, audio) }
     show(text)
   })
 }

@@ -140,7 +140,7 @@ pub type Mixer {
 }
 
 // Its oscillator was at angle zero `head_start` samples before the first.
-pub fn Mixer.new(frequency: Hertz, head_start: Size) -> Mixer {
+pub fn Mixer.new(frequency: Hertz, head_start: Int) -> Mixer {
   Mixer { oscillator: Oscillator(frequency, head_start) }
 }
 

@@ -77,7 +77,7 @@ pub type Oscillator {
 }
 
 // It turns backward, from where it would be `head_start` samples after angle zero.
-pub fn Oscillator.new(frequency: Hertz, head_start: Size) -> Oscillator {
+pub fn Oscillator.new(frequency: Hertz, head_start: Int) -> Oscillator {
   step = 0 -% signal.phase_step(frequency)
   var offsets = [Phase(0); group_size]
   for k in 0..group_size { offsets[k] = step *% u32(k) }

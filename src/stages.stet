@@ -12,7 +12,7 @@ import ./signal { Hertz, audio_block_size, block_size }
 pub const reach = hilbert.reach + coarse.reach + sharp.reach * coarse.stride
 
 // An audio sample comes out this many places late, since the filters have to see past it.
-const delay = reach / signal.thinning
+pub const delay = reach / signal.thinning
 
 type Owed = Int where 0 <= it <= delay
 
@@ -28,8 +28,8 @@ pub type Stages {
 
 // The oscillator is at angle zero for the first mixed sample that the first audio sample depends
 // on.
-pub fn Stages.new(dial: Hertz) -> Stages {
-  Stages { mixer: mixer.Mixer(dial, reach - hilbert.reach - hilbert.delay) }
+pub fn Stages.new(dial: Hertz, start: Size) -> Stages {
+  Stages { mixer: mixer.Mixer(dial, start + reach - hilbert.reach - hilbert.delay) }
 }
 
 // Takes the next block of input, and appends the audio that it completes.

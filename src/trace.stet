@@ -11,9 +11,9 @@ import ./signal { Within, audio_rate }
 pub const strip_seconds = 2
 
 const rows = 11  // Row r is for the pitch r + 1 kHz.
-const columns_a_second = 32
+pub const columns_a_second = 32
 const columns = strip_seconds * columns_a_second
-const column_size = audio_rate / columns_a_second
+pub const column_size = audio_rate / columns_a_second
 
 // A column shows the loudest of many short frames, so that it can't miss a brief call.
 const frame_size = 48
@@ -57,42 +57,47 @@ fn probe(row: Int, lag: F64) -> Probe {
   })
 }
 
+pub type Column = [u8; rows]
+
 pub type Trace {
   dial: Dial,
-  second: Size,                                                 // When this strip starts.
-  pending: List<i16> = List.filled(frame_size - frame_hop, 0),  // What the next column has so far.
-  marks: List<[u8; rows]> = [],                                 // The strip's finished columns.
-} where pending.size < column_span
+  second: Size,              // When this strip starts.
+  marks: List<Column> = [],  // The strip's columns so far.
+}
 
 pub fn Trace.new(dial: Dial, start_second: Size) -> Trace { Trace { dial, second: start_second } }
 
-// Takes the next audio, and appends each strip that it completes to `text`.
-pub fn Trace.feed(edit self, audio: [i16], edit text: Text) {
-  var rest = audio
-  while rest.size >= column_span - @pending.size {
-    needed = column_span - @pending.size
-    @pending.extend(rest[..needed])
-    rest = rest[needed..]
-    @marks.push(column_of(@pending))
-    @pending.remove_range(0, column_size)
+// Takes the next columns, and appends each strip that they complete to `text`.
+pub fn Trace.feed(edit self, more: [Column], edit text: Text) {
+  for column in more {
+    @marks.push(column)
     if @marks.size == columns { @draw(edit text) }
   }
-
-  @pending.extend(rest)
 }
 
 // Appends the last strip, if it's a short one.
-pub fn Trace.finish(take self, edit text: Text) {
+pub fn Trace.finish(edit self, edit text: Text) {
   if not @marks.is_empty() { @draw(edit text) }
 }
 
-// A column's first frame reaches back into the column before.
-const column_span = column_size + frame_size - frame_hop
+// A column's first frame reaches back into the column before, by this many samples.
+pub const lead_in = frame_size - frame_hop
+const column_span = lead_in + column_size
+
+// Returns the whole columns in some audio, which begins with their lead-in.
+pub fn columns_of(audio: [i16]) -> List<Column> {
+  var found = List<Column>()
+  for at in 0..audio.size - (column_span - 1) by column_size {
+    found.push(column_of(audio[at..at + column_span]))
+  }
+
+  found
+}
 
 // With no sample above this, a frame's sums fit in 32 bits. It takes two bats at once to get there.
 const moderate = 8191
 
-simd fn column_of(audio: [i16]) -> [u8; rows] {
+simd fn column_of(audio: [i16]) -> Column {
   require audio.size == column_span
 
   var samples: [Within<moderate>; column_span] = [0; column_span], changed: i16 = 0

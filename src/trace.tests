@@ -5,7 +5,10 @@ fn tone(pitch: Int, height: Int, size: Size) -> List<i16> { tones.cosine(16 * pi
 
 fn drawn(audio: [i16], chunk_size: Size) -> Text {
   var trace = Trace(40_000, 6), text = ""
-  for chunk in audio.chunks(chunk_size) { trace.feed(chunk, edit text) }
+  for chunk in columns_of(List.filled(lead_in, i16(0)) + audio).chunks(chunk_size) {
+    trace.feed(chunk, edit text)
+  }
+
   trace.finish(edit text)
   text
 }
@@ -49,7 +52,7 @@ test "five seconds make two strips and a half, however they're divided" {
   text = drawn(audio, audio.size)
   expect text.lines().map(line => line.size) == List.filled(24, 74) + List.filled(12, 42)
   expect text.contains("- 9 s -") and text.contains("- 10 s -")
-  expect drawn(audio, each(1, 749, 1024)) == text
+  expect drawn(audio, each(1, 7, 63, 65)) == text
 }
 
 // One row's mark, worked out the slow and obvious way.

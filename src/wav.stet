@@ -10,7 +10,7 @@ type DataSize = Int where 0 <= it <= (1 << 32) - header_size
 
 // A game's length isn't known until it ends, so the header is rewritten after each addition. That
 // also leaves a file that plays if the listener presses Ctrl-C.
-pub type Recording { file: io.File, data_size: DataSize = 0 }
+pub type Recording { file: io.File }
 
 // Replaces whatever the file held.
 pub fn Recording.new(path: Path) -> Recording {
@@ -20,11 +20,11 @@ pub fn Recording.new(path: Path) -> Recording {
   Recording { file }
 }
 
-pub fn Recording.add(edit self, audio: [i16]) {
-  grown = DataSize.of(@data_size + 2 * audio.size) else fail @file.error(:too_large)
-  @file.write_at(header_size + @data_size, bytes_of(audio))
+// Adds audio to a recording that has `position` samples so far.
+pub fn Recording.add(self, position: Size, audio: [i16]) {
+  grown = DataSize.of(2 * (position + audio.size)) else fail @file.error(:too_large)
+  @file.write_at(header_size + 2 * position, bytes_of(audio))
   @file.write_at(0, header(grown))
-  @data_size = grown
 }
 
 pub fn Recording.finish(self) { @file.sync() }
