@@ -147,23 +147,30 @@ type Progress {
   carries: [i32; row_size],  // and 1 more again if the remainder has reached this.
 }
 
-type Remainder = Int where 0 <= it <= meadow_rate
+type Remainder = i32 where 0 <= it <= meadow_rate
 
 inline fn Progress.new(start: Size, length: Length) -> Progress {
   require start <= length
 
-  var offsets: Row = [0; row_size], carries = [i32(0); row_size]
-  var offset: u16 = 0, rest: Remainder = 0
-  for k in 0..row_size {
-    (offsets[k], carries[k]) = (offset, i32(length - rest))
-    (offset, rest) = add_quotients((offset, rest), (u16.wrap(one / length), one % length), length)
+  // Each of the five passes adds a step to the lanes that have one bit of their number set.
+  var offsets: Row = [0; row_size], rests: [Remainder; row_size] = [0; row_size]
+  var step: (u16, Remainder) = (u16.wrap(one / length), i32(one % length))
+  for bit in 0..5 {
+    for k in 0..row_size {
+      added = if (k >> bit) & 1 != 0 { step } else { (u16(0), i32(0)) }
+      (offsets[k], rests[k]) = add_quotients((offsets[k], rests[k]), added, i32(length))
+    }
+
+    step = add_quotients(step, step, i32(length))
   }
 
+  var carries = [i32(0); row_size]
+  for k in 0..row_size { carries[k] = i32(length) - rests[k] }
   Progress {
-    length,
+    length: i32(length),
     quotient: u16.wrap(start * one / length),
-    remainder: start * one % length,
-    stride: (offset, rest),
+    remainder: i32(start * one % length),
+    stride: step,
     offsets,
     carries,
   }
@@ -180,7 +187,7 @@ inline fn add_quotients(
 
 inline fn Progress.next_row(edit self) -> Row {
   var done: Row = [0; row_size]
-  (quotient, remainder) = (@quotient, i32(@remainder))
+  (quotient, remainder) = (@quotient, @remainder)
   for k in 0..row_size {
     below = quotient +% @offsets[k]
     done[k] = if remainder >= @carries[k] { below +% 1 } else { below }

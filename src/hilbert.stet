@@ -4,6 +4,7 @@ must only panic explicitly
 
 import ./design
 import ./mixer
+import ./products { fits }
 import ./signal { block_size }
 
 pub const reach = 31  // How many samples it needs on each side of the one that it's working on.
@@ -13,9 +14,27 @@ pub const delay = 32  // How many samples late the pair is, which is a whole vec
 // With one more bit, the sum in `transform` could overflow its 32.
 const tap_bits = 14
 
-// The taps at offsets -31, -29 and so on, up to 31. Those at even offsets are zero.
-const taps: [[i16; 2]; 16] =
-  design.tabulate(k => [tap_at(4 * k - reach), tap_at(4 * k + 2 - reach)])
+// The taps at offsets -31, -29 and so on, up to 31, in pairs. Those at even offsets are zero.
+// Pairs that are four apart are kept together, since they can share their loads.
+const taps: [[[i16; 2]; 4]; 4] = design.tabulate(offset => design.tabulate(k => {
+  pair = offset % 4 + 4 * (k % 4)
+  [tap_at(4 * pair - reach), tap_at(4 * pair + 2 - reach)]
+}))
+
+// How large a sum can be before each pair is applied, and after the last.
+type Room = i32 where it >= 0
+const room: [Room; 17] = design.tabulate(turn => room_before(turn % 17))
+
+fn room_before(turn: Int) -> Room {
+  require 0 <= turn <= 16
+
+  var weight = 0
+  for done in 0..turn {
+    for tap in taps[done / 4][done % 4] { weight += Int(tap).abs() }
+  }
+
+  Room.of(32_768 * weight) else panic("the taps are small enough for 32 bits")
+}
 
 fn tap_at(offset: Int) -> i16 {
   weight = design.hilbert(-F64(offset)) * design.window(F64(offset), F64(reach + 1), 7.0)
@@ -56,16 +75,47 @@ pub simd fn Transformer.transform(edit self, block: [i16]) {
     for k in 0..32 { @pairs[2 * start + k] = row[k] }
   }
 
-  // Eight vectors at a time can share most of their loads.
-  for start in 0..block_size by 128 {
-    for n in 0..128 {
-      var sum: i32 = 0
-      for k in 0..16 {
-        at = 2 * (start + n + 4 + 4 * k)
-        sum += i32(@pairs[at]) * i32(taps[k][0]) + i32(@pairs[at + 1]) * i32(taps[k][1])
-      }
-
-      @quadrature[start + n] = sum >> (tap_bits - mixer.fraction_bits)
+  for start in 0..block_size by width {
+    sums = weigh(@pairs[2 * (start + 4)..2 * (start + width + 64)])
+    for n in 0..width {
+      @quadrature[start + n] = sums[n] >> (tap_bits - mixer.fraction_bits)
     }
+  }
+}
+
+// Eight vectors of sums grow side by side, since each product takes a few cycles.
+const width = 128
+
+inline fn weigh(pairs: [i16]) -> [i32; width] {
+  require pairs.size == 2 * (width + 60)
+
+  var sums = [i32(0); width]
+  for offset in 0..4 {
+    invariant fits(sums, room[4 * offset])
+
+    for k in 0..4 {
+      invariant fits(sums, room[4 * offset + k])
+
+      at = 8 * offset + 32 * k
+      apply(edit sums, 4 * offset + k, pairs[at..at + 2 * width], taps[offset][k])
+    }
+  }
+
+  sums
+}
+
+// These sums only fit because most of the taps are small, so the limit follows each pair's own
+// size.
+inline fn apply(edit sums: [i32; width], turn: Size, samples: [i16], pair: [i16; 2]) {
+  require samples.size == 2 * width
+  proved require turn < 16 and fits(sums, room[turn])
+  proved require room[turn] + 32_768 * (Int(pair[0]).abs() + Int(pair[1]).abs()) <= room[turn + 1]
+  claim fits(sums, room[turn + 1])
+
+  for k in 0..width {
+    invariant every j in 0..k { -room[turn + 1] <= sums[j] <= room[turn + 1] }
+    invariant every j in k..width { -room[turn] <= sums[j] <= room[turn] }
+
+    sums[k] += i32(samples[2 * k]) * i32(pair[0]) + i32(samples[2 * k + 1]) * i32(pair[1])
   }
 }

@@ -31,7 +31,8 @@ test "a cosine gains its sine, to within a thousandth" {
 test "the input that pushes every tap the same way gives the exact sum" {
   samples = List.filled_by(2 * reach + 1, n => if n < reach { i16(32_767) } else { i16(-32_768) })
   (_, quadrature) = pair_of(samples)
-  expect quadrature[0] == (taps[..8].sum(pair => Int(pair[0]) + pair[1]) * 65_535) >> 10
+  earlier_taps = List.filled_by(16, k => Int(tap_at(2 * k - reach)))
+  expect quadrature[0] == (earlier_taps.sum() * 65_535) >> 10
   expect quadrature[0] > 2 * 16 * 32_767
 }
 

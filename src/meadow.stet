@@ -8,15 +8,15 @@ import ./species { Species }
 
 pub const hunter_count = 3
 
-const piece_size = 2048  // The voices are mixed in pieces that fit in the processor's cache.
+// The voices are mixed in pieces that fit in the processor's cache. A few samples take a small
+// piece, which is quicker to clear.
+const piece_size = 2048
+const small_piece_size = 64
 
-type Filled = Int where 0 <= it <= piece_size
-
+// It's small, since each part of a stretch gets a copy.
 pub type Meadow {
   pub readonly hunters: List<Species>,
   bats: [Bat; hunter_count],
-  voices: [[Voice; piece_size]; hunter_count] = [[0; piece_size]; hunter_count],
-  sung: [Filled; hunter_count] = [0; hunter_count],  // Each voice is silent from here on.
   noise_position: u32,
 }
 
@@ -36,20 +36,32 @@ pub fn Meadow.new(seed: Int) -> Meadow {
 pub fn Meadow.fill(edit self, edit samples: [i16]) {
   claim never panics
 
-  for start in 0..samples.size by piece_size {
-    size = min(piece_size, samples.size - start)
+  if samples.size <= small_piece_size {
+    @fill_in_pieces<small_piece_size>(edit samples)
+  } else {
+    @fill_in_pieces<piece_size>(edit samples)
+  }
+}
+
+type Voices<most> = [[Voice; most]; hunter_count]
+
+fn Meadow.fill_in_pieces<most>(edit self, edit samples: [i16]) {
+  var voices: Voices<most> = [[0; most]; hunter_count]
+  var is_clear = [true; hunter_count]
+  for start in 0..samples.size by most {
+    size = min(most, samples.size - start)
     for i in 0..hunter_count {
       // A bat is silent for most of the time, and its voice needn't be cleared again and again.
-      if @bats[i].rest(size) {
-        @voices[i][..@sung[i]].fill(0)
-        @sung[i] = 0
-      } else {
-        @bats[i].sing(edit @voices[i][..size])
-        @sung[i] = max(@sung[i], size)
+      if not @bats[i].rest(size) {
+        @bats[i].sing(edit voices[i][..size])
+        is_clear[i] = false
+      } else if not is_clear[i] {
+        voices[i].fill(0)
+        is_clear[i] = true
       }
     }
 
-    mix(@voices, @noise_position, edit samples[start..start + size])
+    mix(voices, @noise_position, edit samples[start..start + size])
     @noise_position = @noise_position +% u32(size)
   }
 }
@@ -61,8 +73,8 @@ pub fn Meadow.skip(edit self, count: Size) {
 }
 
 // The ranges of the voices and the noise leave room for their sum, so nothing has to be clipped.
-simd fn mix(voices: [[Voice; piece_size]; hunter_count], noise_position: u32, edit samples: [i16]) {
-  require samples.size <= piece_size
+simd fn mix<most>(voices: Voices<most>, noise_position: u32, edit samples: [i16]) {
+  require samples.size <= most
 
   // Each lane works out the hashes of two neighbors, which then take half a lane each.
   var positions = [u32(0); 16]

@@ -9,27 +9,47 @@ pub type Row = [i32; 16]
 
 pub const zeros: Row = [0; 16]
 
-pub spec fn fits(sums: Row, size: Int) -> Bool {
-  every k in 0..16 { -size <= sums[k] <= size }
+pub spec fn fits<n>(sums: [i32; n], size: Int) -> Bool {
+  every k in 0..n { -size <= sums[k] <= size }
 }
 
-// Applies a pair of taps to 16 pairs of samples. `size` is only for the proof, and is how large the
-// sums may be so far.
-pub inline fn add<most, tap>(
-  edit sums: Row,
+// Applies a pair of taps to a pair of samples for each sum. `size` is only for the proof, and is
+// how large the sums may be so far.
+pub inline fn add<most, tap, n>(
+  edit sums: [i32; n],
   size: Int,
   samples: [Within<most>],
   taps: [Within<tap>; 2],
 ) {
-  require samples.size == 32
+  require samples.size == 2 * n
   proved require 0 <= size and size + 2 * most * tap < 1 << 31
   proved require fits(sums, size)
   claim fits(sums, size + 2 * most * tap)
 
-  for k in 0..16 {
+  for k in 0..n {
     invariant every j in 0..k { -size - 2 * most * tap <= sums[j] <= size + 2 * most * tap }
-    invariant every j in k..16 { -size <= sums[j] <= size }
+    invariant every j in k..n { -size <= sums[j] <= size }
 
     sums[k] += i32(samples[2 * k]) * i32(taps[0]) + i32(samples[2 * k + 1]) * i32(taps[1])
+  }
+}
+
+// Applies several pairs of taps, each one vector of samples further on than the last. So a vector
+// is loaded once, and serves several rows of sums.
+pub inline fn slide<most, tap, n, depth>(
+  edit sums: [i32; n],
+  size: Int,
+  samples: [Within<most>],
+  taps: [[Within<tap>; 2]; depth],
+) {
+  require samples.size >= 2 * n + 32 * (depth - 1)
+  proved require 0 <= size and size + 2 * most * tap * depth < 1 << 31
+  proved require fits(sums, size)
+  claim fits(sums, size + 2 * most * tap * depth)
+
+  for done in 0..depth {
+    invariant fits(sums, size + 2 * most * tap * done)
+
+    add(edit sums, size + 2 * most * tap * done, samples[32 * done..32 * done + 2 * n], taps[done])
   }
 }

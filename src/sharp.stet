@@ -11,7 +11,7 @@ import math { tau }
 import ./coarse { Thinned }
 import ./design { Taps, minor_bits }
 import ./mixer
-import ./products { Row, add, fits, zeros }
+import ./products { fits, slide }
 import ./signal { Sum, Within, audio_block_size, meadow_rate }
 
 pub const band_low = 1000
@@ -39,19 +39,21 @@ fn tap_at(index: Int) -> i32 {
 
 // Of the 128 pairs of taps, the outer half stay whole, and the rest have a major and a minor part.
 const largest_tap = 939
-const first_taps: Taps<largest_tap, 32> = run_from(0, :whole)
-const major_taps: Taps<largest_tap, 64> = run_from(32, :major)
-const minor_taps: Taps<64, 64> = run_from(32, :minor)
-const last_taps: Taps<largest_tap, 32> = run_from(96, :whole)
+const first_taps: Run<largest_tap, 2> = run_from(0, :whole)
+const major_taps: Run<largest_tap, 4> = run_from(32, :major)
+const minor_taps: Run<64, 4> = run_from(32, :minor)
+const last_taps: Run<largest_tap, 2> = run_from(96, :whole)
 
 // Pairs that are 16 apart are kept together, since they can share their loads.
-fn run_from<most, count>(first: u8, part: design.Part) -> Taps<most, count> {
-  require count >= 16
+type Run<most, depth> = [Taps<most, depth>; 16]
 
-  design.tabulate(k => {
-    pair = Int(first) + k / (count / 16) + 16 * (k % (count / 16))
+fn run_from<most, depth>(first: u8, part: design.Part) -> Run<most, depth> {
+  require depth > 0
+
+  design.tabulate(offset => design.tabulate(k => {
+    pair = Int(first) + offset % 16 + 16 * (k % depth)
     [part.of<most>(tap_at(2 * pair)), part.of<most>(tap_at(2 * pair + 1))]
-  })
+  }))
 }
 
 // A sample is in two parts, as high * 2^15 + low.
@@ -143,53 +145,28 @@ inline fn move_up<most>(edit lists: Lists<most>) {
 type Sums<most> = [Sum<most>; audio_block_size]
 
 // Returns the sums with the taps' major parts, and with all the rest.
-inline fn weigh<most>(
+simd fn weigh<most>(
   lists: Lists<most>,
 ) -> (Sums<most * 128 * largest_tap>, Sums<most * 128 * (largest_tap + 64)>) {
-  (before, after) =
-    weigh_two<most, largest_tap, largest_tap, 2, 0, 96>(lists, first_taps, last_taps)
-  (major, minor) = weigh_two<most, largest_tap, 64, 4, 32, 32>(lists, major_taps, minor_taps)
-  var rest: Sums<most * 128 * (largest_tap + 64)> = [0; audio_block_size]
-  for n in 0..audio_block_size { rest[n] = before[n] + minor[n] + after[n] }
-  (major, rest)
-}
+  var outer = [i32(0); 64], major = [i32(0); 64], minor = [i32(0); 64]
+  for offset in 0..16 {
+    invariant fits(outer, 8 * most * largest_tap * offset)
+    invariant fits(major, 8 * most * largest_tap * offset)
+    invariant fits(minor, 8 * most * 64 * offset)
 
-// Applies two runs of taps side by side, which start at the pairs `from` and `other_from`.
-simd fn weigh_two<most, tap, other_tap, depth, from, other_from>(
-  lists: Lists<most>,
-  taps: Taps<tap, 16 * depth>,
-  other_taps: Taps<other_tap, 16 * depth>,
-) -> (Sums<most * 32 * depth * tap>, Sums<most * 32 * depth * other_tap>) {
-  var a = zeros, b = zeros, c = zeros, d = zeros, e = zeros, f = zeros, g = zeros, h = zeros
-  for done in 0..16 * depth {
-    invariant all_fit(a, b, c, d, 2 * most * tap * done)
-    invariant all_fit(e, f, g, h, 2 * most * other_tap * done)
-
-    pair = done / depth + 16 * (done % depth)
-    at = pair % 2 * list_size + 2 * (pair + 1)
-    (size, first) = (2 * most * tap * done, at + 2 * from)
-    add(edit a, size, lists[first..first + 32], taps[done])
-    add(edit b, size, lists[first + 32..first + 64], taps[done])
-    add(edit c, size, lists[first + 64..first + 96], taps[done])
-    add(edit d, size, lists[first + 96..first + 128], taps[done])
-    (other_size, other) = (2 * most * other_tap * done, at + 2 * other_from)
-    add(edit e, other_size, lists[other..other + 32], other_taps[done])
-    add(edit f, other_size, lists[other + 32..other + 64], other_taps[done])
-    add(edit g, other_size, lists[other + 64..other + 96], other_taps[done])
-    add(edit h, other_size, lists[other + 96..other + 128], other_taps[done])
+    start = offset % 2 * list_size + 2 * (offset + 1)
+    window = lists[start..start + 32 * 11]
+    size = 8 * most * largest_tap * offset
+    slide(edit outer, size, window, first_taps[offset])
+    slide(edit major, size, window[64..], major_taps[offset])
+    slide(edit minor, 8 * most * 64 * offset, window[64..], minor_taps[offset])
+    slide(edit outer, size + 4 * most * largest_tap, window[192..], last_taps[offset])
   }
 
-  var sums: Sums<most * 32 * depth * tap> = [0; audio_block_size]
-  var other_sums: Sums<most * 32 * depth * other_tap> = [0; audio_block_size]
-  for k in 0..16 { (sums[k], other_sums[k]) = (a[k], e[k]) }
-  for k in 0..16 { (sums[16 + k], other_sums[16 + k]) = (b[k], f[k]) }
-  for k in 0..16 { (sums[32 + k], other_sums[32 + k]) = (c[k], g[k]) }
-  for k in 0..16 { (sums[48 + k], other_sums[48 + k]) = (d[k], h[k]) }
-  (sums, other_sums)
-}
-
-spec fn all_fit(a: Row, b: Row, c: Row, d: Row, size: Int) -> Bool {
-  fits(a, size) and fits(b, size) and fits(c, size) and fits(d, size)
+  var majors: Sums<most * 128 * largest_tap> = [0; audio_block_size]
+  var rest: Sums<most * 128 * (largest_tap + 64)> = [0; audio_block_size]
+  for n in 0..audio_block_size { (majors[n], rest[n]) = (major[n], outer[n] + minor[n]) }
+  (majors, rest)
 }
 
 // No call is loud enough to need this, but a signal that's built to match the taps' signs is.
