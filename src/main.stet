@@ -3,6 +3,7 @@ must only panic explicitly
 
 import cli
 import io
+import tasks
 import ./detector { Dial }
 import ./dialogue
 import ./game { Game }
@@ -92,8 +93,12 @@ fn listen(options: Listen) {
   }
 
   recording = start_recording(options.out?.path())
-  _ = hear(source, stretch, recording)
-  if recording is some(saved) { saved.finish() }
+  if recording is some(saved) {
+    _ = tasks.cancel_when(() => hear(source, stretch, recording), () => saved.keep_syncing())
+    saved.finish()
+  } else {
+    _ = hear(source, stretch, none)
+  }
 }
 
 fn start_recording(path: Path?) -> Recording? { Recording(try path) }

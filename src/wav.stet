@@ -2,6 +2,7 @@
 must only panic explicitly
 
 import io
+import tasks
 import ./signal { audio_rate }
 
 const header_size = 44
@@ -25,6 +26,15 @@ pub fn Recording.add(self, position: Size, audio: [i16]) {
   grown = DataSize.of(2 * (position + audio.size)) else fail @file.error(:too_large)
   @file.write_at(header_size + 2 * position, bytes_of(audio))
   @file.write_at(0, header(grown))
+}
+
+// Sends what's been added on to the disk, again and again until it's canceled, so that `finish` has
+// little to wait for.
+pub fn Recording.keep_syncing(self) {
+  while tasks.sleep(20ms) is :woke {
+    // A failure isn't lost, since every later write or sync of the file fails too.
+    tasks.uncanceled(forever, () => @file.sync()) catch _ {}
+  }
 }
 
 pub fn Recording.finish(self) { @file.sync() }

@@ -1,0 +1,24 @@
+import system { FakeDisk }
+
+with Fs, Disk, FileInfo, FileControl = FakeDisk.new()
+
+fn sync_for_a_while(recording: Recording) {
+  _ = tasks.cancel_when(() => tasks.sleep(100ms), () => recording.keep_syncing())
+}
+
+test "audio reaches the disk before the recording is finished" {
+  recording = Recording("a.wav")
+  recording.add(0, [1, -2])
+  sync_for_a_while(recording)
+  Disk.restart(each(0..10))
+  expect io.read("a.wav") == header(4) + [1, 0, 254, 255]
+}
+
+test "an early sync that fails is reported, though the next would have worked" {
+  recording = Recording("a.wav")
+  recording.add(0, [1, -2])
+  Fs.failing_syncs = 1
+  sync_for_a_while(recording)
+  expect Fs.failing_syncs == 0
+  expect recording.finish() fails io.Error { .. }
+}
