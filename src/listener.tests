@@ -3,27 +3,45 @@ import ./listening { Source, Stretch }
 
 pub data Notes { audio: List<i16> = [], text: Text = "" }
 
-locked type Notebook { notes: Notes = Notes {} }
+// Pieces of audio wait here, by their position, until a report takes them in.
+locked type Notebook { notes: Notes = Notes {}, pieces: Map<Int, List<i16>> = Map() }
 
 port Ears {
-  note(position: Size, audio: [i16], text: Str)
+  save(position: Size, audio: [i16])
+  report(size: Size, text: Str)
   notes() -> Notes
 }
 
 Notebook is Ears {
-  fn note(edit self, position: Size, audio: [i16], text: Str) {
-    if position != @notes.audio.size { panic("each part follows the one before") }
-    @notes.audio.extend(audio)
+  fn save(edit self, position: Size, audio: [i16]) {
+    if @pieces.has(position) { panic("no piece is saved twice") }
+    @pieces[position] = copy audio
+  }
+
+  fn report(edit self, size: Size, text: Str) {
+    while @notes.audio.size < size {
+      piece = @pieces.swap_remove(@notes.audio.size) else panic("what's reported has no gap")
+      @notes.audio.extend(piece)
+    }
+
+    if @notes.audio.size != size { panic("each report ends where a piece does") }
     @notes.text.add(text)
   }
 
-  fn notes(self) -> Notes { @notes }
+  fn notes(self) -> Notes {
+    if not @pieces.is_empty() { panic("all that's saved is reported") }
+    @notes
+  }
 }
 
 pub fn hear(edit source: Source, stretch: Stretch) -> Notes {
   with Ears = Notebook {} {
-    source =
-      listening.listen(source, stretch, (position, audio, text) => Ears.note(position, audio, text))
+    source = listening.listen(
+      source,
+      stretch,
+      (position, audio) => Ears.save(position, audio),
+      (size, text) => Ears.report(size, text),
+    )
     Ears.notes()
   }
 }

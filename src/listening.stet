@@ -81,24 +81,22 @@ const run_up = detector.reach.ceil_div(thinning) + trace.lead_in
 // The audio from `from` to `to`. Its source is at the start of the run-up.
 data Part { source: Source, from: Position, to: Position } where from <= to
 
-// A part's audio, after the trace's lead-in.
-data Heard { from: Position, audio: List<i16>, columns: List<Column> }
-  where audio.size >= trace.lead_in
-
 fn run_up_start(from: Position) -> Position { max(from - run_up, 0) }
 
 // Deals out a stretch's parts. Its source is at the start of the next one's run-up.
-type Dealer { source: Source, from: Position = 0, total: Position, part_size: Position }
+type Dealer { source: Source, from: Position = 0, total: Position }
 
-// Each part repeats a little of the work, so they're long, unless that would leave cores idle.
 fn Dealer.new(take source: Source, seconds: Seconds) -> Dealer {
-  columns = min(4 * seconds, trace.columns_a_second)
-  Dealer { source, total: seconds * audio_rate, part_size: columns * trace.column_size }
+  Dealer { source, total: seconds * audio_rate }
 }
 
 fn Dealer.next(edit self) -> Part? {
   if @from >= @total { return none }
-  part = Part { source: @source, from: @from, to: min(@from + @part_size, @total) }
+
+  // Each part repeats a little of the work, so they're long at first. They get shorter toward the
+  // end, so that the cores finish together.
+  columns = ((@total - @from) / trace.column_size / 6).clamp(3, 2 * trace.columns_a_second)
+  part = Part { source: @source, from: @from, to: min(@from + columns * trace.column_size, @total) }
 
   // After the last part, the source is left at the end of the stretch.
   next_start = if part.to < @total { run_up_start(part.to) } else { part.to }
@@ -107,7 +105,25 @@ fn Dealer.next(edit self) -> Part? {
   part
 }
 
-fn Part.hear(take self, stretch: Stretch) -> Heard {
+// A part passes on its audio in pieces, so it takes little memory however long it is.
+const piece_size = audio_rate
+
+// The audio from `from` on hasn't been passed on yet, and is kept after a run-up.
+data Outlet { from: Position, to: Position, audio: List<i16>, columns: List<Column> = [] }
+
+// Passes on the whole columns of audio that are waiting, up to the part's end.
+fn Outlet.empty<E>(edit self, save: fn(Position, [i16]) fails E) {
+  size = min((@audio.size - run_up) / trace.column_size * trace.column_size, @to - @from)
+  if size <= 0 { return }
+  save(@from, @audio[run_up..run_up + size])
+  @columns.append(trace.columns_of(@audio[run_up - trace.lead_in..run_up + size]))
+  @audio.remove_range(0, size)
+  @from += size
+}
+
+data Heard { to: Position, columns: List<Column> }
+
+fn Part.hear<E>(take self, stretch: Stretch, save: fn(Position, [i16]) fails E) -> Heard {
   start = run_up_start(@from)
   left = thinning * (stretch.seconds * audio_rate - start)
   needed = (thinning * (@to - start) + detector.reach).round_up(block_size)
@@ -115,31 +131,32 @@ fn Part.hear(take self, stretch: Stretch) -> Heard {
 
   // There's silence before the first part, and after the last.
   var listener = Detector(stretch.dial, thinning * start)
-  var audio = List.filled(run_up - (@from - start), i16(0))
-  audio.reserve(needed / thinning + 3 * signal.audio_block_size)
+  var outlet = Outlet { from: @from, to: @to, audio: List.filled(run_up - (@from - start), 0) }
+  outlet.audio.reserve(piece_size + 2 * usual_chunk_size / thinning)
   var chunk = List.filled(min(stretch.chunk_size, total), i16(0))
   for at in 0..total by stretch.chunk_size {
+    if outlet.audio.size >= run_up + piece_size { outlet.empty(save) }
     chunk.truncate(total - at)
     @source.fill(edit chunk)
-    listener.feed(chunk, edit audio)
+    listener.feed(chunk, edit outlet.audio)
   }
 
-  if needed > left { listener.finish(edit audio) }
-  audio.truncate(run_up + @to - @from)
-  if audio.size < run_up { panic("the detector has been fed past the part's end") }
-  audio.remove_range(0, run_up - trace.lead_in)
-  columns = trace.columns_of(audio)
-  Heard { from: @from, audio, columns }
+  if needed > left { listener.finish(edit outlet.audio) }
+  outlet.empty(save)
+  if outlet.from < @to { panic("the detector has been fed past the part's end") }
+  Heard { to: @to, columns: outlet.columns }
 }
 
-// Listens to the source's next seconds, and passes on the audio and the trace in order, as they're
-// made. With the audio comes the number of samples before it, counting those of the earlier
-// stretches.
-// Returns the source as it is at the end.
+// Listens to the source's next seconds, and returns the source as it is at the end.
+//
+// `save` gets the audio in pieces, in any order, each with the number of samples before it.
+// `report` gets the trace's strips in order, with the number of samples that have been saved
+// without a gap. Both numbers count the earlier stretches too.
 pub fn listen<E: Copy>(
   take source: Source,
   stretch: Stretch,
-  emit: concurrent fn(Size, [i16], Str) fails E,
+  save: concurrent fn(Size, [i16]) fails E,
+  report: concurrent fn(Size, Str) fails E,
 ) -> Source {
   earlier = stretch.start_second * audio_rate
   (_, dealer) = cores.fold_stream(
@@ -147,13 +164,12 @@ pub fn listen<E: Copy>(
     Dealer.next,
     :in_order,
     Trace(stretch.dial, stretch.start_second),
-    (take part) => part.hear(stretch),
+    (take part) => part.hear(stretch, (position, audio) => save(earlier + position, audio)),
     (edit drawing, take heard) => {
-      audio = heard.audio[trace.lead_in..]
       var text = ""
       drawing.feed(heard.columns, edit text)
-      if heard.from + audio.size == stretch.seconds * audio_rate { drawing.finish(edit text) }
-      emit(earlier + heard.from, audio, text)
+      if heard.to == stretch.seconds * audio_rate { drawing.finish(edit text) }
+      if not text.is_empty() { report(earlier + heard.to, text) }
     },
   )
   dealer.source

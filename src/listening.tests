@@ -38,6 +38,11 @@ test "so do longer parts, of the meadow and of a tone" {
   check(source, Stretch { dial: 77_000, seconds: 3 })
 }
 
+test "so does a part that's passed on in more than one piece" {
+  set_time_limit(120s)
+  check(meadow_source(Meadow(7)), Stretch { dial: 41_500, seconds: 8, chunk_size: 20_001 })
+}
+
 test "a stretch of any length is dealt out whole, in whole columns" (seconds: Seconds) {
   var dealer = Dealer(tone_source(1000), seconds), at = 0
   while dealer.next() is some(part) {

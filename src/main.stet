@@ -108,15 +108,18 @@ fn hear(
   stretch: Stretch,
   recording: Recording?,
 ) -> listening.Source {
-  listening.listen(source, stretch, (position, audio, text) => {
-    if recording is some(saved) { saved.add(position, audio) }
-    show(text)
-  })
+  listening.listen(
+    source,
+    stretch,
+    (position, audio) => if recording is some(saved) { saved.write(position, audio) },
+    (size, text) => {
+      if recording is some(saved) { saved.set_size(size) }
+      show(text)
+    },
+  )
 }
 
-fn show(text: Str) {
-  if not text.is_empty() { io.write_stdout(text) }
-}
+fn show(text: Str) { io.write_stdout(text) }
 
 fn main() -> u8 {
   command = cli.read<Command>("bats") catch e { return cli.report(e) }

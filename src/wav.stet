@@ -9,7 +9,7 @@ const header_size = 44
 
 type DataSize = Int where 0 <= it <= (1 << 32) - header_size
 
-// A game's length isn't known until it ends, so the header is rewritten after each addition. That
+// A game's length isn't known until it ends, so the header is rewritten as the audio grows. That
 // also leaves a file that plays if the listener presses Ctrl-C.
 pub type Recording { file: io.File }
 
@@ -21,15 +21,19 @@ pub fn Recording.new(path: Path) -> Recording {
   Recording { file }
 }
 
-// Adds audio to a recording that has `position` samples so far.
-pub fn Recording.add(self, position: Size, audio: [i16]) {
-  grown = DataSize.of(2 * (position + audio.size)) else fail @file.error(:too_large)
+// Writes the audio that follows `position` samples. It isn't played until `set_size` takes it in.
+pub fn Recording.write(self, position: Size, audio: [i16]) {
   @file.write_at(header_size + 2 * position, bytes_of(audio))
-  @file.write_at(0, header(grown))
 }
 
-// Sends what's been added on to the disk, again and again until it's canceled, so that `finish` has
-// little to wait for.
+// Says that the first `size` samples have all been written.
+pub fn Recording.set_size(self, size: Size) {
+  data_size = DataSize.of(2 * size) else fail @file.error(:too_large)
+  @file.write_at(0, header(data_size))
+}
+
+// Sends what's been written on to the disk, again and again until it's canceled, so that `finish`
+// has little to wait for.
 pub fn Recording.keep_syncing(self) {
   while tasks.sleep(20ms) is :woke {
     // A failure isn't lost, since every later write or sync of the file fails too.

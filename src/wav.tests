@@ -8,7 +8,8 @@ fn sync_for_a_while(recording: Recording) {
 
 test "audio reaches the disk before the recording is finished" {
   recording = Recording("a.wav")
-  recording.add(0, [1, -2])
+  recording.write(0, [1, -2])
+  recording.set_size(2)
   sync_for_a_while(recording)
   Disk.restart(each(0..10))
   expect io.read("a.wav") == header(4) + [1, 0, 254, 255]
@@ -16,9 +17,21 @@ test "audio reaches the disk before the recording is finished" {
 
 test "an early sync that fails is reported, though the next would have worked" {
   recording = Recording("a.wav")
-  recording.add(0, [1, -2])
+  recording.write(0, [1, -2])
+  recording.set_size(2)
   Fs.failing_syncs = 1
   sync_for_a_while(recording)
   expect Fs.failing_syncs == 0
   expect recording.finish() fails io.Error { .. }
+}
+
+test "audio may be written in any order, and the header only takes in what it's told to" {
+  recording = Recording("a.wav")
+  recording.write(2, [3])
+  recording.write(0, [1])
+  recording.set_size(1)
+  expect io.read("a.wav") == header(2) + [1, 0, 0, 0, 3, 0]
+  recording.write(1, [2])
+  recording.set_size(3)
+  expect io.read("a.wav") == header(6) + [1, 0, 2, 0, 3, 0]
 }
