@@ -21,7 +21,7 @@ pub type Detector {
   pending: List<i16> = [],  // The start of the next block.
 }
   // However much it's been fed, it holds less than one block.
-  tested claim @pending.size < block_size
+  claim @pending.size < block_size
 
 // Its oscillator starts where another's would be after `start` samples. So if that's a multiple of
 // 16, it gives the same audio as the other, once it's `reach` samples along.
@@ -31,16 +31,27 @@ pub fn Detector.new(dial: Dial, start: Size = 0) -> Detector {
 
 // Takes the next chunk of input, of any size, and appends the audio that it completes.
 pub fn Detector.feed(edit self, samples: [i16], edit audio: List<i16>) {
-  tested claim never panics
+  claim never panics
+
+  // What it gives and what it keeps depend only on the stream, and not on how much came before.
+  spec stream = old @pending + samples
+  claim audio == old audio + audio_of(stream, old @stages)
+  claim @pending == rest_of(stream) and @stages == stages_after(stream, old @stages)
 
   var at: Size = 0
   while samples.size - at >= block_size - @pending.size {
+    // The work that's done, and then the work that's left, add up to the whole stream's.
+    invariant audio + audio_of(@pending + samples[at..], @stages)
+      == old audio + audio_of(stream, old @stages)
+    invariant rest_of(@pending + samples[at..]) == rest_of(stream)
+    invariant stages_after(@pending + samples[at..], @stages) == stages_after(stream, old @stages)
+
     end = at + block_size - @pending.size
     if @pending.is_empty() {
-      @stages.run(samples[at..end], edit audio)
+      audio.extend(@stages.run(samples[at..end]))
     } else {
       @pending.extend(samples[at..end])
-      @stages.run(@pending, edit audio)
+      audio.extend(@stages.run(@pending))
       @pending.clear()
     }
 
@@ -53,18 +64,56 @@ pub fn Detector.feed(edit self, samples: [i16], edit audio: List<i16>) {
 // Appends the rest of the audio, as if silence followed the input. In all, there's then one audio
 // sample for every 16 of input, rounded up.
 pub fn Detector.finish(take self, edit audio: List<i16>) {
-  tested claim never panics
+  claim never panics
 
   end = audio.size + @stages.owed + @pending.size.ceil_div(thinning)
   @feed([i16(0); reach + block_size], edit audio)
   audio.truncate(end)
 }
 
+// What the stages give for a block, and how it leaves them. Only claims call this.
+fn step(take stages: Stages, block: [i16]) -> (List<i16>, Stages) {
+  require block.size == block_size
+
+  heard = copy stages.run(block)
+  (heard, stages)
+}
+
+// The audio of each whole block in a stream.
+spec fn audio_of(stream: [i16], stages: Stages) -> [i16] {
+  if stream.size < block_size { return [] }
+  (heard, next) = step(stages, stream[..block_size])
+  heard + audio_of(stream[block_size..], next)
+}
+
+// What's left of a stream after its whole blocks.
+spec fn rest_of(stream: [i16]) -> [i16] {
+  if stream.size < block_size { stream } else { rest_of(stream[block_size..]) }
+}
+
+spec fn stages_after(stream: [i16], stages: Stages) -> Stages {
+  if stream.size < block_size { return stages }
+  stages_after(stream[block_size..], step(stages, stream[..block_size]).1)
+}
+
+// Stopping after one part of a stream, and going on from what was left, is like never stopping.
+proof fn resumes(first: [i16], second: [i16], stages: Stages) {
+  spec rest = rest_of(first) + second
+  spec later = stages_after(first, stages)
+  claim audio_of(first + second, stages) == audio_of(first, stages) + audio_of(rest, later)
+  claim rest_of(first + second) == rest_of(rest)
+  claim stages_after(first + second, stages) == stages_after(rest, later)
+
+  if first.size >= block_size {
+    resumes(first[block_size..], second, step(stages, first[..block_size]).1)
+  }
+}
+
 // Cutting a chunk in two, anywhere, changes neither the audio nor the detector that's left. Any
 // division of the input is a series of such cuts. Nothing calls this: it's here for its claim.
 pub fn cut_changes_nothing(start: Detector, samples: [i16], cut: Size) -> Bool {
   require cut <= samples.size
-  tested claim result
+  claim result
 
   var whole = copy start, whole_audio = List<i16>()
   whole.feed(samples, edit whole_audio)
@@ -73,5 +122,6 @@ pub fn cut_changes_nothing(start: Detector, samples: [i16], cut: Size) -> Bool {
   divided.feed(samples[..cut], edit divided_audio)
   divided.feed(samples[cut..], edit divided_audio)
 
+  proof resumes(start.pending + samples[..cut], samples[cut..], start.stages)
   divided_audio == whole_audio and divided == whole
 }

@@ -24,6 +24,7 @@ pub type Stages {
   mixed: mixer.Mixed = mixer.Mixed {},
   coarse: coarse.Filter = coarse.Filter(),
   sharp: sharp.Filter = sharp.Filter(),
+  heard: [i16; audio_block_size] = [0; audio_block_size],
 }
 
 // The oscillator is at angle zero for the first mixed sample that the first audio sample depends
@@ -32,17 +33,17 @@ pub fn Stages.new(dial: Hertz, start: Size) -> Stages {
   Stages { mixer: mixer.Mixer(dial, start + reach - hilbert.reach - hilbert.delay) }
 }
 
-// Takes the next block of input, and appends the audio that it completes.
-pub fn Stages.run(edit self, block: [i16], edit audio: List<i16>) {
+// Takes the next block of input, and returns the audio that it completes.
+pub fn Stages.run(edit self, block: [i16]) -> edit [i16] {
   require block.size == block_size
 
   @transformer.transform(block)
   @mixer.shift_down(@transformer.in_phase(), @transformer.quadrature, edit @mixed)
   @coarse.thin(@mixed)
-  heard = @sharp.select_band(@coarse.real, @coarse.imaginary)
+  @heard = @sharp.select_band(@coarse.real, @coarse.imaginary)
 
   // The first few belong to the silence before the input.
   early = min(delay - @owed, audio_block_size)
   @owed += early
-  audio.extend(heard[early..])
+  @heard[early..]
 }
