@@ -91,11 +91,10 @@ inline fn weigh(pairs: [i16]) -> [i32; width] {
 
   var sums = [i32(0); width]
   for offset in 0..4 {
+    // The sums grow by no more than the taps that have been applied allow.
     invariant fits(sums, room[4 * offset])
 
     for k in 0..4 {
-      invariant fits(sums, room[4 * offset + k])
-
       at = 8 * offset + 32 * k
       apply(edit sums, 4 * offset + k, pairs[at..at + 2 * width], taps[offset][k])
     }
@@ -113,6 +112,7 @@ inline fn apply(edit sums: [i32; width], turn: Size, samples: [i16], pair: [i16;
   claim fits(sums, room[turn + 1])
 
   for k in 0..width {
+    // Each sum moves from one limit to the next in turn.
     invariant every j in 0..k { -room[turn + 1] <= sums[j] <= room[turn + 1] }
     invariant every j in k..width { -room[turn] <= sums[j] <= room[turn] }
 

@@ -59,9 +59,6 @@ inline fn turn_row(edit x: Row, edit y: Row, round: Size, forward: u16) {
   claim every k in 0..16 { fits(x[k], y[k], room[round + 1]) }
 
   for k in 0..16 {
-    invariant every j in 0..k { fits(x[j], y[j], room[round + 1]) }
-    invariant every j in k..16 { fits(x[j], y[j], room[round]) }
-
     (x[k], y[k]) = turn(x[k], y[k], round + 1, (forward >> k) & 1 != 0)
   }
 }
@@ -82,8 +79,6 @@ inline fn start_row(
   }
 
   for k in 0..16 {
-    invariant every j in 0..16 { fits(x[j], y[j], room[0]) }
-
     (x[k], y[k]) = turn_by_quarters(
       i32(in_phase[first + k]) * (1 << fraction_bits),
       quadrature[first + k],

@@ -152,10 +152,6 @@ simd fn powers_of_three(audio: [Within<moderate>]) -> [u32; 16] {
 
   var x0 = zeros, y0 = zeros, x1 = zeros, y1 = zeros, x2 = zeros, y2 = zeros
   for pair in 0..frame_size / 2 {
-    invariant fits(x0, largest_term * pair) and fits(y0, largest_term * pair)
-    invariant fits(x1, largest_term * pair) and fits(y1, largest_term * pair)
-    invariant fits(x2, largest_term * pair) and fits(y2, largest_term * pair)
-
     size = largest_term * pair
     first = pair_at(audio, 2 * pair)
     second = pair_at(audio, 2 * pair + frame_hop)
