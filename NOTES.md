@@ -20,7 +20,8 @@
 - The end of input is like `quit`: it shows the hunters and the score, which can be below zero.
 - The meadow only moves on while you listen. A game's recording is its turns, end to end.
 - `--out` has to be an ordinary file, and is overwritten as soon as the command starts. It can be
-  played even if the command is interrupted.
+  played even if the command is interrupted. It then plays about as far as the trace had got, and
+  may have bytes after that which a player ignores.
 - `listen` runs for a day at most, since a WAV file holds little more. A chunk is a second at most.
 - Frequencies are in kHz, with up to three decimals.
 - The exit code is 2 for a wrong option, 1 if reading or writing fails, and 141 for a closed pipe.

@@ -35,10 +35,10 @@ night. Name all three, and each second of light that's left adds 2. `--seed` rep
 
 ## The detector
     16-bit samples, 384,000 a second
-      -> Hilbert transformer, 63 taps              src/hilbert.stet
-      -> CORDIC mixer, 16 rounds                   src/mixer.stet
-      -> low-pass, 95 taps, keeping 1 in 8         src/filters.stet
-      -> complex band-pass, 255 taps, keeping 1 in 2
+      -> Hilbert transformer, 63 taps                      src/hilbert.stet
+      -> CORDIC mixer, 16 rounds                           src/mixer.stet
+      -> low-pass, 95 taps, keeping 1 in 8                 src/coarse.stet
+      -> complex band-pass, 255 taps, keeping 1 in 2       src/sharp.stet
     16-bit mono WAV, 24,000 a second
 
 The dial runs from 15 to 120 kHz, and **the tuned band is 1 to 11 kHz above it.** A tone there comes
@@ -46,16 +46,24 @@ out at its own frequency minus the dial's, **to within 0.01 Hz,** and at half it
 the dial, or 12 kHz and more above it, are at least 70 dB down. Samples only ever meet integers:
 floats are used just to work out the tables, when the program is built.
 
-A minute of meadow took 0.3 s on one core, and 1.2 MB of memory. A run of 200 minutes took
-the same memory. `listen --chunk N` feeds the detector N samples at a time, to show that it makes no
-difference.
+`listen --chunk N` feeds the detector N samples at a time, to show that it makes no difference.
+
+## Speed
+On four cores with AVX-512, twenty minutes of meadow took about 0.6 s, with the trace printed and
+the audio saved, and a whole game took 0.05 s. The memory was 3.4 MB, of which 2 MB is the program's
+own code, and a run of 200 minutes took the same. With only AVX2 it's two or three times slower.
+
+The stages work on vectors, in 16 bits wherever that gives the exact answer. A stretch of listening
+is cut into parts, and each core hears one at a time, with a detector of its own that starts a
+little early. Set `STET_CORES=1` to use just one core.
 
 ## What's proved
-- Cutting the detector's input into chunks, anywhere, doesn't change its audio.
+- Cutting a detector's input into chunks, anywhere, doesn't change its audio.
 - No input at all can overflow the detector's arithmetic, and the meadow's own sums can't overflow
-  either. Only angles and the noise's hash wrap, as they're meant to. An audio sample that would be
-  too large for 16 bits is held at the limit.
-- Between chunks, the detector keeps fewer than 18,566 samples, however long it runs.
+  either. Only angles, the count of a call's progress and the noise's hash wrap, as they're meant
+  to. An audio sample that would be too large for 16 bits is held at the limit.
+- Between chunks, fewer than 1,024 samples are left waiting in the detector, however long it runs.
+  Its other buffers have a fixed size.
 - The step that's worked out for an oscillator is within 0.00005 Hz of the frequency asked for.
 - A guess is right exactly when it's new and on the game's list of hunters, and no bat is counted
   twice.
@@ -63,9 +71,14 @@ difference.
 ## What's only tested
 - The pitch and height of the tone that comes out, and the 70 dB. The detector is also compared with
   a plain version in floats, on the loudest noise, square waves and a signal built to overload it.
+- That the vector code gives exactly the numbers of slow versions of the detector, the calls, the
+  noise and the trace. That covers splitting large samples into 16-bit parts and joining them again,
+  and choosing which samples are quiet enough to stay whole.
+- That the parts which the cores hear join up into just what one detector would hear.
 - That the loudest tones and square waves stay below the limit, and so aren't distorted.
 - That the meadow, the trace and the saved file are also the same for any chunk size.
 - The calls and rhythms, that even a distant bat shows in the trace, that the game's hunters are the
   bats that you hear, and the score.
 
-Time and memory were measured by hand.
+test/run.sh checks whole recordings against those of the first, untuned version, and slow/load.sh
+does so for two hours of listening and games. Time and memory were measured by hand.
