@@ -4,7 +4,6 @@
 // So the large taps are split in two, as the mixer's samples are.
 must only panic explicitly
 
-import hint
 import ./design { Taps, minor_bits }
 import ./mixer { Mixed }
 import ./products { fits, slide }
@@ -100,8 +99,6 @@ simd fn thin_span(
 ) {
   require span < spans
 
-  hint.no_inline()
-
   // These are in units of 2^16.
   var sums: [Sum<1 << 30>; 64] = [0; 64]
   if is_loud {
@@ -165,8 +162,6 @@ inline fn weigh<most>(
 }
 
 simd fn deal<most>(samples: [Within<most>; block_size], edit piles: Piles<most>) {
-  hint.no_inline()
-
   for pile in 0..16 {
     for k in 0..32 {
       piles[pile * pile_size + k] = piles[(pile + 1) * pile_size - 32 + k]
