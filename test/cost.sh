@@ -1,0 +1,42 @@
+#!/bin/sh
+# A minute of meadow takes the built program, $PROGRAM, seconds at most, and a longer one takes no
+# more memory.
+set -eu
+
+if ! env time -f %M true 2> /dev/null; then
+  echo 'this needs GNU time' > "$SKIP_FILE"
+  exit 0
+fi
+
+# Listens on some cores, and sets $milliseconds and $kilobytes. The time is the processor's and not
+# the clock's, so other work on the machine hardly changes it.
+measure() {
+  cores=$1
+  shift
+  STET_CORES=$cores env time -f '%U %S %M' -o cost.txt \
+    "$PROGRAM" listen "$@" --out heard.wav > heard.txt
+  milliseconds=$(awk '{ printf "%d", 1000 * ($1 + $2) }' cost.txt)
+  kilobytes=$(awk '{ print $3 }' cost.txt)
+  echo "listen $*, on $cores: $milliseconds ms and $kilobytes KB"
+}
+
+# These two take about 0.1 s and 1 s. test/instructions.sh catches a smaller slowdown.
+measure 1 --dial 77.777 --seed 5 --seconds 60
+test "$milliseconds" -le 2000
+measure 1 --dial 77.777 --seed 5 --seconds 60 --chunk 1
+test "$milliseconds" -le 10000
+
+# On one core, the peak repeats to within a few pages. Keeping even the trace's marks, which are the
+# least that the program makes, would add 600 KB in half an hour.
+measure 1 --dial 41 --seed 3 --seconds 60
+for_a_minute=$kilobytes
+measure 1 --dial 41 --seed 3 --seconds 1800
+test "$kilobytes" -le $((for_a_minute + 256))
+
+# On several, it also depends on how far the others get ahead of the slowest.
+measure 4 --dial 41 --seed 3 --seconds 1800
+test "$kilobytes" -le $((for_a_minute + 2048))
+
+# The largest chunks take the most.
+measure 4 --dial 41 --seed 3 --seconds 600 --chunk 384000
+test "$kilobytes" -le 10240
