@@ -1,6 +1,6 @@
 import math { tau }
-import ./design
 import ./signal
+import ./textbook
 
 fn samples_of(call: Call) -> List<Voice> {
   var voice: List<Voice> = List.filled(call.length, 0), phase: Phase = 0
@@ -60,8 +60,8 @@ fn plain_song(call: Call, start: Phase) -> (List<Int>, Phase) {
   for n in 0..call.length {
     done = n * 65_536 / call.length
     fade = min(8 * min(done, 65_536 - done), 65_536)
-    sine = design.fixed_point((tau * F64(phase >> 20) / 4096.0).sin(), 16)
-    samples.push(Int(sine) * (call.loudness * fade / 65_536) / 65_536)
+    sine = textbook.rounded((tau * F64(phase >> 20) / 4096.0).sin(), 16)
+    samples.push(sine * (call.loudness * fade / 65_536) / 65_536)
 
     var left = 65_536 - done
     if call.curve is :hook {

@@ -1,20 +1,12 @@
 // The detector's integer arithmetic, written the slow and obvious way: on the whole signal at once,
 // a sample at a time, in 64 bits. The real one has to give exactly these numbers.
 import math { tau }
-import ./design
+import ./textbook { hilbert, kaiser, low_pass, rounded }
 
-fn tap(value: F64, bits: Size) -> Int { design.fixed_point(value, bits) }
+const hilbert_taps: List<Int> =
+  List.filled_by(63, k => { rounded(hilbert(31 - k) * kaiser(31 - k, 32, 7.0), 14) })
 
-const hilbert_taps: List<Int> = List.filled_by(63, k => {
-  offset = F64(31 - k)
-  if k % 2 == 1 {
-    0
-  } else {
-    tap(design.hilbert(offset) * design.window(offset, 32.0, 7.0), 14)
-  }
-})
-
-const angles: List<Int> = List.filled_by(16, k => tap(F64(0.5).powi(k + 1).atan() / tau, 32))
+const angles: List<Int> = List.filled_by(16, k => rounded(F64(0.5).powi(k + 1).atan() / tau, 32))
 
 fn stretch() -> F64 {
   var product = 1.0
@@ -23,15 +15,14 @@ fn stretch() -> F64 {
 }
 
 const coarse_taps: List<Int> = List.filled_by(95, k => {
-  offset = F64(k - 47)
-  tap(design.low_pass(offset, 24.0 / 384.0) * design.window(offset, 47.0, 8.0) / stretch(), 20)
+  rounded(low_pass(k - 47, 24_000, 384_000) * kaiser(k - 47, 47, 8.0) / stretch(), 20)
 })
 
 fn sharp_taps(lag: F64) -> List<Int> {
   List.filled_by(255, k => {
-    offset = F64(k - 127)
-    carrier = (tau * (offset / 8.0 - lag)).cos()
-    tap(0.5 * design.low_pass(offset, 5.5 / 48.0) * carrier * design.window(offset, 127.0, 7.0), 20)
+    offset = k - 127
+    carrier = (tau * (F64(offset) / 8.0 - lag)).cos()
+    rounded(0.5 * low_pass(offset, 5500, 48_000) * carrier * kaiser(offset, 127, 7.0), 20)
   })
 }
 

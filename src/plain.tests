@@ -1,12 +1,12 @@
 // A plain detector to check the real one against. It works on the whole signal at once, in floats,
 // with no windows, no CORDIC and no rounded taps, so nothing in it can wrap.
-import ./design
+import ./textbook
 import ./tones
 
 // Returns a windowed filter's taps, from offset -reach to reach.
 fn taps_of(reach: Int, width: Int, shape: F64, ideal: fn(Int) -> F64) -> List<F64> {
   List.filled_by(2 * reach + 1, k => {
-    ideal(k - reach) * design.window(F64(k - reach), F64(width), shape)
+    ideal(k - reach) * textbook.kaiser(k - reach, width, shape)
   })
 }
 
@@ -22,9 +22,9 @@ fn apply(taps: [F64], signal: [F64], middle: Int) -> F64 {
 
 // The oscillator is at angle zero `head_start` samples before the input begins.
 pub fn detect(dial: Int, head_start: Int, samples: [i16]) -> List<F64> {
-  hilbert = taps_of(31, 32, 7.0, k => if k % 2 == 0 { 0.0 } else { design.hilbert(F64(-k)) })
-  coarse = taps_of(47, 47, 8.0, k => design.low_pass(F64(k), 24.0 / 384.0))
-  sharp = taps_of(127, 127, 7.0, k => design.low_pass(F64(k), 5.5 / 48.0))
+  hilbert = taps_of(31, 32, 7.0, k => textbook.hilbert(-k))
+  coarse = taps_of(47, 47, 8.0, k => textbook.low_pass(k, 24_000, 384_000))
+  sharp = taps_of(127, 127, 7.0, k => textbook.low_pass(k, 5500, 48_000))
   sharp_cosine = List.filled_by(255, k => sharp[k] * tones.angle_at(6.0, k - 127, 48).cos())
   sharp_sine = List.filled_by(255, k => sharp[k] * tones.angle_at(6.0, k - 127, 48).sin())
 

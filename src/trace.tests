@@ -1,4 +1,5 @@
 import random
+import ./textbook
 import ./tones
 
 fn tone(pitch: Int, height: Int, size: Size) -> List<i16> { tones.cosine(16 * pitch, height, size) }
@@ -55,9 +56,17 @@ test "five seconds make two strips and a half, however they're divided" {
   expect drawn(audio, each(1, 7, 63, 65)) == text
 }
 
+// A Hann window of 48 samples times a wave at the row's pitch, scaled to give a height times 2^16.
+fn plain_probe(row: Int, wave: fn(F64) -> F64) -> List<Int> {
+  List.filled_by(48, n => {
+    hann = tones.angle_at(0.5, n, 48).sin().powi(2)
+    textbook.rounded(hann * wave(tones.angle_at(F64(row + 1), n, 24)) / 12.0, 16)
+  })
+}
+
 // One row's mark, worked out the slow and obvious way.
 fn plain_mark(audio: [i16], row: Int) -> u8 {
-  (cosines, sines) = (probe(row, 0.0), probe(row, 0.25))
+  (cosines, sines) = (plain_probe(row, F64.cos), plain_probe(row, F64.sin))
   var height = 0
   for start in 0..750 by 25 {
     var x = 0, y = 0
