@@ -95,6 +95,27 @@ test "even from the far end of the meadow, a bat leaves a mark that noise can't"
   expect text.lines()[..11].any(row => row.contains(":") or row.contains("+"))
 }
 
+test "a bat that's 3 kHz outside the band leaves no mark, even overhead or in a buzz" {
+  set_time_limit(120s)
+  species = each(Species.all)
+  var bat = Bat(species, random.new(1)), voice: List<Voice> = List.filled(2 * meadow_rate, 0)
+  (bat.flight.place_in_lap, bat.flight.until_buzz) = (bat.flight.lap - 200_000, 100_000)
+  bat.sing(edit voice)
+  expect bat.flight.until_buzz > 0  // It has buzzed, and is waiting for its next insect.
+
+  // A buzz sinks by about 2 kHz, and a seesaw's second call is 5 kHz higher.
+  lowest = min(species.from, species.to) - 2
+  highest = max(species.from, species.to) + if species is :seesaw { 5 } else { 0 }
+  for kilohertz in [lowest - 3 - 11, highest + 3 - 1] {
+    dial = detector.Dial.of(1000 * kilohertz) else continue
+    var listener = Detector(dial), audio = List<i16>()
+    listener.feed(voice.map(sample => i16(sample)), edit audio)
+
+    // The first column is left out, since a call that's joined in the middle starts with a click.
+    for column in columns_of(audio)[1..] { expect column.all(mark => mark == ' ') }
+  }
+}
+
 test "no bat is silent for as long as half a second" (species: Species, seed: u16) {
   expect beats_of(species, seed, 60).all(beat => beat.period < meadow_rate / 2)
 }

@@ -46,13 +46,53 @@ test "so do tones at the ends of the band and the dial" {
   check_pitch(each(15_000, 44_321, 120_000), each(1000, 11_000))
 }
 
+// The largest audio sample that the loudest tone gives, once the filters have filled.
+fn leak(dial: Dial, hertz: signal.Hertz) -> Int {
+  tones.peak(detect(dial, tones.cosine(hertz, 32_767, 9600))[80..520])
+}
+
+const largest_leak = 5  // 70 dB below a tone in the band
+
 test "a tone outside the band isn't heard" {
   dial = each(15_000, 42_000, 120_000)
 
   // These include the mirror image of the band, and those that thinning would fold into it.
   offset = each(-14_000, -6000, -100, 0, 12_000, 18_000, 30_000, 42_000, 54_000)
-  audio = detect(dial, tones.cosine(dial + offset, 32_767, 4800))
-  expect tones.peak(audio[80..220]) <= 5  // 70 dB below a tone in the band
+  expect leak(dial, dial + offset) <= largest_leak
+}
+
+// Those beside the band are 74 dB down. The last is the worst that thinning folds into it, at 81
+// dB.
+test "nor is one on the tallest side lobes, at any dial" (dial: Dial) {
+  for offset in [-66, 12_066, -206, 12_206, -37_290] {
+    if dial + offset >= 0 { expect leak(dial, dial + offset) <= largest_leak }
+  }
+}
+
+test "nor is one anywhere near the band, where a lobe is about 150 Hz wide" {
+  dial = each(15_000, 44_321, 96_000, 120_000)
+  for distance in 0..1000 by 11 {
+    expect leak(dial, dial - distance) <= largest_leak
+    expect leak(dial, dial + 12_000 + distance) <= largest_leak
+  }
+}
+
+test "nor is one further off, even where the Hilbert transformer isn't accurate" {
+  set_time_limit(120s)
+  dial = each(15_000, 44_321, 120_000)
+  for hertz in 0..192_000 by 317 {
+    if not dial < hertz < dial + 12_000 { expect leak(dial, hertz) <= largest_leak }
+  }
+}
+
+test "nor is any other, at any dial" (dial: Dial, distance: signal.Hertz) {
+  // This counts up from the band's top, and goes on from 0 Hz up to the dial.
+  expect leak(dial, (dial + 12_000 + distance % 180_001) % 192_000) <= largest_leak
+}
+
+test "a loud tone outside the band clicks for under 3 ms, as the detector starts and stops" {
+  audio = detect(40_000, tones.cosine(each(38_000, 39_934, 52_066), 32_767, 9600))
+  expect tones.peak(audio[69..audio.size - 69]) <= largest_leak
 }
 
 test "the audio is the same however the input is divided" (seed: u8, sizes: [u16; 6]) {
