@@ -216,6 +216,11 @@ pub simd fn Mixer.shift_down(
 inline fn narrow(in_phase: [i16], quadrature: [Input], edit points: Points) -> Bool {
   require in_phase.size == group_size, quadrature.size == group_size
 
+  // It's true exactly when the clamps have lost nothing.
+  claim result == every k in 0..group_size {
+    points.x[k] == in_phase[k] * (1 << fraction_bits) and points.y[k] == quadrature[k]
+  }
+
   var too_large: u32 = 0, ys = [i16(0); group_size]
   for k in 0..group_size { ys[k] = i16(quadrature[k].clamp(-32_768, 32_767)) }
   var x: [Within<quiet.largest_x>; group_size] = [0; group_size]
@@ -234,6 +239,9 @@ inline fn narrow(in_phase: [i16], quadrature: [Input], edit points: Points) -> B
 inline fn parts_of(
   rows: [Row; 2],
 ) -> ([Within<highest>; group_size], [Within<32_768>; group_size]) {
+  // The high part makes up for all that the low one loses by wrapping.
+  claim every k in 0..group_size { result.0[k] * 65_536 + result.1[k] == rows[k / 16][k % 16] }
+
   var whole: [Output; group_size] = [0; group_size]
   for half in 0..2 {
     for k in 0..16 { whole[16 * half + k] = rows[half][k] }

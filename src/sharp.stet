@@ -125,6 +125,8 @@ pub simd fn Filter.select_band(
 }
 
 inline fn parts_of(sample: Sum<1 << 28>) -> (Sum<highest>, Sum<lowest>) {
+  claim result.0 * (1 << low_bits) + result.1 == sample
+
   high = (sample + lowest) >> low_bits
   (high, sample - high * (1 << low_bits))
 }

@@ -78,6 +78,14 @@ inline fn folded(angle: u16) -> u16 {
 
 // The sine at a step that's before the peak. Only those at the peak would reach the limit.
 inline fn before_peak(step: u16) -> u16 {
+  // Nothing is lost to the limit.
+  claim if step < peak {
+    result
+      == starts[step / 32]
+        + rise(slopes[step / 32], bends[step / 32], step)
+        + ((shortfalls[step / 16] >> (step % 16)) & 1)
+  }
+
   part = (step >> 5) & 31
   shortfall = (shortfalls[(step >> 4) & 63] >> (step & 15)) & 1
   starts[part].saturating_add(rise(slopes[part], bends[part], step) + shortfall)
@@ -87,6 +95,9 @@ pub type Height<most> = u16 where it <= most
 
 // Returns a sample of a sine wave, from the top 16 bits of its phase. It's rounded toward zero.
 pub inline fn wave<most>(angle: u16, height: Height<most>) -> Within<most> {
+  claim before before_peak(step) { step < peak }
+  claim -height <= result <= height
+
   step = folded(angle)
   size = i16(if step >= peak { height } else { high_half(before_peak(step), height) })
   if angle >= 1 << 15 { -size } else { size }

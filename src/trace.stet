@@ -100,6 +100,11 @@ const moderate = 8191
 simd fn column_of(audio: [i16]) -> Column {
   require audio.size == column_span
 
+  // The clamped samples are only used if the clamp changed none of them.
+  claim before moderate_powers(used) {
+    every n in 0..column_span { used[n] == audio[n] }
+  }
+
   var samples: [Within<moderate>; column_span] = [0; column_span], changed: i16 = 0
   for n in 0..column_span {
     samples[n] = audio[n].clamp(-moderate, moderate)

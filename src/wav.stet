@@ -44,6 +44,12 @@ pub fn Recording.keep_syncing(self) {
 pub fn Recording.finish(self) { @file.sync() }
 
 simd fn bytes_of(audio: [i16]) -> List<u8> {
+  // Each sample can be read back whole, from its low byte and then its high one.
+  claim result.size == 2 * audio.size
+  claim every n, sample in audio {
+    result[2 * n] + 256 * result[2 * n + 1] == if sample < 0 { sample + 65_536 } else { sample }
+  }
+
   var bytes = List.filled(2 * audio.size, u8(0))
   for n, sample in audio {
     (bytes[2 * n], bytes[2 * n + 1]) = (u8.wrap(sample), u8.wrap(sample >> 8))
