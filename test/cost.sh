@@ -1,5 +1,5 @@
 #!/bin/sh
-# A minute of meadow takes the built program, $PROGRAM, seconds at most, and a longer one takes no
+# A minute of meadow takes the optimized program seconds at most, and a longer one takes no
 # more memory.
 set -eu
 
@@ -8,13 +8,17 @@ if ! env time -f %M true 2> /dev/null; then
   exit 0
 fi
 
+# $PROGRAM won't do, since it's only optimized under --thorough.
+bats=$PWD/bats
+(cd "$(dirname "$0")/.." && stet build -o "$bats")
+
 # Listens on some cores, and sets $milliseconds and $kilobytes. The time is the processor's and not
 # the clock's, so other work on the machine hardly changes it.
 measure() {
   cores=$1
   shift
   STET_CORES=$cores env time -f '%U %S %M' -o cost.txt \
-    "$PROGRAM" listen "$@" --out heard.wav > heard.txt
+    "$bats" listen "$@" --out heard.wav > heard.txt
   milliseconds=$(awk '{ printf "%d", 1000 * ($1 + $2) }' cost.txt)
   kilobytes=$(awk '{ print $3 }' cost.txt)
   echo "listen $*, on $cores: $milliseconds ms and $kilobytes KB"

@@ -1,5 +1,5 @@
 #!/bin/sh
-# Counts the instructions that the built program, $PROGRAM, takes for each sample of the meadow.
+# Counts the instructions that the optimized program takes for each sample of the meadow.
 # Unlike a time, that count repeats, so its limit can be tight enough to notice one filter losing its
 # vectors. Valgrind has no AVX-512, so it's the AVX2 code that's counted.
 set -eu
@@ -9,13 +9,17 @@ if ! command -v valgrind > /dev/null || ! grep -qw avx2 /proc/cpuinfo; then
   exit 0
 fi
 
+# $PROGRAM won't do, since it's only optimized under --thorough.
+bats=$PWD/bats
+(cd "$(dirname "$0")/.." && stet build -o "$bats")
+
 seconds=10
 
 expect_at_most() {
   limit=$1
   shift
   STET_CORES=1 valgrind --log-file=valgrind.txt --tool=callgrind --callgrind-out-file=counts.txt \
-    "$PROGRAM" listen "$@" --seconds "$seconds" --out heard.wav > heard.txt
+    "$bats" listen "$@" --seconds "$seconds" --out heard.wav > heard.txt
   total=$(awk '$1 == "summary:" { print $2 }' counts.txt)
   each=$((total / (seconds * 384000)))
   echo "listen $*: $each instructions a sample, of $limit allowed"
