@@ -5,7 +5,7 @@
 must only panic explicitly
 
 import ./signal { block_size, thinning }
-import ./stages { Stages }
+import ./stages { History, Stages }
 
 pub const lowest_dial = 15_000
 pub const highest_dial = 120_000
@@ -23,15 +23,26 @@ pub type Detector {
   // However much it's been fed, it holds less than one block.
   claim @pending.size < block_size
 
+// Its dial, and all that it's been fed.
+pub spec fn Detector.history(self) -> History {
+  History { ..@stages.history, input: @stages.history.input + @pending }
+}
+
 // Its oscillator starts where another's would be after `start` samples. So if that's a multiple of
 // 16, it gives the same audio as the other, once it's `reach` samples along.
 pub fn Detector.new(dial: Dial, start: Size = 0) -> Detector {
+  claim result.history() == History { dial, start, input: [] }
+
   Detector { stages: Stages(dial, start) }
 }
 
 // Takes the next chunk of input, of any size, and appends the audio that it completes.
 pub fn Detector.feed(edit self, samples: [i16], edit audio: List<i16>) {
   claim never panics
+
+  // It stays on its dial, and no sample is lost or repeated.
+  claim @history()
+    == History { ..(old self).history(), input: (old self).history().input + samples }
 
   // What it gives and what it keeps depend only on the stream, and not on how much came before.
   spec stream = old @pending + samples
@@ -45,6 +56,10 @@ pub fn Detector.feed(edit self, samples: [i16], edit audio: List<i16>) {
       == old audio + audio_of(stream, old @stages)
     invariant rest_of(@pending + samples[at..]) == rest_of(stream)
     invariant stages_after(@pending + samples[at..], @stages) == stages_after(stream, old @stages)
+    invariant @stages.history.dial == old @stages.history.dial
+    invariant @stages.history.start == old @stages.history.start
+    invariant @stages.history.input + @pending
+      == old @stages.history.input + old @pending + samples[..at]
 
     end = at + block_size - @pending.size
     if @pending.is_empty() {
@@ -111,7 +126,7 @@ proof fn resumes(first: [i16], second: [i16], stages: Stages) {
 
 // Cutting a chunk in two, anywhere, changes neither the audio nor the detector that's left. Any
 // division of the input is a series of such cuts. Nothing calls this: it's here for its claim.
-pub fn cut_changes_nothing(start: Detector, samples: [i16], cut: Size) -> Bool {
+pub fn cut_changes_nothing(start: Detector, samples: [i16], cut: Size) -> ProofOnly<Bool> {
   require cut <= samples.size
   claim result
 
@@ -123,5 +138,5 @@ pub fn cut_changes_nothing(start: Detector, samples: [i16], cut: Size) -> Bool {
   divided.feed(samples[cut..], edit divided_audio)
 
   proof resumes(start.pending + samples[..cut], samples[cut..], start.stages)
-  divided_audio == whole_audio and divided == whole
+  proof_only(divided_audio == whole_audio and divided == whole)
 }

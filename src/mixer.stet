@@ -3,7 +3,7 @@
 must only panic explicitly
 
 import ./design
-import ./oscillator { Oscillator, Quarters, directions_size, group_size, rounds }
+import ./oscillator { Oscillator, Quarters, angle_at, directions_size, group_size, rounds }
 import ./quiet { Points }
 import ./signal { Hertz, Within, block_size }
 
@@ -128,7 +128,7 @@ pub data Mixed {
 }
 
 pub type Mixer {
-  oscillator: Oscillator,
+  pub readonly oscillator: Oscillator,
   points: [Points; groups] = [Points {}; groups],
   quarters: [Quarters; groups] = [Quarters {}; groups],
   directions: [u8; groups * directions_size] = [0; groups * directions_size],
@@ -136,6 +136,9 @@ pub type Mixer {
 
 // Its oscillator was at angle zero `head_start` samples before the first.
 pub fn Mixer.new(frequency: Hertz, head_start: Int) -> Mixer {
+  claim result.oscillator.frequency == frequency
+  claim result.oscillator.angle == angle_at(frequency, head_start)
+
   Mixer { oscillator: Oscillator(frequency, head_start) }
 }
 
@@ -147,6 +150,8 @@ pub simd fn Mixer.shift_down(
   edit mixed: Mixed,
 ) {
   require in_phase.size == block_size
+  claim @oscillator.frequency == old @oscillator.frequency
+  claim @oscillator.angle == old @oscillator.angle +% angle_at(@oscillator.frequency, block_size)
 
   @oscillator.advance(edit @quarters, edit @directions)
 

@@ -5,6 +5,7 @@ must only panic explicitly
 import ./coarse
 import ./hilbert
 import ./mixer
+import ./oscillator { angle_at }
 import ./sharp
 import ./signal { Hertz, audio_block_size, block_size }
 
@@ -25,25 +26,53 @@ pub type Stages {
   coarse: coarse.Filter = coarse.Filter(),
   sharp: sharp.Filter = sharp.Filter(),
   heard: [i16; audio_block_size] = [0; audio_block_size],
+  pub readonly history: ProofOnly<History>,
 }
+  // The mixer is tuned to the dial, and has taken one step for each sample so far.
+  claim @mixer.oscillator.frequency == @history.dial
+  claim @mixer.oscillator.angle
+    == angle_at(@history.dial, head_start + @history.start + @history.input.size)
+
+// All that the stages have been given. Their input began `start` samples into a stretch.
+pub spec data History { dial: Hertz, start: Int, input: List<i16> }
 
 // The oscillator is at angle zero for the first mixed sample that the first audio sample depends
 // on.
+const head_start = reach - hilbert.reach - hilbert.delay
+
 pub fn Stages.new(dial: Hertz, start: Size) -> Stages {
-  Stages { mixer: mixer.Mixer(dial, start + reach - hilbert.reach - hilbert.delay) }
+  claim result.history == History { dial, start, input: [] }
+
+  Stages {
+    mixer: mixer.Mixer(dial, head_start + start),
+    history: proof_only(History { dial, start, input: [] }),
+  }
 }
 
 // Takes the next block of input, and returns the audio that it completes.
 pub fn Stages.run(edit self, block: [i16]) -> edit [i16] {
   require block.size == block_size
 
-  @transformer.transform(block)
-  @mixer.shift_down(@transformer.in_phase(), @transformer.quadrature, edit @mixed)
-  @coarse.thin(@mixed)
-  @heard = @sharp.select_band(@coarse.real, @coarse.imaginary)
+  @pass_through(block)
 
   // The first few belong to the silence before the input.
   early = min(delay - @owed, audio_block_size)
   @owed += early
   @heard[early..]
+}
+
+fn Stages.pass_through(edit self, block: [i16]) {
+  require block.size == block_size
+  claim @history == History { ..old @history, input: old @history.input + block }
+
+  @transformer.transform(block)
+  @mixer.shift_down(@transformer.in_phase(), @transformer.quadrature, edit @mixed)
+  @coarse.thin(@mixed)
+  @heard = @sharp.select_band(@coarse.real, @coarse.imaginary)
+  proof oscillator.angles_add(
+    @history.dial,
+    head_start + @history.start + @history.input.size,
+    block_size,
+  )
+  @history = proof_only(History { ..@history, input: @history.input + block })
 }
