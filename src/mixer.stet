@@ -2,10 +2,16 @@
 // through a growing angle. It turns them by CORDIC, which needs only shifts and additions.
 must only panic explicitly
 
+part proofs/mixer
+
 import ./design
-import ./oscillator { Oscillator, Quarters, angle_at, directions_size, group_size, rounds }
+import ./oscillator {
+  Oscillator, Quarters, angle_at, directions_of, directions_size, goes_forward, group_size, has_bit,
+  rounds,
+}
 import ./quiet { Points }
-import ./signal { Hertz, Within, block_size }
+import ./rotation { Point, point }
+import ./signal { Hertz, Phase, Within, block_size }
 
 // The pair keeps this many bits after the point, so that the mixer's rounding isn't heard. The
 // quadrature comes with them already.
@@ -57,10 +63,20 @@ type Row = [Output; 16]
 inline fn turn_row(edit x: Row, edit y: Row, round: Size, forward: u16) {
   proved require round < rounds and every k in 0..16 { fits(x[k], y[k], room[round]) }
   claim every k in 0..16 { fits(x[k], y[k], room[round + 1]) }
+  claim every k in 0..16 {
+    point(x[k], y[k]) == point((old x)[k], (old y)[k]).after_round(round, has_bit(forward, k))
+  }
 
   for k in 0..16 {
     (x[k], y[k]) = turn(x[k], y[k], round + 1, (forward >> k) & 1 != 0)
   }
+}
+
+// Sample n of a quadrature pair.
+pub spec fn pair_at(in_phase: [i16], quadrature: [Input], n: Int) -> Point {
+  require 0 <= n < in_phase.size and n < quadrature.size
+
+  point(in_phase[n] * (1 << fraction_bits), quadrature[n])
 }
 
 inline fn start_row(
@@ -71,6 +87,10 @@ inline fn start_row(
 ) -> (Row, Row) {
   require in_phase.size == group_size, quadrature.size == group_size, first <= 16
   claim every k in 0..16 { fits(result.0[k], result.1[k], room[0]) }
+  claim every k in 0..16 {
+    point(result.0[k], result.1[k])
+      == pair_at(in_phase, quadrature, first + k).after_quarters(quarters.count(first + k))
+  }
 
   var x: Row = [0; 16], y: Row = [0; 16]
   own = Quarters {
@@ -99,6 +119,10 @@ inline fn rotate(
 ) -> ([Row; 2], [Row; 2]) {
   require in_phase.size == group_size, quadrature.size == group_size
   require directions.size == directions_size
+  claim every k in 0..group_size {
+    point(result.0[k / 16][k % 16], result.1[k / 16][k % 16])
+      == pair_at(in_phase, quadrature, k).steered(quarters, directions, k, rounds)
+  }
 
   var (x0, y0) = start_row(in_phase, quadrature, quarters, 0)
   var (x1, y1) = start_row(in_phase, quadrature, quarters, 16)
@@ -107,6 +131,17 @@ inline fn rotate(
       fits(x0[k], y0[k], room[round]) and fits(x1[k], y1[k], room[round])
     }
 
+    invariant every k in 0..16 {
+      point(x0[k], y0[k])
+        == pair_at(in_phase, quadrature, k).steered(quarters, directions, k, round)
+    }
+
+    invariant every k in 0..16 {
+      point(x1[k], y1[k])
+        == pair_at(in_phase, quadrature, 16 + k).steered(quarters, directions, 16 + k, round)
+    }
+
+    proof masks_have_directions(directions, round)
     turn_row(edit x0, edit y0, round, directions.load_le16(4 * round))
     turn_row(edit x1, edit y1, round, directions.load_le16(4 * round + 2))
   }
@@ -125,6 +160,19 @@ pub data Mixed {
   real_high: [Within<highest>; block_size] = [0; block_size],
   imaginary_high: [Within<highest>; block_size] = [0; block_size],
   loud_groups: u32 = 0,  // A bit for each group that has a high part other than zero.
+}
+
+pub spec fn Mixed.at(self, n: Int) -> Point {
+  require 0 <= n < block_size
+
+  point(@real_high[n] * 65_536 + @real_low[n], @imaginary_high[n] * 65_536 + @imaginary_low[n])
+}
+
+// Whether every high part that isn't zero is in a group that's marked as loud.
+pub spec fn Mixed.is_marked(self) -> Bool {
+  every n in 0..block_size {
+    has_bit(@loud_groups, n / group_size) or (@real_high[n] == 0 and @imaginary_high[n] == 0)
+  }
 }
 
 pub type Mixer {
@@ -153,16 +201,55 @@ pub simd fn Mixer.shift_down(
   claim @oscillator.frequency == old @oscillator.frequency
   claim @oscillator.angle == old @oscillator.angle +% angle_at(@oscillator.frequency, block_size)
 
+  // Each sample is turned through the oscillator's angle for it, and loses nothing, however loud.
+  spec frequency = old @oscillator.frequency
+  spec angle = old @oscillator.angle
+  claim every n in 0..block_size {
+    mixed.at(n) == pair_at(in_phase, quadrature, n).rotated(angle +% angle_at(frequency, n), rounds)
+  }
+
+  claim mixed.is_marked()
+
   @oscillator.advance(edit @quarters, edit @directions)
+  steer(in_phase, quadrature, @quarters, @directions, edit @points, edit mixed)
+  prove every n in 0..block_size {
+    steered_at(in_phase, quadrature, @quarters, @directions, n)
+      == pair_at(in_phase, quadrature, n).rotated(angle +% angle_at(frequency, n), rounds)
+  } by {
+    sample_is_rotated(in_phase, quadrature, @quarters, @directions, frequency, angle, n)
+  }
+}
+
+// Turns a block's points by the choices for each. `points` is only room to work in.
+inline fn steer(
+  in_phase: [i16],
+  quadrature: [Input; block_size],
+  quarters: [Quarters; groups],
+  directions: [u8; groups * directions_size],
+  edit points: [Points; groups],
+  edit mixed: Mixed,
+) {
+  require in_phase.size == block_size
+  claim every n in 0..block_size {
+    mixed.at(n) == steered_at(in_phase, quadrature, quarters, directions, n)
+  }
+
+  claim mixed.is_marked()
 
   // These have a bit for each group.
   var quiet_groups: u32 = 0, loud_groups: u32 = 0
   for at in 0..block_size by group_size {
+    invariant every group in at / group_size..groups { not has_bit(quiet_groups, group) }
+    invariant every group in 0..at / group_size {
+      if has_bit(quiet_groups, group) { holds_group(points[group], in_phase, quadrature, group) }
+    }
+
     is_quiet = narrow(
       in_phase[at..at + group_size],
       quadrature[at..at + group_size],
-      edit @points[at / group_size],
+      edit points[at / group_size],
     )
+    proof bit_is_added(quiet_groups, at / group_size, is_quiet)
     quiet_groups |= u32(is_quiet) << (at / group_size)
   }
 
@@ -171,50 +258,109 @@ pub simd fn Mixer.shift_down(
   // If there's an odd number of quiet groups, the last is paired with itself.
   var left = quiet_groups
   while left != 0 {
+    invariant every group in 0..groups {
+      if has_bit(left, group) { has_bit(quiet_groups, group) }
+    }
+
+    invariant every n in 0..block_size {
+      if has_bit(quiet_groups, n / group_size) and not has_bit(left, n / group_size) {
+        point(mixed.real_low[n], mixed.imaginary_low[n])
+          == steered_at(in_phase, quadrature, quarters, directions, n)
+      }
+    }
+
+    proof lowest_bit_is_taken(left)
     first = left.trailing_zeros()
     left &= left - 1
+    proof lowest_bit_is_taken(left)
     second = if left != 0 { left.trailing_zeros() } else { first }
     left &= left -% 1
     (one, other) = quiet.rotate_two(
-      @points[first],
-      @quarters[first],
-      @directions.chunk(first, directions_size),
-      @points[second],
-      @quarters[second],
-      @directions.chunk(second, directions_size),
+      points[first],
+      quarters[first],
+      directions.chunk(first, directions_size),
+      points[second],
+      quarters[second],
+      directions.chunk(second, directions_size),
     )
-    for k in 0..group_size { mixed.real_low[first * group_size + k] = one.x[k] }
-    for k in 0..group_size { mixed.imaginary_low[first * group_size + k] = one.y[k] }
-    for k in 0..group_size { mixed.real_low[second * group_size + k] = other.x[k] }
-    for k in 0..group_size { mixed.imaginary_low[second * group_size + k] = other.y[k] }
+    proof quiet_group_is_steered(
+      one,
+      points[first],
+      in_phase,
+      quadrature,
+      quarters,
+      directions,
+      first,
+    )
+    proof quiet_group_is_steered(
+      other,
+      points[second],
+      in_phase,
+      quadrature,
+      quarters,
+      directions,
+      second,
+    )
+    put_group(edit mixed.real_low, first, one.x)
+    put_group(edit mixed.imaginary_low, first, one.y)
+    put_group(edit mixed.real_low, second, other.x)
+    put_group(edit mixed.imaginary_low, second, other.y)
   }
 
   left = ~quiet_groups
+  prove every group in 0..groups { has_bit(left, group) != has_bit(quiet_groups, group) }
   while left != 0 {
+    invariant every n in 0..block_size {
+      has_bit(left, n / group_size)
+        or mixed.at(n) == steered_at(in_phase, quadrature, quarters, directions, n)
+    }
+
+    invariant every n in 0..block_size {
+      has_bit(loud_groups, n / group_size)
+        or (mixed.real_high[n] == 0 and mixed.imaginary_high[n] == 0)
+    }
+
+    proof lowest_bit_is_taken(left)
     group = left.trailing_zeros()
     left &= left - 1
     at = group * group_size
     (x, y) = rotate(
       in_phase[at..at + group_size],
       quadrature[at..at + group_size],
-      @quarters[group],
-      @directions.chunk(group, directions_size),
+      quarters[group],
+      directions.chunk(group, directions_size),
     )
     (x_high, x_low) = parts_of(x)
     (y_high, y_low) = parts_of(y)
-    for k in 0..group_size { mixed.real_low[at + k] = x_low[k] }
-    for k in 0..group_size { mixed.imaginary_low[at + k] = y_low[k] }
-    for k in 0..group_size { mixed.real_high[at + k] = x_high[k] }
-    for k in 0..group_size { mixed.imaginary_high[at + k] = y_high[k] }
+    put_group(edit mixed.real_low, group, x_low)
+    put_group(edit mixed.imaginary_low, group, y_low)
+    put_group(edit mixed.real_high, group, x_high)
+    put_group(edit mixed.imaginary_high, group, y_high)
     var loud: u32 = 0
     for k in 0..group_size {
+      invariant loud != 0 or every j in 0..k { x_high[j] == 0 and y_high[j] == 0 }
+
       loud |= if (x_high[k] | y_high[k]) != 0 { u32(1) << k } else { 0 }
     }
 
+    proof bit_is_added(loud_groups, group, loud != 0)
     loud_groups |= if loud != 0 { u32(1) << group } else { 0 }
   }
 
   mixed.loud_groups = loud_groups
+}
+
+inline fn put_group<most, given>(
+  edit block: [Within<most>; block_size],
+  group: Size,
+  samples: [Within<given>; group_size],
+) {
+  require group < groups
+  claim every n in 0..block_size {
+    block[n] == if n / group_size == group { samples[n % group_size] } else { (old block)[n] }
+  }
+
+  for k in 0..group_size { block[group * group_size + k] = samples[k] }
 }
 
 // Puts a group in 16 bits, and returns true if all of it is within the limits for that.

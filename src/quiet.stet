@@ -3,7 +3,8 @@
 // answers.
 must only panic explicitly
 
-import ./oscillator { Quarters, directions_size, group_size, rounds }
+import ./oscillator { Quarters, directions_size, goes_forward, group_size, has_bit, rounds }
+import ./rotation { Point, point }
 import ./signal { Within }
 
 // The rounds take a point that's within these limits up to 31,000 from the origin.
@@ -25,6 +26,32 @@ inline fn turn(x: i16, y: i16, shift: Int, is_forward: Bool) -> (i16, i16) {
 // A group of points after `done` rounds, with no coordinate further than `most` from zero.
 pub data Turned<most, done> { x: [Within<most>; group_size], y: [Within<most>; group_size] }
 
+pub spec fn Points.at(self, k: Int) -> Point {
+  require 0 <= k < group_size
+
+  point(@x[k], @y[k])
+}
+
+// Whether each point has got to just where these choices take it.
+pub spec fn has_followed<most, done>(
+  turned: Turned<most, done>,
+  from: Points,
+  quarters: Quarters,
+  directions: [u8],
+) -> Bool {
+  opaque
+  every k in 0..group_size {
+    point(turned.x[k], turned.y[k]) == from.at(k).steered(quarters, directions, k, done)
+  }
+}
+
+proof fn mask_has_directions(directions: [u8], round: Size) {
+  require directions.size == directions_size and round < rounds
+  claim every k in 0..group_size {
+    has_bit(directions.load_le32(4 * round), k) == goes_forward(directions, round, k)
+  }
+}
+
 // A limit that's worked out a round at a time is loose, as if each could add to both coordinates.
 // So the first four, which turn the furthest, are taken together.
 const after_four = 30_700
@@ -36,6 +63,15 @@ inline fn turn_four(
   masks: (u32, u32, u32, u32),
   k: Int,
 ) -> (Within<after_four>, Within<after_four>) {
+  proved require 0 <= k < group_size
+  claim point(result.0, result.1)
+    == point(from_x, from_y)
+      .after_quarters(quarters.count(k))
+      .after_round(0, has_bit(masks.0, k))
+      .after_round(1, has_bit(masks.1, k))
+      .after_round(2, has_bit(masks.2, k))
+      .after_round(3, has_bit(masks.3, k))
+
   var x: i16 = if is_set(quarters.has_quarter, k) { -from_y } else { from_x }
   var y: i16 = if is_set(quarters.has_quarter, k) { from_x } else { from_y }
   x = if is_set(quarters.has_half, k) { -x } else { x }
@@ -48,7 +84,12 @@ inline fn turn_four(
 
 simd fn start(points: Points, quarters: Quarters, directions: [u8]) -> Turned<after_four, 4> {
   require directions.size == directions_size
+  claim has_followed(result, points, quarters, directions)
 
+  proof mask_has_directions(directions, 0)
+  proof mask_has_directions(directions, 1)
+  proof mask_has_directions(directions, 2)
+  proof mask_has_directions(directions, 3)
   masks = (
     directions.load_le32(0),
     directions.load_le32(4),
@@ -69,7 +110,12 @@ inline fn next<most, done>(
   directions: [u8],
 ) -> Turned<most + (most >> min(done + 1, 15)) + 1, done + 1> {
   require directions.size == directions_size
+  claim every k in 0..group_size {
+    point(result.x[k], result.y[k])
+      == point(from.x[k], from.y[k]).after_round(done, goes_forward(directions, done, k))
+  }
 
+  proof mask_has_directions(directions, done)
   mask = directions.load_le32(4 * done)
   var turned = Turned<most + (most >> min(done + 1, 15)) + 1, done + 1> {
     x: [0; group_size],
@@ -95,6 +141,8 @@ pub simd fn rotate_two(
   others: [u8],
 ) -> (Finished, Finished) {
   require ones.size == directions_size, others.size == directions_size
+  claim has_followed(result.0, first, first_quarters, ones)
+  claim has_followed(result.1, second, second_quarters, others)
 
   (a4, b4) = (start(first, first_quarters, ones), start(second, second_quarters, others))
   (a5, b5) = (next(a4, ones), next(b4, others))
