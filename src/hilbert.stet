@@ -6,6 +6,7 @@ import ./design
 import ./mixer
 import ./products { fits }
 import ./signal { block_size }
+import ./weighting { first_passes, pass_sum, weighted }
 
 pub const reach = 31  // How many samples it needs on each side of the one that it's working on.
 
@@ -41,11 +42,27 @@ fn tap_at(offset: Int) -> i16 {
   i16.of(design.fixed_point(weight, tap_bits)) else panic("no tap is over 1")
 }
 
-const history = 3 * delay
+// The same taps in their own order, for claims.
+pub const plain_taps: [i32; 32] = design.tabulate(k => tap_at(2 * (k % 32) - reach))
+
+// The quadrature for the middle one of 63 samples.
+pub spec fn output_for(samples: [i16]) -> Int {
+  require samples.size == 2 * reach + 1
+
+  weighted(plain_taps, every_second(samples)) >> (tap_bits - mixer.fraction_bits)
+}
+
+pub spec fn every_second(samples: [i16]) -> [Int] {
+  require samples.size == 2 * reach + 1
+
+  range_list(0, 32).map(k => Int(samples.get(2 * k) else 0))
+}
+
+pub const history = 3 * delay
 const pair_count = block_size + 2 * delay
 
 pub type Transformer {
-  window: [i16; history + block_size] = [0; history + block_size],
+  pub readonly window: [i16; history + block_size] = [0; history + block_size],
   // Each sample beside the next but one, so that one instruction can apply two taps.
   pairs: [i16; 2 * pair_count] = [0; 2 * pair_count],
   pub readonly quadrature: [mixer.Input; block_size] = [0; block_size],
@@ -60,15 +77,26 @@ pub fn Transformer.in_phase(self) -> [i16] {
   @window[history - delay..history - delay + block_size]
 }
 
+// The samples that item n of the pair depends on.
+pub spec fn around(window: [i16; history + block_size], n: Int) -> [i16] {
+  require 0 <= n < block_size
+
+  window[history - delay - reach + n..history - delay + reach + n + 1]
+}
+
 // Takes the next block, and works out its pair.
 pub simd fn Transformer.transform(edit self, block: [i16]) {
   require block.size == block_size
+  claim @window[..] == (old @window)[block_size..] + block
+  claim every n in 0..block_size { @quadrature[n] == output_for(around(@window, n)) }
 
   for n in 0..history { @window[n] = @window[block_size + n] }
   for n in 0..block_size { @window[history + n] = block[n] }
 
   // Pair n + 4 is the first that item n needs.
   for start in 0..pair_count by 16 {
+    invariant are_paired(@pairs, @window, start)
+
     var samples = [i16(0); 32], row = [i16(0); 32]
     for k in 0..32 { samples[k] = @window[start + 16 + k] }
     for k in 0..32 { row[k] = samples[13 + k / 2 + 2 * (k % 2)] }
@@ -76,11 +104,31 @@ pub simd fn Transformer.transform(edit self, block: [i16]) {
   }
 
   for start in 0..block_size by width {
-    sums = weigh(@pairs[2 * (start + 4)..2 * (start + width + 64)])
+    invariant every n in 0..start { @quadrature[n] == output_for(around(@window, n)) }
+
+    pairs = @pairs[2 * (start + 4)..2 * (start + width + 64)]
+    sums = weigh(pairs)
+    prove every n in 0..width {
+      under_taps(pairs, n) == every_second(around(@window, start + n))
+    }
+
     for n in 0..width {
       @quadrature[start + n] = sums[n] >> (tap_bits - mixer.fraction_bits)
     }
   }
+}
+
+spec fn are_paired(
+  pairs: [i16; 2 * pair_count],
+  window: [i16; history + block_size],
+  count: Int,
+) -> Bool {
+  every at in 0..2 * min(count, pair_count) { pairs[at] == window[29 + at / 2 + 2 * (at % 2)] }
+}
+
+// The samples that are under the taps, for sum n.
+spec fn under_taps(pairs: [i16], n: Int) -> [Int] {
+  range_list(0, 32).map(k => Int(pairs.get(2 * n + 8 * (k / 2) + k % 2) else 0))
 }
 
 // Eight vectors of sums grow side by side, since each product takes a few cycles.
@@ -88,13 +136,27 @@ const width = 128
 
 inline fn weigh(pairs: [i16]) -> [i32; width] {
   require pairs.size == 2 * (width + 60)
+  claim every n in 0..width { result[n] == weighted(plain_taps, under_taps(pairs, n)) } by {
+    weighting.passes_take_all(plain_taps, under_taps(pairs, n), 4, 4)
+  }
 
   var sums = [i32(0); width]
   for offset in 0..4 {
     // The sums grow by no more than the taps that have been applied allow.
     invariant fits(sums, room[4 * offset])
+    invariant every n in 0..width {
+      sums[n] == first_passes(plain_taps, under_taps(pairs, n), offset, 4, 4)
+    }
 
+    spec earlier = sums
     for k in 0..4 {
+      invariant fits(sums, room[4 * offset + k])
+      invariant every n in 0..width {
+        sums[n] == earlier[n] + pass_sum(plain_taps, under_taps(pairs, n), offset, 4, k)
+      }
+
+      prove taps[offset][k][0] == plain_taps[2 * (offset + 4 * k)]
+        and taps[offset][k][1] == plain_taps[2 * (offset + 4 * k) + 1]
       at = 8 * offset + 32 * k
       apply(edit sums, 4 * offset + k, pairs[at..at + 2 * width], taps[offset][k])
     }
@@ -110,6 +172,9 @@ inline fn apply(edit sums: [i32; width], turn: Size, samples: [i16], pair: [i16;
   proved require turn < 16 and fits(sums, room[turn])
   proved require room[turn] + 32_768 * (Int(pair[0]).abs() + Int(pair[1]).abs()) <= room[turn + 1]
   claim fits(sums, room[turn + 1])
+  claim every k in 0..width {
+    sums[k] == (old sums)[k] + samples[2 * k] * pair[0] + samples[2 * k + 1] * pair[1]
+  }
 
   for k in 0..width {
     // Each sum moves from one limit to the next in turn.
