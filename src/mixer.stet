@@ -168,6 +168,8 @@ pub spec fn Mixed.at(self, n: Int) -> Point {
   point(@real_high[n] * 65_536 + @real_low[n], @imaginary_high[n] * 65_536 + @imaginary_low[n])
 }
 
+pub spec fn Mixed.points(self) -> [Point] { range_list(0, block_size).map(n => @at(n)) }
+
 // Whether every high part that isn't zero is in a group that's marked as loud.
 pub spec fn Mixed.is_marked(self) -> Bool {
   every n in 0..block_size {

@@ -7,6 +7,8 @@ pub spec data Point { x: Int, y: Int }
 
 pub spec fn point(x: Int, y: Int) -> Point { Point { x, y } }
 
+pub spec fn silence(size: Int) -> [Point] { range_list(0, size).map(_ => point(0, 0)) }
+
 pub spec fn Point.after_quarters(self, count: Int) -> Point {
   match count {
     0 => self
