@@ -7,12 +7,16 @@
 // of 16-bit parts.
 must only panic explicitly
 
+part proofs/sharp
+
 import math { tau }
 import ./coarse { Thinned }
 import ./design { Taps, minor_bits }
 import ./mixer
-import ./products { fits, slide }
+import ./products { fits, slid, slide }
+import ./rotation { Point }
 import ./signal { Sum, Within, audio_block_size, meadow_rate }
+import ./weighting { first_passes, pass_sum, weighted }
 
 pub const band_low = 1000
 pub const band_high = 11_000
@@ -35,6 +39,33 @@ fn tap_at(index: Int) -> i32 {
   ideal = design.low_pass(offset, cutoff / F64(thinned_rate))
   carrier = (tau * (middle * offset / F64(thinned_rate) - lag)).cos()
   design.fixed_point(volume * ideal * carrier * design.window(offset, F64(reach), 7.0), tap_bits)
+}
+
+// The last tap is a zero, which makes a whole number of pairs.
+pub const tap_count = 2 * (reach + 1)
+
+// The taps in their own order, for claims.
+pub const plain_taps: [i32; tap_count] = design.tabulate(k => tap_at(k))
+
+pub spec fn part_for(sample: Point, tap: Int) -> Int {
+  match tap % 4 {
+    0 => sample.x + sample.y
+    1 => sample.y
+    2 => sample.x - sample.y
+    else => sample.x
+  }
+}
+
+pub spec fn parts_for(samples: [Point]) -> [Int] {
+  range_list(0, samples.size)
+    .map(tap => if samples.get(tap) is some(sample) { part_for(sample, tap) } else { 0 })
+}
+
+// The output for the samples that are under the taps. It's rounded, and then held within 16 bits.
+pub spec fn output_for(samples: [Point]) -> Int {
+  bits = tap_bits + mixer.fraction_bits
+  level = (weighted(plain_taps, parts_for(samples)) + (1 << (bits - 1))) >> bits
+  max(-32_768, min(level, 32_767))
 }
 
 // Of the 128 pairs of taps, the outer half stay whole, and the rest have a major and a minor part.
@@ -64,7 +95,7 @@ const highest = 8192
 // The pairs of samples for the even pairs of taps, and then those for the odd. Each list has two
 // earlier blocks before the latest.
 const history = 4 * audio_block_size
-const list_size = history + 2 * audio_block_size
+pub const list_size = history + 2 * audio_block_size
 type Lists<most> = [Within<most>; 2 * list_size]
 
 type Blocks = Int where 0 <= it <= 3
@@ -73,9 +104,17 @@ pub type Filter {
   low: Lists<lowest> = [0; 2 * list_size],
   high: Lists<highest> = [0; 2 * list_size],
   loud_for: Blocks = 0,  // After this many more blocks, the high parts are all zero.
+  pub readonly recent: ProofOnly<List<Point>>,
 }
+  // The lists hold the last samples that it was given.
+  claim @recent.size == list_size and hold(@low, @high, @recent, list_size)
+  claim is_quiet(@high, 2 * audio_block_size * @loud_for, list_size)
 
-pub fn Filter.new() -> Filter { Filter {} }
+pub fn Filter.new() -> Filter {
+  claim result.recent == rotation.silence(list_size)
+
+  Filter { recent: proof_only(rotation.silence(list_size)) }
+}
 
 // Takes the next block. Output n belongs to the sample that's 127 before input 2 n.
 pub simd fn Filter.select_band(
@@ -83,11 +122,24 @@ pub simd fn Filter.select_band(
   real: Thinned,
   imaginary: Thinned,
 ) -> [i16; audio_block_size] {
+  // Each output is the plain sum, however the samples are split and whichever parts are skipped.
+  spec input = (old @recent)[2 * audio_block_size..] + coarse.points_of(real, imaginary)
+  claim every n in 0..audio_block_size {
+    result[n] == output_for(input[2 * (n + 1)..2 * (n + 1) + tap_count])
+  }
+
+  claim @recent == input
+
+  @recent = proof_only(input)
   move_up(edit @low)
   if @loud_for > 0 { move_up(edit @high) }
 
   var any_high: i32 = 0
   for n in 0..audio_block_size {
+    invariant hold(@low, @high, input, history + 2 * n)
+    invariant any_high != 0
+      or is_quiet(@high, 2 * audio_block_size * max(@loud_for - 1, 0), history + 2 * n)
+
     (sum_high, sum_low) = parts_of(real.even[n] + imaginary.even[n])
     (imaginary_high, imaginary_low) = parts_of(imaginary.odd[n])
     (difference_high, difference_low) = parts_of(real.even[n] - imaginary.even[n])
@@ -97,22 +149,47 @@ pub simd fn Filter.select_band(
     (@low[odd], @low[odd + 1]) = (i16(difference_low), i16(real_low))
     (@high[even], @high[even + 1]) = (i16(sum_high), i16(imaginary_high))
     (@high[odd], @high[odd + 1]) = (i16(difference_high), i16(real_high))
+    prove if (any_high | (sum_high | imaginary_high | difference_high | real_high)) == 0 {
+      any_high == 0
+        and sum_high == 0
+        and imaginary_high == 0
+        and difference_high == 0
+        and real_high == 0
+    } by bits
+
     any_high |= sum_high | imaginary_high | difference_high | real_high
   }
 
   @loud_for = if any_high != 0 { 3 } else { max(@loud_for - 1, 0) }
 
+  audio_of(@low, @high, @loud_for > 0, proof_only(input))
+}
+
+inline fn audio_of(
+  low: Lists<lowest>,
+  high: Lists<highest>,
+  is_loud: Bool,
+  input: ProofOnly<List<Point>>,
+) -> [i16; audio_block_size] {
+  proved require input.size == list_size and hold(low, high, input, list_size)
+  proved require is_loud or is_quiet(high, 0, list_size)
+  claim every n in 0..audio_block_size {
+    result[n] == output_for(input[2 * (n + 1)..2 * (n + 1) + tap_count])
+  } by {
+    parts_give_sum(low, high, input, n)
+  }
+
   // These are in units of 2^15, and then of 2^22.
   var sums: [Sum<1 << 23>; audio_block_size] = [0; audio_block_size]
   var levels: [Sum<1 << 30>; audio_block_size] = [0; audio_block_size]
-  (major, minor) = weigh(@low)
+  (major, minor) = weigh(low)
   for n in 0..audio_block_size {
     sums[n] = (major[n] + (minor[n] >> minor_bits)) >> (low_bits - minor_bits)
     levels[n] = sums[n] >> minor_bits
   }
 
-  if @loud_for > 0 {
-    (high_major, high_minor) = weigh(@high)
+  if is_loud {
+    (high_major, high_minor) = weigh(high)
     for n in 0..audio_block_size {
       levels[n] = high_major[n] + ((high_minor[n] + sums[n]) >> minor_bits)
     }
@@ -132,8 +209,14 @@ inline fn parts_of(sample: Sum<1 << 28>) -> (Sum<highest>, Sum<lowest>) {
 }
 
 inline fn move_up<most>(edit lists: Lists<most>) {
+  claim has_moved(lists, old lists, lists.size)
+
   for list in 0..2 {
+    invariant has_moved(lists, old lists, list * list_size)
+
     for start in 0..history by 32 {
+      invariant has_moved(lists, old lists, list * list_size + start)
+
       var row: [Within<most>; 32] = [0; 32]
       for k in 0..32 {
         row[k] = lists[list * list_size + start + 2 * audio_block_size + k]
@@ -150,14 +233,30 @@ type Sums<most> = [Sum<most>; audio_block_size]
 simd fn weigh<most>(
   lists: Lists<most>,
 ) -> (Sums<most * 128 * largest_tap>, Sums<most * 128 * (largest_tap + 64)>) {
+  claim every n in 0..audio_block_size {
+    result.0[n] * (1 << minor_bits) + result.1[n] == weighted(plain_taps, under_taps(lists, n))
+  } by {
+    weighting.passes_take_all(plain_taps, under_taps(lists, n), 16, 8)
+  }
+
   var outer = [i32(0); 64], major = [i32(0); 64], minor = [i32(0); 64]
   for offset in 0..16 {
     invariant fits(outer, 8 * most * largest_tap * offset)
     invariant fits(major, 8 * most * largest_tap * offset)
     invariant fits(minor, 8 * most * 64 * offset)
+    invariant every n in 0..64 {
+      major[n] * (1 << minor_bits) + minor[n] + outer[n]
+        == first_passes(plain_taps, under_taps(lists, n), offset, 16, 8)
+    }
 
     start = offset % 2 * list_size + 2 * (offset + 1)
     window = lists[start..start + 32 * 11]
+    prove every n in 0..64 {
+      runs_sum(window, offset, n) == pass_sum(plain_taps, under_taps(lists, n), offset, 16, 8)
+    } by {
+      runs_make_a_pass(window, lists, offset, n)
+    }
+
     size = 8 * most * largest_tap * offset
     slide(edit outer, size, window, first_taps[offset])
     slide(edit major, size, window[64..], major_taps[offset])

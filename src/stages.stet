@@ -63,6 +63,8 @@ pub fn Stages.run(edit self, block: [i16]) -> edit [i16] {
 
 fn Stages.pass_through(edit self, block: [i16]) {
   require block.size == block_size
+  claim never panics
+  claim terminates
   claim @history == History { ..old @history, input: old @history.input + block }
 
   @transformer.transform(block)
