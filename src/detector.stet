@@ -4,8 +4,9 @@
 // they can't tell where a chunk of input ended.
 must only panic explicitly
 
-import ./signal { block_size, thinning }
-import ./stages { History, Stages }
+import ./model { History }
+import ./signal { audio_block_size, block_size, thinning }
+import ./stages { Stages }
 
 pub const lowest_dial = 15_000
 pub const highest_dial = 120_000
@@ -22,10 +23,15 @@ pub type Detector {
 }
   // However much it's been fed, it holds less than one block.
   claim @pending.size < block_size
+  claim @stages.history.input.size % block_size == 0
+  claim @stages.owed == min(@stages.history.input.size / thinning, stages.delay)
 
 // Its dial, and all that it's been fed.
-pub spec fn Detector.history(self) -> History {
-  History { ..@stages.history, input: @stages.history.input + @pending }
+pub spec fn Detector.history(self) -> History { @stages.history.then(@pending) }
+
+// How many audio samples it has given so far.
+pub spec fn Detector.given(self) -> Int {
+  max(@history().input.size / block_size * audio_block_size - stages.delay, 0)
 }
 
 // Its oscillator starts where another's would be after `start` samples. So if that's a multiple of
@@ -40,9 +46,11 @@ pub fn Detector.new(dial: Dial, start: Size = 0) -> Detector {
 pub fn Detector.feed(edit self, samples: [i16], edit audio: List<i16>) {
   claim never panics
 
-  // It stays on its dial, and no sample is lost or repeated.
-  claim @history()
-    == History { ..(old self).history(), input: (old self).history().input + samples }
+  // It stays on its dial, no sample is lost or repeated, and the audio is exactly the model's.
+  spec whole = (old self).history().then(samples)
+  spec given = (old self).given()
+  claim @history() == whole
+  claim audio == old audio + whole.audio(given, @given())
 
   // What it gives and what it keeps depend only on the stream, and not on how much came before.
   spec stream = old @pending + samples
@@ -60,7 +68,9 @@ pub fn Detector.feed(edit self, samples: [i16], edit audio: List<i16>) {
     invariant @stages.history.start == old @stages.history.start
     invariant @stages.history.input + @pending
       == old @stages.history.input + old @pending + samples[..at]
+    invariant audio == old audio + whole.audio(given, @given())
 
+    spec earlier = @stages.history
     end = at + block_size - @pending.size
     if @pending.is_empty() {
       audio.extend(@stages.run(samples[at..end]))
@@ -70,6 +80,12 @@ pub fn Detector.feed(edit self, samples: [i16], edit audio: List<i16>) {
       @pending.clear()
     }
 
+    proof model.heard_agrees(
+      @stages.history,
+      whole,
+      earlier.end() - 4 * block_size,
+      @stages.history.end(),
+    )
     at = end
   }
 
@@ -81,8 +97,17 @@ pub fn Detector.feed(edit self, samples: [i16], edit audio: List<i16>) {
 pub fn Detector.finish(take self, edit audio: List<i16>) {
   claim never panics
 
+  spec whole = (old self).history()
+  claim audio == old audio + whole.audio((old self).given(), whole.input.size.ceil_div(thinning))
+
   end = audio.size + @stages.owed + @pending.size.ceil_div(thinning)
   @feed([i16(0); reach + block_size], edit audio)
+  proof model.heard_agrees(
+    @history(),
+    whole,
+    whole.start - model.heard_reach,
+    whole.end() + model.heard_reach,
+  )
   audio.truncate(end)
 }
 

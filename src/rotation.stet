@@ -56,3 +56,7 @@ pub proof fn steering_rotates(
     from.steered(quarters, directions, k, done) == from.rotated(angle, done)
   }
 }
+
+pub proof fn origin_stays(angle: Phase) {
+  claim every done in 0..rounds + 1 { point(0, 0).rotated(angle, done) == point(0, 0) }
+}

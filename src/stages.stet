@@ -2,12 +2,16 @@
 // block before, so nothing is worked out twice.
 must only panic explicitly
 
+part proofs/stages
+
 import ./coarse
 import ./hilbert
 import ./mixer
+import ./model { History }
 import ./oscillator { angle_at }
+import ./rotation { Point }
 import ./sharp
-import ./signal { Hertz, audio_block_size, block_size }
+import ./signal { Hertz, audio_block_size, block_size, thinning }
 
 // An audio sample depends on this many input samples on each side of the one that it belongs to.
 pub const reach = hilbert.reach + coarse.reach + sharp.reach * coarse.stride
@@ -30,23 +34,22 @@ pub type Stages {
 }
   // The mixer is tuned to the dial, and has taken one step for each sample so far.
   claim @mixer.oscillator.frequency == @history.dial
-  claim @mixer.oscillator.angle
-    == angle_at(@history.dial, head_start + @history.start + @history.input.size)
+  claim @mixer.oscillator.angle == angle_at(@history.dial, head_start + @history.end())
 
-// All that the stages have been given. Their input began `start` samples into a stretch.
-pub spec data History { dial: Hertz, start: Int, input: List<i16> }
+  // What each filter remembers is what the model has for those times.
+  claim @transformer.window[..] == last_samples(@history, @history.end())
+  claim @coarse.recent == last_mixed(@history, @history.end())
+  claim @sharp.recent == last_thinned(@history, @history.end())
 
-// The oscillator is at angle zero for the first mixed sample that the first audio sample depends
-// on.
-const head_start = reach - hilbert.reach - hilbert.delay
+// The mixer's samples are behind the input, by the Hilbert transformer's delay.
+const head_start = model.head_start - hilbert.delay
 
 pub fn Stages.new(dial: Hertz, start: Size) -> Stages {
-  claim result.history == History { dial, start, input: [] }
+  spec empty = History { dial, start, input: [] }
+  claim result.history == empty and result.owed == 0
 
-  Stages {
-    mixer: mixer.Mixer(dial, head_start + start),
-    history: proof_only(History { dial, start, input: [] }),
-  }
+  proof nothing_is_remembered(empty)
+  Stages { mixer: mixer.Mixer(dial, head_start + start), history: proof_only(empty) }
 }
 
 // Takes the next block of input, and returns the audio that it completes.
@@ -65,16 +68,18 @@ fn Stages.pass_through(edit self, block: [i16]) {
   require block.size == block_size
   claim never panics
   claim terminates
-  claim @history == History { ..old @history, input: old @history.input + block }
+  spec end = (old @history).end()
+  spec longer = (old @history).then(block)
+  claim @history == longer and @owed == old @owed
+  claim every n in 0..audio_block_size { @heard[n] == longer.heard(end + thinning * (n - delay)) }
 
+  proof the_past_stays(@history, block)
+  @history = proof_only(longer)
   @transformer.transform(block)
   @mixer.shift_down(@transformer.in_phase(), @transformer.quadrature, edit @mixed)
+  proof mixer_follows(longer, end, @transformer, @mixed)
   @coarse.thin(@mixed)
+  proof coarse_follows(longer, end, old @coarse.recent + @mixed.points(), @coarse.output())
   @heard = @sharp.select_band(@coarse.real, @coarse.imaginary)
-  proof oscillator.angles_add(
-    @history.dial,
-    head_start + @history.start + @history.input.size,
-    block_size,
-  )
-  @history = proof_only(History { ..@history, input: @history.input + block })
+  proof sharp_follows(longer, end, @sharp.recent, @heard)
 }
