@@ -121,7 +121,7 @@ pub type Oscillator {
 
 // The angle of an oscillator that turns backward, this many samples after it was at zero.
 pub spec fn angle_at(frequency: Hertz, samples: Int) -> Phase {
-  u32((-samples * signal.phase_step(frequency)).floor_mod(1 << 32))
+  signal.wrapped(-samples * signal.phase_step(frequency))
 }
 
 // Whether a group has the choices for each of its samples, if its first is at this angle.

@@ -21,6 +21,8 @@ pub type Kilohertz = Decimal(3)
 // An angle, where 2^32 is a whole turn. Angles are the only numbers here that are meant to wrap.
 pub type Phase = u32
 
+pub spec fn wrapped(angle: Int) -> Phase { u32(angle.floor_mod(1 << 32)) }
+
 // Returns how far an oscillator turns from one meadow sample to the next.
 pub fn phase_step(frequency: Hertz) -> Phase {
   // The oscillator's real frequency, result * rate / 2^32, is within 0.00005 Hz of the one asked
