@@ -2,6 +2,8 @@
 // on an insect with a feeding buzz.
 must only panic explicitly
 
+part proofs/bat
+
 import random
 import ./call { Call, Loudness, Voice }
 import ./signal { Hertz, Phase, meadow_rate }
@@ -45,6 +47,46 @@ pub type Bat {
   phase: Phase = 0,
   skipped: (Call, Phase)? = none,  // The last whole call that was skipped, and how far it turns.
 }
+  claim if @skipped is some((known, turn)) { turn == known.phase_after(0, 0, known.length) }
+
+// A bat that goes one sample at a time, and so has no chunks. Only claims use this.
+pub spec type Singer { flight: Flight, beat: Beat, elapsed: Int, phase: Phase }
+
+pub spec fn Bat.singer(self) -> Singer {
+  Singer { flight: @flight, beat: @beat, elapsed: @elapsed, phase: @phase }
+}
+
+pub spec fn Singer.after(self, count: Int) -> Singer {
+  if count <= 0 { return self }
+  last = @after(count - 1).ready()
+  Singer {
+    ..last,
+    elapsed: last.elapsed + 1,
+    phase: last.phase +% last.beat.call.step(last.elapsed),
+  }
+}
+
+// The sample that it will sing after n others.
+pub spec fn Singer.sample(self, n: Int) -> Voice {
+  opaque
+  then = @after(n).ready()
+  then.beat.call.sample(then.elapsed, then.phase)
+}
+
+// Starts the next beat, if it's due.
+spec fn Singer.ready(self) -> Singer {
+  if @elapsed >= @beat.period and beat_after(@flight) is some((beat, flight)) {
+    return Singer { flight, beat, elapsed: 0, phase: @phase }
+  }
+
+  self
+}
+
+// This is never none. It's optional so that a proof needn't show that a random draw ends.
+fn beat_after(take flight: Flight) -> (Beat, Flight)? {
+  beat = flight.next_beat()
+  (beat, flight)
+}
 
 pub fn Bat.new(species: Species, take rng: random.Rng) -> Bat {
   tuning = rng.between(990, 1010)
@@ -61,23 +103,37 @@ pub fn Bat.new(species: Species, take rng: random.Rng) -> Bat {
 
 // If the bat is silent for its next `count` samples, moves on past them and returns true.
 pub fn Bat.rest(edit self, count: Size) -> Bool {
+  spec singer = (old self).singer()
+  claim @singer() == if result { singer.after(count) } else { singer }
+  claim if result {
+    every n in 0..count { singer.sample(n) == 0 }
+  }
+
   if @elapsed < @beat.call.length or @beat.period - @elapsed < count { return false }
+  proof {
+    if count > 0 { within_a_beat(singer, 0, count) }
+  }
+
   @elapsed += count
   true
 }
 
 // Fills `voice` with the bat's next samples.
 pub fn Bat.sing(edit self, edit voice: [Voice]) {
+  spec singer = (old self).singer()
+  claim every n in 0..voice.size { voice[n] == singer.sample(n) }
+  claim @singer() == singer.after(voice.size)
+
   var at: Size = 0
   while at < voice.size {
-    if @elapsed >= @beat.period {
-      @beat = @flight.next_beat()
-      @elapsed = 0
-    }
+    invariant at <= voice.size and @singer() == singer.after(at)
+    invariant every n in 0..at { voice[n] == singer.sample(n) }
 
+    @get_ready()
     is_calling = @elapsed < @beat.call.length
     until = if is_calling { @beat.call.length } else { @beat.period }
     count = min(until - @elapsed, voice.size - at)
+    proof within_a_beat(singer, at, count)
     if is_calling {
       @beat.call.sing(@elapsed, edit @phase, edit voice[at..at + count])
     } else {
@@ -91,14 +147,16 @@ pub fn Bat.sing(edit self, edit voice: [Voice]) {
 
 // Moves on past the next `count` samples, just as singing them would, but in far less time.
 pub fn Bat.skip(edit self, count: Size) {
+  spec singer = (old self).singer()
+  claim @singer() == singer.after(count)
+
   var left = count
   while left > 0 {
-    if @elapsed >= @beat.period {
-      @beat = @flight.next_beat()
-      @elapsed = 0
-    }
+    invariant left <= count and @singer() == singer.after(count - left)
 
+    @get_ready()
     passed = min(@beat.period - @elapsed, left)
+    proof within_a_beat(singer, count - left, passed)
     length = @beat.call.length
     if @elapsed == 0 and passed >= length {
       @phase = @phase +% @whole_turn()
@@ -111,10 +169,22 @@ pub fn Bat.skip(edit self, count: Size) {
   }
 }
 
+inline fn Bat.get_ready(edit self) {
+  claim @singer() == (old self).singer().ready()
+
+  if @elapsed >= @beat.period {
+    @beat = @flight.next_beat()
+    @elapsed = 0
+  }
+}
+
 // A bat's calls mostly differ only in their loudness, which has no bearing on the phase.
 fn Bat.whole_turn(edit self) -> Phase {
   claim @beat == old @beat and @elapsed == old @elapsed
+  claim @singer() == (old self).singer()
+  claim result == @beat.call.phase_after(0, 0, @beat.call.length)
 
+  proof call.loudness_moves_no_phase(@beat.call)
   shape = Call { ..@beat.call, loudness: 0 }
   if @skipped is some((known, turn)) and known == shape { return turn }
   turn = shape.turn(0, shape.length)
