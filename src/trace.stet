@@ -60,38 +60,142 @@ fn probe(row: Int, lag: F64) -> Probe {
 pub type Column = [u8; rows]
 
 pub type Trace {
-  dial: Dial,
-  second: Size,              // When this strip starts.
-  marks: List<Column> = [],  // The strip's columns so far.
+  pub readonly dial: Dial,
+  start_second: Size,
+  strips: Size = 0,                       // How many have been drawn.
+  pub readonly marks: List<Column> = [],  // The strip's columns so far.
 }
+  // However long it runs, it holds less than one strip.
+  claim @marks.size < columns
 
-pub fn Trace.new(dial: Dial, start_second: Size) -> Trace { Trace { dial, second: start_second } }
+pub fn Trace.new(dial: Dial, start_second: Size) -> Trace { Trace { dial, start_second } }
+
+const last_second = 1 << 58  // No count of strips can reach this.
+pub type Second = Int where 0 <= it <= last_second
+
+// When the next strip starts.
+pub fn Trace.second(self) -> Second { @start_second + @strips * strip_seconds }
 
 // Takes the next columns, and appends each strip that they complete to `text`.
 pub fn Trace.feed(edit self, more: [Column], edit text: Text) {
-  for column in more {
+  // What it gives and what it keeps depend only on the stream, and not on how much came before.
+  spec stream = old @marks + more
+  spec count = stream.size / columns
+  claim text == old text + strips_of(@dial, (old self).second(), stream, count)
+  claim @marks == stream[count * columns..]
+  claim @second() == (old self).second() + count * strip_seconds and @dial == old @dial
+
+  for at, column in more {
+    spec taken = old @marks.size + at
+    spec drawn = taken / columns
+
+    invariant text == old text + strips_of(@dial, (old self).second(), stream, drawn)
+    invariant @marks == stream[drawn * columns..taken]
+    invariant @second() == (old self).second() + drawn * strip_seconds
+
+    second = @second()
     @marks.push(column)
-    if @marks.size == columns { @draw(edit text) }
+    if @marks.size == columns {
+      prove @marks == stream[drawn * columns..(drawn + 1) * columns]
+      text.add(strip(@dial, second, @marks))
+      @strips += 1
+      @marks.clear()
+    }
   }
 }
 
 // Appends the last strip, if it's a short one.
 pub fn Trace.finish(edit self, edit text: Text) {
-  if not @marks.is_empty() { @draw(edit text) }
+  claim text
+    == if (old @marks).is_empty() {
+      old text
+    } else {
+      old text + strip(@dial, (old self).second(), old @marks)
+    }
+
+  if @marks.is_empty() { return }
+  text.add(strip(@dial, @second(), @marks))
+  @strips += 1
+  @marks.clear()
+}
+
+// The text of a stream's first `count` strips.
+spec fn strips_of(dial: Dial, second: Int, stream: [Column], count: Int) -> [u8] {
+  start = second + (count - 1) * strip_seconds
+  if not (0 < count <= stream.size / columns and 0 <= start <= last_second) { return [] }
+  last = known_strip(dial, start, stream[(count - 1) * columns..count * columns])
+  strips_of(dial, second, stream, count - 1) + if last is some(text) { text.bytes } else { [] }
+}
+
+// This is never none. It's optional so that a proof needn't show that the text fits in memory.
+fn known_strip(dial: Dial, second: Second, marks: [Column]) -> Text? { strip(dial, second, marks) }
+
+// Stopping after one part of a stream, and going on from what was left, is like never stopping.
+proof fn resumes(dial: Dial, second: Second, first: [Column], more: [Column], count: Int) {
+  spec drawn = first.size / columns
+  spec rest = first[drawn * columns..] + more
+
+  require 0 <= count <= rest.size / columns
+    and second + (drawn + count) * strip_seconds <= last_second
+
+  claim strips_of(dial, second, first + more, drawn + count)
+    == strips_of(dial, second, first, drawn)
+      + strips_of(dial, second + drawn * strip_seconds, rest, count)
+
+  if count == 0 {
+    prove every n in 0..drawn + 1 {
+      strips_of(dial, second, first + more, n) == strips_of(dial, second, first, n)
+    }
+  } else {
+    resumes(dial, second, first, more, count - 1)
+    prove (first + more)[(drawn + count - 1) * columns..(drawn + count) * columns]
+      == rest[(count - 1) * columns..count * columns]
+  }
+}
+
+// Cutting the columns in two, anywhere, changes neither the text nor the trace that's left. Nothing
+// calls this: it's here for its claim.
+pub fn cut_changes_nothing(start: Trace, more: [Column], cut: Size) -> Bool {
+  require cut <= more.size
+  claim result
+
+  var whole = copy start, whole_text = ""
+  whole.feed(more, edit whole_text)
+
+  var divided = copy start, first_text = "", second_text = ""
+  divided.feed(more[..cut], edit first_text)
+  spec count = (divided.marks.size + more.size - cut) / columns
+  divided.feed(more[cut..], edit second_text)
+
+  prove start.marks + more[..cut] + more[cut..] == start.marks + more
+  proof resumes(start.dial, start.second(), start.marks + more[..cut], more[cut..], count)
+  first_text + second_text == whole_text and divided == whole
 }
 
 // A column's first frame reaches back into the column before, by this many samples.
 pub const lead_in = frame_size - frame_hop
-const column_span = lead_in + column_size
+pub const column_span = lead_in + column_size
 
 // Returns the whole columns in some audio, which begins with their lead-in.
 pub fn columns_of(audio: [i16]) -> List<Column> {
+  // Each column depends on its own audio alone, wherever that was cut from.
+  claim result.size == max(audio.size - lead_in, 0) / column_size
+  claim every n, column in result {
+    is_column(column, audio[n * column_size..n * column_size + column_span])
+  }
+
   var found = List<Column>()
-  for at in 0..audio.size - (column_span - 1) by column_size {
+  for number in 0..max(audio.size - lead_in, 0) / column_size {
+    at = number * column_size
     found.push(column_of(audio[at..at + column_span]))
   }
 
   found
+}
+
+pub spec fn is_column(column: Column, audio: [i16]) -> Bool {
+  opaque
+  audio.size == column_span and column == column_of(audio)
 }
 
 // With no sample above this, a frame's sums fit in 32 bits. It takes two bats at once to get there.
@@ -99,6 +203,7 @@ const moderate = 8191
 
 simd fn column_of(audio: [i16]) -> Column {
   require audio.size == column_span
+  claim never panics
 
   // The clamped samples are only used if the clamp changed none of them.
   claim before moderate_powers(used) {
@@ -188,21 +293,20 @@ inline fn power(x: i32, y: i32) -> u32 {
 }
 
 // Each row is labeled with the frequency in the meadow, and not the pitch that's heard.
-fn Trace.draw(edit self, edit text: Text) {
+fn strip(dial: Dial, second: Second, marks: [Column]) -> Text {
+  var text = ""
   for row in reverse 0..rows {
-    text.add("{kilohertz(@dial + 1000 * (row + 1)).pad_start(7)} |")
-    for column in @marks { text.push_char(Char(column[row])) }
+    text.add("{kilohertz(dial + 1000 * (row + 1)).pad_start(7)} |")
+    for column in marks { text.push_char(Char(column[row])) }
     text.add("|\n")
   }
 
   var axis = ""
-  for _ in 0..@marks.size by columns_a_second {
-    axis.add("- {@second} s ".pad_end(columns_a_second, '-'))
-    @second += 1
+  for later in 0..marks.size.ceil_div(columns_a_second) {
+    axis.add("- {second + later} s ".pad_end(columns_a_second, '-'))
   }
 
-  text.add("    kHz +{axis.first_bytes(@marks.size)}+\n")
-  @marks.clear()
+  text + "    kHz +{axis.first_bytes(marks.size)}+\n"
 }
 
 // Writes a frequency in kHz, with no more decimals than it needs.
