@@ -8,8 +8,8 @@ must only panic explicitly
 import cores
 import ./call
 import ./detector { Detector, Dial }
-import ./meadow { Meadow }
-import ./signal { Hertz, Phase, audio_rate, block_size, meadow_rate, thinning }
+import ./meadow { Meadow, Night }
+import ./signal { Hertz, Phase, audio_rate, block_size, meadow_rate, thinning, wrapped }
 import ./sine
 import ./trace { Column, Trace }
 
@@ -24,6 +24,53 @@ pub type Source = meadow(Meadow) | tone(Oscillator)
 
 pub type Oscillator { step: Phase, phase: Phase = 0 }
 
+// All that a source has still to give. Only claims use this.
+pub spec type Sound = night(Night) | tone(Oscillator)
+
+pub spec fn Source.sound(self) -> Sound {
+  match self {
+    :meadow(field) => :night(field.night())
+    :tone(oscillator) => :tone(oscillator)
+  }
+}
+
+// The sample that comes after n others.
+pub spec fn Sound.sample(self, n: Int) -> i16 {
+  opaque
+  match self {
+    :night(night) => night.sample(n)
+    :tone(oscillator) => oscillator.sample(n)
+  }
+}
+
+pub spec fn Sound.after(self, count: Int) -> Sound {
+  opaque
+  match self {
+    :night(night) => :night(night.after(count))
+    :tone(oscillator) => :tone(oscillator.after(count))
+  }
+}
+
+spec fn Oscillator.sample(self, n: Int) -> i16 { call.wave(@after(n).phase, call.loudest) }
+
+spec fn Oscillator.after(self, count: Int) -> Oscillator {
+  Oscillator { step: @step, phase: wrapped(@phase + @step * count) }
+}
+
+// Stopping after `first` samples, and going on from there, is like never stopping.
+proof fn sound_resumes(sound: Sound, first: Int, second: Int) {
+  require first >= 0 and second >= 0
+  claim sound.after(first).after(second) == sound.after(first + second)
+  claim sound.after(first).sample(second) == sound.sample(first + second)
+
+  match sound {
+    :night(night) => meadow.night_resumes(night, first, second)
+    :tone(oscillator) => {
+      prove oscillator.after(first).after(second) == oscillator.after(first + second)
+    }
+  }
+}
+
 pub fn meadow_source(take field: Meadow) -> Source { :meadow(field) }
 
 pub fn tone_source(frequency: Hertz) -> Source {
@@ -31,6 +78,9 @@ pub fn tone_source(frequency: Hertz) -> Source {
 }
 
 fn Source.fill(edit self, edit samples: [i16]) {
+  claim every n in 0..samples.size { samples[n] == (old self).sound().sample(n) }
+  claim @sound() == (old self).sound().after(samples.size)
+
   match edit self {
     :meadow(meadow) => meadow.fill(edit samples)
     :tone(oscillator) => oscillator.fill(edit samples)
@@ -38,6 +88,8 @@ fn Source.fill(edit self, edit samples: [i16]) {
 }
 
 fn Source.skip(edit self, count: Size) {
+  claim @sound() == (old self).sound().after(count)
+
   match edit self {
     :meadow(meadow) => meadow.skip(count)
     :tone(oscillator) => oscillator.phase = oscillator.phase +% (oscillator.step *% u32.wrap(count))
@@ -45,12 +97,19 @@ fn Source.skip(edit self, count: Size) {
 }
 
 simd fn Oscillator.fill(edit self, edit samples: [i16]) {
+  claim every n in 0..samples.size { samples[n] == (old self).sample(n) }
+  claim self == (old self).after(samples.size)
+
   (phase, step) = (@phase, @step)
   whole = samples.size / 32 * 32
-  for at in 0..whole by 32 {
+  for number in 0..whole / 32 {
+    invariant every n in 0..32 * number { samples[n] == @sample(n) }
+
+    at = 32 * number
     first = phase +% (step *% u32.wrap(at))
     var angles = [u16(0); 32], row = [i16(0); 32]
     for k in 0..32 { angles[k] = u16((first +% (step *% u32(k))) >> 16) }
+    prove every k in 0..32 { angles[k] == u16(@after(at + k).phase >> 16) }
     for k in 0..32 { row[k] = sine.wave<call.loudest>(angles[k], call.loudest) }
     for k in 0..32 { samples[at + k] = row[k] }
   }
@@ -78,29 +137,52 @@ type Position = Int where 0 <= it <= 86_400 * audio_rate
 // How many audio samples a part's detector makes before those that it's for.
 const run_up = detector.reach.ceil_div(thinning) + trace.lead_in
 
-// The audio from `from` to `to`. Its source is at the start of the run-up.
-data Part { source: Source, from: Position, to: Position } where from <= to
+// The audio from `from` to `to`, of a stretch that began with the sound `origin`.
+type Part { source: Source, from: Position, to: Position, origin: ProofOnly<Sound> }
+  where from <= to
+  // It's whole columns, and its source is at the start of the run-up.
+  claim @from % trace.column_size == 0 and @to % trace.column_size == 0
+  claim @source.sound() == @origin.after(thinning * run_up_start(@from))
 
 fn run_up_start(from: Position) -> Position { max(from - run_up, 0) }
 
-// Deals out a stretch's parts. Its source is at the start of the next one's run-up.
-type Dealer { source: Source, from: Position = 0, total: Position }
+// Deals out a stretch's parts.
+type Dealer { source: Source, from: Position = 0, total: Position, origin: ProofOnly<Sound> }
+  claim @from <= @total and @from % trace.column_size == 0 and @total % trace.column_size == 0
+
+  // Its source is at the start of the next one's run-up, or else at the end of the stretch.
+  claim @source.sound()
+    == @origin.after(thinning * if @from < @total { run_up_start(@from) } else { @total })
 
 fn Dealer.new(take source: Source, seconds: Seconds) -> Dealer {
-  Dealer { source, total: seconds * audio_rate }
+  spec origin = (old source).sound()
+  Dealer { source, total: seconds * audio_rate, origin: proof_only(origin) }
 }
 
 fn Dealer.next(edit self) -> Part? {
+  // Each part starts where the last ended, and they only stop at the end of the stretch.
+  claim (result is none) == (old @from == @total)
+  claim if result is some(part) {
+    part.from == old @from and part.from < part.to and part.to == @from and part.origin == @origin
+  } else {
+    @from == old @from
+  }
+
+  claim @total == old @total and @origin == old @origin
+
   if @from >= @total { return none }
 
   // Each part repeats a little of the work, so they're long at first. They get shorter toward the
   // end, so that the cores finish together.
   columns = ((@total - @from) / trace.column_size / 6).clamp(3, 2 * trace.columns_a_second)
-  part = Part { source: @source, from: @from, to: min(@from + columns * trace.column_size, @total) }
+  to = min(@from + columns * trace.column_size, @total)
+  part = Part { source: @source, from: @from, to, origin: @origin }
 
   // After the last part, the source is left at the end of the stretch.
   next_start = if part.to < @total { run_up_start(part.to) } else { part.to }
-  @source.skip(thinning * (next_start - run_up_start(part.from)))
+  skipped = thinning * (next_start - run_up_start(part.from))
+  @source.skip(skipped)
+  proof sound_resumes(@origin, thinning * run_up_start(part.from), skipped)
   @from = part.to
   part
 }
@@ -158,6 +240,10 @@ pub fn listen<E: Copy>(
   save: concurrent fn(Size, [i16]) fails E,
   report: concurrent fn(Size, Str) fails E,
 ) -> Source {
+  claim if succeeds {
+    result.sound() == (old source).sound().after(stretch.seconds * meadow_rate)
+  }
+
   earlier = stretch.start_second * audio_rate
   (_, dealer) = cores.fold_stream(
     Dealer(source, stretch.seconds),
