@@ -5,10 +5,13 @@
 // would.
 must only panic explicitly
 
+part proofs/listening
+
 import cores
 import ./call
 import ./detector { Detector, Dial }
 import ./meadow { Meadow, Night }
+import ./model { History }
 import ./signal { Hertz, Phase, audio_rate, block_size, meadow_rate, thinning, wrapped }
 import ./sine
 import ./trace { Column, Trace }
@@ -137,49 +140,86 @@ type Position = Int where 0 <= it <= 86_400 * audio_rate
 // How many audio samples a part's detector makes before those that it's for.
 const run_up = detector.reach.ceil_div(thinning) + trace.lead_in
 
-// The audio from `from` to `to`, of a stretch that began with the sound `origin`.
-type Part { source: Source, from: Position, to: Position, origin: ProofOnly<Sound> }
-  where from <= to
-  // It's whole columns, and its source is at the start of the run-up.
-  claim @from % trace.column_size == 0 and @to % trace.column_size == 0
-  claim @source.sound() == @origin.after(thinning * run_up_start(@from))
-
 fn run_up_start(from: Position) -> Position { max(from - run_up, 0) }
 
+fn Stretch.size(self) -> Position { @seconds * audio_rate }
+
+// What one detector would be given, to hear the whole stretch. The chunk size has no part in it.
+spec fn Stretch.whole(self, origin: Sound) -> History {
+  History {
+    dial: @dial,
+    start: 0,
+    input: range_list(0, @seconds * meadow_rate).map(n => origin.sample(n)),
+  }
+}
+
+// That detector's audio, with silence before it.
+spec fn audio_at(whole: History, position: Int) -> i16 {
+  if position < 0 { 0 } else { whole.heard(thinning * position) }
+}
+
+spec fn audio_from(whole: History, position: Int, size: Int) -> [i16] {
+  range_list(0, size).map(n => audio_at(whole, position + n))
+}
+
+// Whether these are all the columns of that audio, between two positions.
+spec fn has_columns(whole: History, from: Int, to: Int, columns: [Column]) -> Bool {
+  to == from + columns.size * trace.column_size and every n, column in columns {
+    trace.is_column(
+      column,
+      audio_from(whole, from + n * trace.column_size - trace.lead_in, trace.column_span),
+    )
+  }
+}
+
+// The audio from `from` to `to`, of a stretch that began with the sound `origin`.
+type Part {
+  stretch: Stretch,
+  origin: ProofOnly<Sound>,
+  source: Source,
+  from: Position,
+  to: Position,
+} where from <= to
+  // It's whole columns, and its source is at the start of the run-up.
+  claim @from % trace.column_size == 0 and @to % trace.column_size == 0 and @to <= @stretch.size()
+  claim @source.sound() == @origin.after(thinning * run_up_start(@from))
+
 // Deals out a stretch's parts.
-type Dealer { source: Source, from: Position = 0, total: Position, origin: ProofOnly<Sound> }
-  claim @from <= @total and @from % trace.column_size == 0 and @total % trace.column_size == 0
+type Dealer { stretch: Stretch, origin: ProofOnly<Sound>, source: Source, from: Position = 0 }
+  claim @from % trace.column_size == 0 and @from <= @stretch.size()
 
   // Its source is at the start of the next one's run-up, or else at the end of the stretch.
   claim @source.sound()
-    == @origin.after(thinning * if @from < @total { run_up_start(@from) } else { @total })
+    == @origin.after(thinning * if @from < @stretch.size() { run_up_start(@from) } else { @from })
 
-fn Dealer.new(take source: Source, seconds: Seconds) -> Dealer {
+fn Dealer.new(take source: Source, stretch: Stretch) -> Dealer {
   spec origin = (old source).sound()
-  Dealer { source, total: seconds * audio_rate, origin: proof_only(origin) }
+  Dealer { stretch, origin: proof_only(origin), source }
 }
 
 fn Dealer.next(edit self) -> Part? {
   // Each part starts where the last ended, and they only stop at the end of the stretch.
-  claim (result is none) == (old @from == @total)
+  claim (result is none) == (old @from == @stretch.size())
   claim if result is some(part) {
-    part.from == old @from and part.from < part.to and part.to == @from and part.origin == @origin
+    part.from == old @from and part.from < part.to and part.to == @from
   } else {
     @from == old @from
   }
 
-  claim @total == old @total and @origin == old @origin
+  claim if result is some(part) { part.stretch == @stretch and part.origin == @origin }
+  claim @stretch == old @stretch and @origin == old @origin
 
-  if @from >= @total { return none }
+  total = @stretch.size()
+  if @from >= total { return none }
 
   // Each part repeats a little of the work, so they're long at first. They get shorter toward the
   // end, so that the cores finish together.
-  columns = ((@total - @from) / trace.column_size / 6).clamp(3, 2 * trace.columns_a_second)
-  to = min(@from + columns * trace.column_size, @total)
-  part = Part { source: @source, from: @from, to, origin: @origin }
+  columns = ((total - @from) / trace.column_size / 6).clamp(3, 2 * trace.columns_a_second)
+  to = min(@from + columns * trace.column_size, total)
+  part = Part { stretch: @stretch, origin: @origin, source: @source, from: @from, to }
 
   // After the last part, the source is left at the end of the stretch.
-  next_start = if part.to < @total { run_up_start(part.to) } else { part.to }
+  next_start = if part.to < total { run_up_start(part.to) } else { part.to }
   skipped = thinning * (next_start - run_up_start(part.from))
   @source.skip(skipped)
   proof sound_resumes(@origin, thinning * run_up_start(part.from), skipped)
@@ -190,42 +230,108 @@ fn Dealer.next(edit self) -> Part? {
 // A part passes on its audio in pieces, so it takes little memory however long it is.
 const piece_size = audio_rate
 
+// All the audio leaves through here, so that claims can say what's saved.
+fn pass_on<E>(position: Position, piece: [i16], save: fn(Position, [i16]) fails E) {
+  save(position, piece)
+}
+
+spec fn is_passed_on(n: Int) -> Bool {
+  any pass_on(position, piece, _) returned _ { position <= n < position + piece.size }
+}
+
 // The audio from `from` on hasn't been passed on yet, and is kept after a run-up.
 data Outlet { from: Position, to: Position, audio: List<i16>, columns: List<Column> = [] }
 
 // Passes on the whole columns of audio that are waiting, up to the part's end.
-fn Outlet.empty<E>(edit self, save: fn(Position, [i16]) fails E) {
+fn Outlet.empty<E>(
+  edit self,
+  save: fn(Position, [i16]) fails E,
+  whole: ProofOnly<History>,
+  first: ProofOnly<Int>,
+) {
+  proved require @follows(whole, first)
+  claim before pass_on(position, piece, _) {
+    piece == audio_from(whole, position, piece.size)
+      and old @from <= position <= old @to - piece.size
+  }
+
+  claim if succeeds {
+    every n in old @from..@from { is_passed_on(n) }
+  }
+
+  claim if succeeds {
+    @follows(whole, first)
+      and @to == old @to
+      and @from >= old @from
+      and @from + @audio.size == old @from + old @audio.size
+  }
+
+  claim if succeeds and old @from + old @audio.size - run_up >= @to { @from == @to }
+
   size = min((@audio.size - run_up) / trace.column_size * trace.column_size, @to - @from)
   if size <= 0 { return }
-  save(@from, @audio[run_up..run_up + size])
-  @columns.append(trace.columns_of(@audio[run_up - trace.lead_in..run_up + size]))
+  pass_on(@from, @audio[run_up..run_up + size], save)
+  drawn = @audio[run_up - trace.lead_in..run_up + size]
+  more = trace.columns_of(drawn)
+  proof columns_come_next(whole, first, @from, @columns, drawn, more)
+  @columns.append(more)
   @audio.remove_range(0, size)
   @from += size
 }
 
 data Heard { to: Position, columns: List<Column> }
 
-fn Part.hear<E>(take self, stretch: Stretch, save: fn(Position, [i16]) fails E) -> Heard {
+fn Part.hear<E>(self, save: fn(Position, [i16]) fails E) -> Heard {
+  // It passes on all of its own audio and nothing else, and that's just what one detector would
+  // give for the whole stretch. So are its columns.
+  spec whole = @stretch.whole(@origin)
+  claim before pass_on(position, piece, _) {
+    piece == audio_from(whole, position, piece.size) and @from <= position <= @to - piece.size
+  }
+
+  claim if succeeds {
+    every n in @from..@to { is_passed_on(n) }
+  }
+
+  claim if succeeds {
+    result.to == @to and has_columns(whole, @from, @to, result.columns)
+  }
+
   start = run_up_start(@from)
-  left = thinning * (stretch.seconds * audio_rate - start)
+  left = thinning * (@stretch.size() - start)
   needed = (thinning * (@to - start) + detector.reach).round_up(block_size)
   total = max(min(needed, left), 0)
 
   // There's silence before the first part, and after the last.
-  var listener = Detector(stretch.dial, thinning * start)
+  var source = copy @source, listener = Detector(@stretch.dial, thinning * start)
   var outlet = Outlet { from: @from, to: @to, audio: List.filled(run_up - (@from - start), 0) }
   outlet.audio.reserve(piece_size + 2 * usual_chunk_size / thinning)
-  var chunk = List.filled(min(stretch.chunk_size, total), i16(0))
-  for at in 0..total by stretch.chunk_size {
-    if outlet.audio.size >= run_up + piece_size { outlet.empty(save) }
+  var chunk = List.filled(min(@stretch.chunk_size, total), i16(0)), at: Size = 0
+  while at < total {
+    invariant at <= total and listener.history() == excerpt(whole, start, at)
+    invariant source.sound() == @origin.after(thinning * start + at)
+    invariant outlet.follows(whole, @from) and outlet.to == @to
+    invariant outlet.from - run_up + outlet.audio.size == start + listener.given()
+    invariant every n in @from..outlet.from { is_passed_on(n) }
+
+    if outlet.audio.size >= run_up + piece_size {
+      outlet.empty(save, proof_only(whole), proof_only(@from))
+    }
+
     chunk.truncate(total - at)
-    @source.fill(edit chunk)
+    source.fill(edit chunk)
+    proof chunk_comes_next(@stretch, @origin, start, at, chunk)
     listener.feed(chunk, edit outlet.audio)
+    at += chunk.size
+    proof excerpt_sounds_the_same(whole, start, at, listener.given())
   }
 
-  if needed > left { listener.finish(edit outlet.audio) }
-  outlet.empty(save)
-  if outlet.from < @to { panic("the detector has been fed past the part's end") }
+  if needed > left {
+    proof excerpt_sounds_the_same(whole, start, total, total / thinning)
+    listener.finish(edit outlet.audio)
+  }
+
+  outlet.empty(save, proof_only(whole), proof_only(@from))
   Heard { to: @to, columns: outlet.columns }
 }
 
@@ -246,11 +352,11 @@ pub fn listen<E: Copy>(
 
   earlier = stretch.start_second * audio_rate
   (_, dealer) = cores.fold_stream(
-    Dealer(source, stretch.seconds),
+    Dealer(source, stretch),
     Dealer.next,
     :in_order,
     Trace(stretch.dial, stretch.start_second),
-    (take part) => part.hear(stretch, (position, audio) => save(earlier + position, audio)),
+    (take part) => part.hear((position, audio) => save(earlier + position, audio)),
     (edit drawing, take heard) => {
       var text = ""
       drawing.feed(heard.columns, edit text)

@@ -44,7 +44,7 @@ test "so does a part that's passed on in more than one piece" {
 }
 
 test "a stretch of any length is dealt out whole, in whole columns" (seconds: Seconds) {
-  var dealer = Dealer(tone_source(1000), seconds), at = 0
+  var dealer = Dealer(tone_source(1000), Stretch { dial: 40_000, seconds }), at = 0
   while dealer.next() is some(part) {
     expect part.from == at and part.to > at and part.to % trace.column_size == 0
     at = part.to
