@@ -335,6 +335,20 @@ fn Part.hear<E>(self, save: fn(Position, [i16]) fails E) -> Heard {
   Heard { to: @to, columns: outlet.columns }
 }
 
+// Joins up the parts' columns, as they come.
+data Drawing { trace: Trace, columns: ProofOnly<List<Column>> = proof_only([]) }
+
+// Returns the strips that a part completes.
+fn Drawing.add(edit self, heard: Heard, stretch: Stretch) -> Text {
+  claim any Trace.feed(_, more, _) returned _ { @columns == old @columns + more }
+
+  var text = ""
+  @columns = proof_only(@columns + heard.columns)
+  @trace.feed(heard.columns, edit text)
+  if heard.to == stretch.size() { @trace.finish(edit text) }
+  text
+}
+
 // Listens to the source's next seconds, and returns the source as it is at the end.
 //
 // `save` gets the audio in pieces, in any order, each with the number of samples before it.
@@ -350,19 +364,40 @@ pub fn listen<E: Copy>(
     result.sound() == (old source).sound().after(stretch.seconds * meadow_rate)
   }
 
+  (_, dealer) = hear_parts(source, stretch, save, report)
+  dealer.source
+}
+
+fn hear_parts<E: Copy>(
+  take source: Source,
+  stretch: Stretch,
+  save: concurrent fn(Size, [i16]) fails E,
+  report: concurrent fn(Size, Str) fails E,
+) -> (Drawing, Dealer) {
+  // Every part is heard, and the trace gets the whole stretch's columns, in order.
+  spec origin = (old source).sound()
+  claim if succeeds {
+    has_columns(stretch.whole(origin), 0, stretch.size(), result.0.columns)
+  }
+
+  claim if succeeds {
+    result.1.source.sound() == origin.after(stretch.seconds * meadow_rate)
+  }
+
   earlier = stretch.start_second * audio_rate
-  (_, dealer) = cores.fold_stream(
+  (drawn, dealer) = cores.fold_stream(
     Dealer(source, stretch),
     Dealer.next,
     :in_order,
-    Trace(stretch.dial, stretch.start_second),
+    Drawing { trace: Trace(stretch.dial, stretch.start_second) },
     (take part) => part.hear((position, audio) => save(earlier + position, audio)),
     (edit drawing, take heard) => {
-      var text = ""
-      drawing.feed(heard.columns, edit text)
-      if heard.to == stretch.seconds * audio_rate { drawing.finish(edit text) }
+      text = drawing.add(heard, stretch)
       if not text.is_empty() { report(earlier + heard.to, text) }
     },
   )
-  dealer.source
+
+  prove drawn.columns.size * trace.column_size == dealer.from
+  prove has_columns(dealer.stretch.whole(dealer.origin), 0, dealer.from, drawn.columns)
+  (drawn, dealer)
 }
