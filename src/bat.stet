@@ -48,6 +48,22 @@ pub type Bat {
   skipped: (Call, Phase)? = none,  // The last whole call that was skipped, and how far it turns.
 }
   claim if @skipped is some((known, turn)) { turn == known.phase_after(0, 0, known.length) }
+  claim is_typical(@beat, @flight.species)
+
+pub spec fn Bat.species(self) -> Species { @flight.species }
+
+// Whether a listener could go by the field guide. The call has the species' shape, and is no more
+// than 3 kHz below its frequencies, as in a buzz, or 1 kHz above them, apart from a seesaw's rise.
+// It's loud enough to show over the noise, and the next comes within half a second.
+spec fn is_typical(beat: Beat, species: Species) -> Bool {
+  above = if species is :seesaw { 6000 } else { 1000 }
+  beat.call.curve == species.curve
+    and -3000 <= beat.call.from - 1000 * species.from <= above
+    and -3000 <= beat.call.to - 1000 * species.to <= above
+    and 3 * millisecond <= beat.call.length <= species.length * millisecond
+    and beat.call.loudness >= 2000
+    and beat.period < 500 * millisecond
+}
 
 // A bat that goes one sample at a time, and so has no chunks. Only claims use this.
 pub spec type Singer { flight: Flight, beat: Beat, elapsed: Int, phase: Phase }
@@ -56,7 +72,11 @@ pub spec fn Bat.singer(self) -> Singer {
   Singer { flight: @flight, beat: @beat, elapsed: @elapsed, phase: @phase }
 }
 
+pub spec fn Singer.species(self) -> Species { @flight.species }
+
 pub spec fn Singer.after(self, count: Int) -> Singer {
+  claim result.species() == @species()
+
   if count <= 0 { return self }
   last = @after(count - 1).ready()
   Singer {
@@ -89,6 +109,8 @@ fn beat_after(take flight: Flight) -> (Beat, Flight)? {
 }
 
 pub fn Bat.new(species: Species, take rng: random.Rng) -> Bat {
+  claim result.species() == species
+
   tuning = rng.between(990, 1010)
   lap = rng.between(5 * meadow_rate, 9 * meadow_rate)
   place_in_lap = rng.below(lap)
@@ -193,6 +215,8 @@ fn Bat.whole_turn(edit self) -> Phase {
 }
 
 fn Flight.next_beat(edit self) -> Beat {
+  claim @species == old @species and is_typical(result, @species)
+
   beat = match @activity {
     :searching(number) => @search(number)
     :buzzing(number) => @buzz(number)

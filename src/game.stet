@@ -1,7 +1,7 @@
 // The rules of one night's game: the light that's left, the guesses and the score.
 must only panic explicitly
 
-import ./meadow { hunter_count }
+import ./meadow { are_three_kinds, hunter_count }
 import ./species { Species }
 import ./trace
 
@@ -32,10 +32,26 @@ pub type Game {
   claim every bat in @missed { @missed.count(other => other == bat) == 1 }
 
   claim @found.size <= hunter_count and @missed.size <= misses_allowed
+  claim are_three_kinds(@hunters)
 
-pub fn Game.new(hunters: [Species]) -> Game { Game { hunters: copy hunters } }
+  // The third miss ends the night, so nobody wins after it.
+  claim @found.size < hunter_count or @missed.size < misses_allowed
 
-pub fn Game.is_won(self) -> Bool { @found.size == hunter_count }
+pub fn Game.new(hunters: [Species]) -> Game {
+  proved require are_three_kinds(hunters)
+  claim result.hunters == hunters and result.score() == 0 and result.seconds_left() == 60
+
+  Game { hunters: copy hunters }
+}
+
+// How many of the hunters have been named.
+pub spec fn Game.named(self) -> Int { @hunters.count(bat => @found.has(bat)) }
+
+pub fn Game.is_won(self) -> Bool {
+  claim result == every bat in @hunters { @found.has(bat) }
+
+  @found.size == hunter_count
+}
 
 pub fn Game.is_over(self) -> Bool { @is_won() or @missed.size == misses_allowed }
 
@@ -43,6 +59,10 @@ pub fn Game.seconds_left(self) -> Size { dusk_seconds - @elapsed }
 
 // Uses up one turn's light, and returns the second at which it starts, or none if it's dark.
 pub fn Game.take_turn(edit self) -> Elapsed? {
+  claim result == if (old self).seconds_left() >= 2 { some(old @elapsed) } else { none }
+  claim @elapsed == old @elapsed + if result is none { 0 } else { 2 }
+  claim @hunters == old @hunters and @found == old @found and @missed == old @missed
+
   if @seconds_left() < turn_seconds { return none }
   @elapsed += turn_seconds
   @elapsed - turn_seconds
@@ -58,6 +78,13 @@ pub fn Game.guess(edit self, bat: Species) -> Verdict {
   claim @missed == if result == :wrong { old @missed + [bat] } else { old @missed }
   claim @hunters == old @hunters and @elapsed == old @elapsed
 
+  // Naming a bat that's out never costs points, and naming one that isn't never earns any.
+  claim if @hunters.has(bat) {
+    @score() >= (old self).score()
+  } else {
+    @score() <= (old self).score()
+  }
+
   if @found.has(bat) or @missed.has(bat) { return :repeated }
   if @hunters.has(bat) {
     @found.push(bat)
@@ -69,6 +96,13 @@ pub fn Game.guess(edit self, bat: Species) -> Verdict {
 }
 
 pub fn Game.score(self) -> Int {
+  // These are README.md's numbers.
+  claim result
+    == 100 * @named() - 25 * @missed.size + if @named() == 3 { 2 * (60 - @elapsed) } else { 0 }
+
+  // The worst win beats the best loss.
+  claim if @is_won() { 250 <= result <= 420 } else { -75 <= result <= 200 }
+
   bonus = if @is_won() { second_points * @seconds_left() } else { 0 }
   hunter_points * @found.size - miss_penalty * @missed.size + bonus
 }

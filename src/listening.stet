@@ -14,6 +14,7 @@ import ./meadow { Meadow, Night }
 import ./model { History }
 import ./signal { Hertz, Phase, audio_rate, block_size, meadow_rate, thinning, wrapped }
 import ./sine
+import ./species { Species }
 import ./trace { Column, Trace }
 
 // A WAV file can hold a little more than a day of the audio.
@@ -46,8 +47,16 @@ pub spec fn Sound.sample(self, n: Int) -> i16 {
   }
 }
 
+// The bats that are in it.
+pub spec fn Sound.singers(self) -> [Species] {
+  if self is :night(night) { night.singers() } else { [] }
+}
+
 pub spec fn Sound.after(self, count: Int) -> Sound {
   opaque
+
+  claim result.singers() == @singers()
+
   match self {
     :night(night) => :night(night.after(count))
     :tone(oscillator) => :tone(oscillator.after(count))

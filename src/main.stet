@@ -47,6 +47,25 @@ Listen is cli.Cli {
 const first_dial = 16_000  // The lowest bat is in this band, so the player can work upward.
 
 fn play(options: Play) {
+  // There's one game, and on every turn its hunters are the bats that sing.
+  claim Game.new.calls.size <= 1
+  claim before hear(heard, _, _) {
+    last Game.new returned begun and heard.sound().singers() == begun.hunters
+  }
+
+  claim before Game.guess(judged, _) {
+    last Game.new returned begun and judged.hunters == begun.hunters
+  }
+
+  // It listens at the dial that was asked for, and judges the bat that was named.
+  claim before hear(_, stretch, _) {
+    last dialogue.parse returned request and request == :listen(stretch.dial)
+  }
+
+  claim before Game.guess(_, named) {
+    last dialogue.parse returned request and request == :guess(named)
+  }
+
   seed = options.seed else Random.below(1_000_000)
   field = Meadow(seed)
   var night = Game(field.hunters), dial: Dial = first_dial
@@ -80,6 +99,10 @@ fn play(options: Play) {
 }
 
 fn listen(options: Listen) {
+  claim before hear(_, tuned, _) {
+    tuned.dial == options.dial.units and tuned.seconds == options.seconds
+  }
+
   source = if options.tone is some(tone) {
     listening.tone_source(tone.units)
   } else {

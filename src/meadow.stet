@@ -20,6 +20,15 @@ pub type Meadow {
   bats: [Bat; hunter_count],
   noise_position: u32,
 }
+  // The hunters are the bats that sing, and they're all different.
+  claim @hunters == [@bats[0].species(), @bats[1].species(), @bats[2].species()]
+  claim are_three_kinds(@hunters)
+
+pub spec fn are_three_kinds(hunters: [Species]) -> Bool {
+  hunters.size == hunter_count and every j in 0..hunter_count {
+    every i in 0..j { hunters[i] != hunters[j] }
+  }
+}
 
 // All that a meadow has still to give, a sample at a time. Only claims use this.
 pub spec type Night { first: Singer, second: Singer, third: Singer, noise_position: u32 }
@@ -31,6 +40,10 @@ pub spec fn Meadow.night(self) -> Night {
     third: @bats[2].singer(),
     noise_position: @noise_position,
   }
+}
+
+pub spec fn Night.singers(self) -> [Species] {
+  [@first.species(), @second.species(), @third.species()]
 }
 
 // The sample that comes after n others.
