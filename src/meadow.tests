@@ -1,3 +1,7 @@
+import ./detector { Detector, Dial }
+import ./signal { meadow_rate }
+import ./trace { Column }
+
 fn samples_of(seed: Int, size: Size, chunk_size: Size) -> List<i16> {
   var meadow = Meadow(seed), samples = List.filled(size, i16(0))
   for at in 0..size by chunk_size { meadow.fill(edit samples[at..min(at + chunk_size, size)]) }
@@ -73,4 +77,66 @@ test "skipping is like listening and forgetting" (seed: Int, counts: [u16; 3]) {
     skipped.fill(edit found)
     expect found == expected
   }
+}
+
+// The columns at each end are left out, since a call that's cut off there clicks.
+fn columns_at(dial: Dial, samples: [i16]) -> List<Column> {
+  var listener = Detector(dial), audio = List<i16>()
+  listener.feed(samples, edit audio)
+  trace.columns_of(audio[100..])
+}
+
+// Whether, within one turn, a hunter leaves a mark that's darker than any speck of noise. It has to
+// be within 2 kHz of where the guide says, and not be there when that hunter alone is silenced.
+fn shows_itself(take meadow: Meadow, hunter: Size) -> Bool {
+  dial = (meadow.hunters[hunter].to - 4) * 1000
+  var samples = List.filled(meadow_rate / 4, i16(0))
+  var voice: List<Voice> = List.filled(samples.size, 0)
+  for _ in 0..8 {
+    var singer = copy meadow.bats[hunter]
+    singer.sing(edit voice)
+    meadow.fill(edit samples)
+    without = columns_at(dial, List.filled_by(samples.size, n => samples[n] - voice[n]))
+    for n, column in columns_at(dial, samples) {
+      for row in 1..=5 {
+        if ":+*#".has(column[row]) and " .".has(without[n][row]) { return true }
+      }
+    }
+  }
+
+  false
+}
+
+type Turn = Int where 0 <= it < 30
+
+fn check_hunters(seed: Int, turn: Turn) {
+  var meadow = Meadow(seed)
+  meadow.skip(turn * 2 * meadow_rate)
+  for hunter in 0..hunter_count { expect shows_itself(meadow, hunter) }
+}
+
+test "each hunter leaves a mark of its own, on any night and at any turn" (seed: Int, turn: Turn) {
+  set_time_limit(120s)
+  check_hunters(seed, turn)
+}
+
+// The first night of each set of three species.
+fn first_nights() -> List<Int> {
+  var nights = Map<Int, Int>()
+  for seed in 0..1000 {
+    _ = nights.get_or_insert(Meadow(seed).hunters.sum(hunter => 1 << Int(hunter)), seed)
+  }
+
+  nights.values()
+}
+
+test "so it does in all 56 companies, where another may drown it out" {
+  set_time_limit(120s)
+  company = each(0..56)
+  check_hunters(first_nights()[company], company % 30)
+}
+
+test "the noise alone leaves nothing but specks" (position: u32, dial: Dial) {
+  noise = List.filled_by(meadow_rate / 4, n => noise_at(position +% u32(n)))
+  for column in columns_at(dial, noise) { expect column.all(mark => " .".has(mark)) }
 }
