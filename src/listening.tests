@@ -1,4 +1,7 @@
+import math { tau }
 import ./listener { Notes }
+import ./textbook
+import ./tones
 
 // One detector hears the whole stretch, on one core.
 fn hear_plainly(edit source: Source, stretch: Stretch) -> Notes {
@@ -52,3 +55,24 @@ test "a stretch of any length is dealt out whole, in whole columns" (seconds: Se
 
   expect at == seconds * audio_rate
 }
+
+// A pitch that's 0.01 Hz off would drift by 864 turns in a day. The tone's and the dial's steps may
+// each be 0.00005 Hz off, and this expects just the drift that those give.
+test "a tone still has its pitch and its phase at the end of a day" {
+  (dial, pitch) = each((15_001, 1000), (77_777, 4321), (120_000, 11_000))
+  var dealer = Dealer(tone_source(dial + pitch), Stretch { dial, seconds: 86_400 })
+  var part = dealer.next() else panic("a day has parts"), audio = List<i16>()
+  while part.from < 86_399 * audio_rate { part = dealer.next() else panic("the last are short") }
+  _ = part.hear((_, piece) => audio.extend(piece))
+
+  // The oscillator is at angle zero 1,063 samples before the stretch begins.
+  time = 16 * part.from
+  angle =
+    (u32.wrap(time) *% plain_step(dial + pitch)) -% (u32.wrap(time + 1063) *% plain_step(dial))
+  for n, sample in audio {
+    turned = tau * F64(angle) / F64(1 << 32) + tones.angle_at(F64(pitch), n, 24_000)
+    expect (F64(sample) - 5000.0 * turned.sin()).abs() <= 10.0
+  }
+}
+
+fn plain_step(hertz: Int) -> Phase { u32(textbook.rounded(F64(hertz) / 384_000.0, 32)) }

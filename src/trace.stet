@@ -2,6 +2,8 @@
 // for each kHz of the band, and the darker a mark is, the louder the sound.
 must only panic explicitly
 
+part proofs/trace
+
 import math { tau }
 import ./design
 import ./detector { Dial }
@@ -130,29 +132,6 @@ spec fn strips_of(dial: Dial, second: Int, stream: [Column], count: Int) -> [u8]
 // This is never none. It's optional so that a proof needn't show that the text fits in memory.
 fn known_strip(dial: Dial, second: Second, marks: [Column]) -> Text? { strip(dial, second, marks) }
 
-// Stopping after one part of a stream, and going on from what was left, is like never stopping.
-proof fn resumes(dial: Dial, second: Second, first: [Column], more: [Column], count: Int) {
-  spec drawn = first.size / columns
-  spec rest = first[drawn * columns..] + more
-
-  require 0 <= count <= rest.size / columns
-    and second + (drawn + count) * strip_seconds <= last_second
-
-  claim strips_of(dial, second, first + more, drawn + count)
-    == strips_of(dial, second, first, drawn)
-      + strips_of(dial, second + drawn * strip_seconds, rest, count)
-
-  if count == 0 {
-    prove every n in 0..drawn + 1 {
-      strips_of(dial, second, first + more, n) == strips_of(dial, second, first, n)
-    }
-  } else {
-    resumes(dial, second, first, more, count - 1)
-    prove (first + more)[(drawn + count - 1) * columns..(drawn + count) * columns]
-      == rest[(count - 1) * columns..count * columns]
-  }
-}
-
 // Cutting the columns in two, anywhere, changes neither the text nor the trace that's left. Nothing
 // calls this: it's here for its claim.
 pub fn cut_changes_nothing(start: Trace, more: [Column], cut: Size) -> Bool {
@@ -205,6 +184,12 @@ simd fn column_of(audio: [i16]) -> Column {
   require audio.size == column_span
   claim never panics
 
+  // Each mark is for the row's true height, however loud the audio is.
+  claim every row in 0..rows {
+    Size.of(greatest_power(audio, row, column_size / frame_hop)) is some(square)
+      and result[row] == mark_for(square.isqrt())
+  }
+
   // The clamped samples are only used if the clamp changed none of them.
   claim before moderate_powers(used) {
     every n in 0..column_span { used[n] == audio[n] }
@@ -212,11 +197,22 @@ simd fn column_of(audio: [i16]) -> Column {
 
   var samples: [Within<moderate>; column_span] = [0; column_span], changed: i16 = 0
   for n in 0..column_span {
+    invariant changed != 0 or every k in 0..n { samples[k] == audio[k] }
+
     samples[n] = audio[n].clamp(-moderate, moderate)
+    prove if (changed | (samples[n] ^ audio[n])) == 0 {
+      changed == 0 and samples[n] == audio[n]
+    } by bits
+
     changed |= samples[n] ^ audio[n]
   }
 
+  prove if changed == 0 { widened(samples) == audio }
   powers = if changed == 0 { moderate_powers(samples) } else { any_powers(audio) }
+  prove every row in 0..rows {
+    powers[row] == greatest_power(audio, row, column_size / frame_hop)
+  }
+
   var column = [u8(' '); rows]
   for row in 0..rows { column[row] = mark_for(powers[row].isqrt()) }
   column
@@ -225,14 +221,48 @@ simd fn column_of(audio: [i16]) -> Column {
 // The square of each row's height, in the frame where that's greatest.
 type Powers = [Size; rows]
 
+// That's this, for the first `frames` of a column, in numbers that have no limit.
+spec fn greatest_power(audio: [i16], row: Int, frames: Int) -> Int {
+  if frames <= 0 { return 0 }
+  max(greatest_power(audio, row, frames - 1), frame_power(audio, row, (frames - 1) * frame_hop))
+}
+
+spec fn frame_power(audio: [i16], row: Int, start: Int) -> Int {
+  opaque
+  if not 0 <= row < rows { return 0 }
+  x = probed(audio, start, cosine_probes[row], frame_size) >> 16
+  y = probed(audio, start, sine_probes[row], frame_size) >> 16
+  x * x + y * y
+}
+
+spec fn probed(audio: [i16], start: Int, weights: Probe, count: Int) -> Int {
+  if not 0 < count <= frame_size { return 0 }
+  probed(audio, start, weights, count - 1)
+    + (audio.get(start + count - 1) else 0) * weights[count - 1]
+}
+
 simd fn any_powers(audio: [i16]) -> Powers {
   require audio.size == column_span
+  claim every row in 0..rows {
+    result[row] == greatest_power(audio, row, column_size / frame_hop)
+  }
 
   var powers: Powers = [0; rows]
   for row in 0..rows {
     for frame in 0..column_size / frame_hop {
+      invariant every other in 0..rows {
+        powers[other] == greatest_power(
+          audio,
+          other,
+          if other < row { column_size / frame_hop } else if other == row { frame } else { 0 },
+        )
+      }
+
       var x = 0, y = 0
       for n in 0..frame_size {
+        invariant x == probed(audio, frame * frame_hop, cosine_probes[row], n)
+        invariant y == probed(audio, frame * frame_hop, sine_probes[row], n)
+
         x += Int(audio[frame * frame_hop + n]) * cosine_probes[row][n]
         y += Int(audio[frame * frame_hop + n]) * sine_probes[row][n]
       }
@@ -245,9 +275,17 @@ simd fn any_powers(audio: [i16]) -> Powers {
 }
 
 simd fn moderate_powers(audio: [Within<moderate>; column_span]) -> Powers {
+  claim every row in 0..rows {
+    result[row] == greatest_power(widened(audio), row, column_size / frame_hop)
+  }
+
   var strongest = [u32(0); 16]
-  for start in 0..column_size by 3 * frame_hop {
-    powers = powers_of_three(audio[start..start + 2 * frame_hop + frame_size])
+  for trio in 0..column_size / (3 * frame_hop) {
+    invariant every row in 0..rows {
+      strongest[row] == greatest_power(widened(audio), row, 3 * trio)
+    }
+
+    powers = powers_of_three(audio, 3 * trio * frame_hop)
     for k in 0..16 { strongest[k] = max(strongest[k], powers[k]) }
   }
 
@@ -257,15 +295,29 @@ simd fn moderate_powers(audio: [Within<moderate>; column_span]) -> Powers {
 }
 
 // Works on three frames side by side.
-simd fn powers_of_three(audio: [Within<moderate>]) -> [u32; 16] {
-  require audio.size == 2 * frame_hop + frame_size
+simd fn powers_of_three(audio: [Within<moderate>; column_span], start: Size) -> [u32; 16] {
+  require start <= column_size - 3 * frame_hop
+  spec wide = widened(audio)
+  claim every row in 0..rows {
+    result[row] == max(
+      frame_power(wide, row, start),
+      max(frame_power(wide, row, start + frame_hop), frame_power(wide, row, start + 2 * frame_hop)),
+    )
+  }
 
   var x0 = zeros, y0 = zeros, x1 = zeros, y1 = zeros, x2 = zeros, y2 = zeros
   for pair in 0..frame_size / 2 {
+    invariant has_probed(x0, y0, wide, start, pair)
+    invariant has_probed(x1, y1, wide, start + frame_hop, pair)
+    invariant has_probed(x2, y2, wide, start + 2 * frame_hop, pair)
+
+    proof pair_is_probed(wide, start, pair)
+    proof pair_is_probed(wide, start + frame_hop, pair)
+    proof pair_is_probed(wide, start + 2 * frame_hop, pair)
     size = largest_term * pair
-    first = pair_at(audio, 2 * pair)
-    second = pair_at(audio, 2 * pair + frame_hop)
-    third = pair_at(audio, 2 * pair + 2 * frame_hop)
+    first = pair_at(audio, start + 2 * pair)
+    second = pair_at(audio, start + 2 * pair + frame_hop)
+    third = pair_at(audio, start + 2 * pair + 2 * frame_hop)
     add(edit x0, size, cosine_weights[pair], first)
     add(edit y0, size, sine_weights[pair], first)
     add(edit x1, size, cosine_weights[pair], second)

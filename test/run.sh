@@ -13,6 +13,13 @@ for size in 1 4099 384000; do
   cmp usual.txt other.txt
 done
 
+# The number of cores makes no difference either.
+for cores in 1 2 3; do
+  STET_CORES=$cores "$PROGRAM" listen --dial 41 --seed 3 --seconds 60 --out other.wav > other.txt
+  cmp usual.wav other.wav
+  cmp usual.txt other.txt
+done
+
 # A game can use the whole minute too, and no more.
 { yes + | head -n 31; printf 'gong\npip\nsprite\n'; } | "$PROGRAM" play --seed 3 --out game.wav > game.txt
 test "$(wc -c < game.wav)" -eq 2880044
