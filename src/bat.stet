@@ -206,6 +206,7 @@ fn Bat.whole_turn(edit self) -> Phase {
   claim @singer() == (old self).singer()
   claim result == @beat.call.phase_after(0, 0, @beat.call.length)
 
+  // This is why a silent copy of the call can stand in for it.
   proof call.loudness_moves_no_phase(@beat.call)
   shape = Call { ..@beat.call, loudness: 0 }
   if @skipped is some((known, turn)) and known == shape { return turn }

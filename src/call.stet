@@ -276,8 +276,6 @@ inline fn Progress.new(start: Size, length: Length) -> Progress {
         (offsets[j], rests[j]) == divided(j % (1 << (bit + 1)), length)
       }
 
-      invariant every j in k..row_size { (offsets[j], rests[j]) == divided(j % (1 << bit), length) }
-
       proof next_bit_is_added(k, bit, length)
       added = if (k >> bit) & 1 != 0 { step } else { (u16(0), i32(0)) }
       (offsets[k], rests[k]) = add_quotients((offsets[k], rests[k]), added, i32(length))

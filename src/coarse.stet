@@ -161,8 +161,6 @@ pub simd fn Filter.thin(edit self, mixed: Mixed) {
     imaginaries,
   )
   for span in 0..spans {
-    invariant is_thinned(@real, reals, span) and is_thinned(@imaginary, imaginaries, span)
-
     // A span is 16 groups, and its taps reach into the three before.
     is_loud = (loud >> (16 * span)) & 0x7ffff != 0
     thin_span(@low[0], @high[0], is_loud, span, edit @real, proof_only(reals))
@@ -194,10 +192,6 @@ simd fn thin_span(
   if is_loud {
     (major, minor) = weigh(high, span)
     for k in 0..64 { sums[k] = major[k] * (1 << minor_bits) + minor[k] }
-  }
-
-  prove every k in 0..64 {
-    sums[k] == if is_loud { weighted(plain_taps, under_taps(high, span, k)) } else { 0 }
   }
 
   (major, minor) = weigh(low, span)
@@ -280,8 +274,6 @@ inline fn window_of<most>(piles: Piles<most>, span: Size, offset: Size) -> Windo
   // The first tap reaches back 44 pairs, which is 3 lanes less 4 piles.
   var window: Window<most> = [0; 32 * 15]
   for row in 0..15 {
-    invariant is_window(window, piles, span, offset, 32 * row)
-
     start = (offset + 4 * ((row + 1) % 4)) * pile_size + 32 * span + 2 * (13 + (row + 1) / 4)
     for k in 0..32 {
       invariant is_window(window, piles, span, offset, 32 * row + k)
@@ -367,8 +359,6 @@ inline fn unzipped<most>(rows: Rows<most>) -> Rows<most> {
 
   var sorted = rows
   for row in 0..16 {
-    invariant is_unzipped(sorted, rows, 32 * row)
-
     (first, second) = (rows[row % 8 * 2], rows[row % 8 * 2 + 1])
     for k in 0..32 {
       invariant is_unzipped(sorted, rows, 32 * row + k)

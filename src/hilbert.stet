@@ -150,7 +150,6 @@ inline fn weigh(pairs: [i16]) -> [i32; width] {
 
     spec earlier = sums
     for k in 0..4 {
-      invariant fits(sums, room[4 * offset + k])
       invariant every n in 0..width {
         sums[n] == earlier[n] + pass_sum(plain_taps, under_taps(pairs, n), offset, 4, k)
       }

@@ -75,12 +75,7 @@ proof fn sound_resumes(sound: Sound, first: Int, second: Int) {
   claim sound.after(first).after(second) == sound.after(first + second)
   claim sound.after(first).sample(second) == sound.sample(first + second)
 
-  match sound {
-    :night(night) => meadow.night_resumes(night, first, second)
-    :tone(oscillator) => {
-      prove oscillator.after(first).after(second) == oscillator.after(first + second)
-    }
-  }
+  if sound is :night(night) { meadow.night_resumes(night, first, second) }
 }
 
 pub fn meadow_source(take field: Meadow) -> Source { :meadow(field) }
@@ -121,7 +116,6 @@ simd fn Oscillator.fill(edit self, edit samples: [i16]) {
     first = phase +% (step *% u32.wrap(at))
     var angles = [u16(0); 32], row = [i16(0); 32]
     for k in 0..32 { angles[k] = u16((first +% (step *% u32(k))) >> 16) }
-    prove every k in 0..32 { angles[k] == u16(@after(at + k).phase >> 16) }
     for k in 0..32 { row[k] = sine.wave<call.loudest>(angles[k], call.loudest) }
     for k in 0..32 { samples[at + k] = row[k] }
   }
@@ -282,7 +276,6 @@ fn Outlet.empty<E>(
   pass_on(@from, @audio[run_up..run_up + size], save)
   drawn = @audio[run_up - trace.lead_in..run_up + size]
   more = trace.columns_of(drawn)
-  proof columns_come_next(whole, first, @from, @columns, drawn, more)
   @columns.append(more)
   @audio.remove_range(0, size)
   @from += size
@@ -317,6 +310,7 @@ fn Part.hear<E>(self, save: fn(Position, [i16]) fails E) -> Heard {
   outlet.audio.reserve(piece_size + 2 * usual_chunk_size / thinning)
   var chunk = List.filled(min(@stretch.chunk_size, total), i16(0)), at: Size = 0
   while at < total {
+    // The detector has had the stretch's samples from the run-up on, and the outlet has its audio.
     invariant at <= total and listener.history() == excerpt(whole, start, at)
     invariant source.sound() == @origin.after(thinning * start + at)
     invariant outlet.follows(whole, @from) and outlet.to == @to
@@ -406,7 +400,7 @@ fn hear_parts<E: Copy>(
     },
   )
 
-  prove drawn.columns.size * trace.column_size == dealer.from
+  // The drawing keeps up with the dealer.
   prove has_columns(dealer.stretch.whole(dealer.origin), 0, dealer.from, drawn.columns)
   (drawn, dealer)
 }

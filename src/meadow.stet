@@ -113,14 +113,14 @@ fn Meadow.fill_in_pieces<most>(edit self, edit samples: [i16]) {
   var is_clear = [true; hunter_count]
   var start: Size = 0
   while start < samples.size {
+    // The pieces so far are the night's samples, and the meadow has moved on past them.
+    invariant every n in 0..min(start, samples.size) { samples[n] == night.sample(n) }
     invariant start <= samples.size and @night() == night.after(start)
-    invariant every n in 0..start { samples[n] == night.sample(n) }
     invariant are_clear(voices, is_clear)
 
     size = min(most, samples.size - start)
     spec earlier = @bats
     for i in 0..hunter_count {
-      invariant are_clear(voices, is_clear)
       invariant every j in 0..hunter_count {
         @bats[j].singer() == earlier[j].singer().after(if j < i { size } else { 0 })
       }

@@ -127,6 +127,7 @@ inline fn rotate(
   var (x0, y0) = start_row(in_phase, quadrature, quarters, 0)
   var (x1, y1) = start_row(in_phase, quadrature, quarters, 16)
   for round in 0..rounds {
+    // The points grow by no more than the rounds so far allow.
     invariant every k in 0..16 {
       fits(x0[k], y0[k], room[round]) and fits(x1[k], y1[k], room[round])
     }
@@ -141,7 +142,6 @@ inline fn rotate(
         == pair_at(in_phase, quadrature, 16 + k).steered(quarters, directions, 16 + k, round)
     }
 
-    proof masks_have_directions(directions, round)
     turn_row(edit x0, edit y0, round, directions.load_le16(4 * round))
     turn_row(edit x1, edit y1, round, directions.load_le16(4 * round + 2))
   }
@@ -310,13 +310,13 @@ inline fn steer(
   }
 
   left = ~quiet_groups
-  prove every group in 0..groups { has_bit(left, group) != has_bit(quiet_groups, group) }
   while left != 0 {
     invariant every n in 0..block_size {
       has_bit(left, n / group_size)
         or mixed.at(n) == steered_at(in_phase, quadrature, quarters, directions, n)
     }
 
+    // Only a group that's been marked as loud has any high part.
     invariant every n in 0..block_size {
       has_bit(loud_groups, n / group_size)
         or (mixed.real_high[n] == 0 and mixed.imaginary_high[n] == 0)
@@ -345,7 +345,6 @@ inline fn steer(
       loud |= if (x_high[k] | y_high[k]) != 0 { u32(1) << k } else { 0 }
     }
 
-    proof bit_is_added(loud_groups, group, loud != 0)
     loud_groups |= if loud != 0 { u32(1) << group } else { 0 }
   }
 

@@ -71,9 +71,6 @@ pub proof fn mixed_agrees(one: History, other: History, from: Int, to: Int) {
   require agree(one, other, from, to)
   claim every time in from + hilbert.reach..to - hilbert.reach {
     one.mixed(time) == other.mixed(time)
-  } by {
-    spec first = time - hilbert.reach
-    prove one.samples(first, 2 * hilbert.reach + 1) == other.samples(first, 2 * hilbert.reach + 1)
   }
 }
 
@@ -81,9 +78,6 @@ pub proof fn thinned_agrees(one: History, other: History, from: Int, to: Int) {
   require agree(one, other, from, to)
   claim every time in from + thinned_reach..to - thinned_reach {
     one.thinned(time) == other.thinned(time)
-  } by {
-    spec first = time - coarse.reach - 1
-    prove one.mixed_run(first, coarse.tap_count) == other.mixed_run(first, coarse.tap_count)
   }
 
   mixed_agrees(one, other, from, to)
@@ -91,12 +85,7 @@ pub proof fn thinned_agrees(one: History, other: History, from: Int, to: Int) {
 
 pub proof fn heard_agrees(one: History, other: History, from: Int, to: Int) {
   require agree(one, other, from, to)
-  claim every time in from + heard_reach..to - heard_reach {
-    one.heard(time) == other.heard(time)
-  } by {
-    spec first = time - sharp.reach * coarse.stride
-    prove one.thinned_run(first, sharp.tap_count) == other.thinned_run(first, sharp.tap_count)
-  }
+  claim every time in from + heard_reach..to - heard_reach { one.heard(time) == other.heard(time) }
 
   thinned_agrees(one, other, from, to)
 }

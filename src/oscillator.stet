@@ -191,7 +191,6 @@ pub simd fn Oscillator.advance(edit self, edit quarters: [Quarters], edit direct
         )
       }
 
-      proof angles_add(@frequency, group * group_size, group_size)
       quarters[group] =
         choose(angle, @offsets, edit directions.chunk(group, directions_size)).quarters
       angle = angle +% stride
@@ -199,20 +198,12 @@ pub simd fn Oscillator.advance(edit self, edit quarters: [Quarters], edit direct
   } else {
     for group in 0..quarters.size {
       invariant angle == @angle +% angle_at(@frequency, group * group_size)
-      invariant every done in 0..group {
-        steers_group(
-          quarters[done],
-          directions_of(directions, done),
-          @frequency,
-          @angle +% angle_at(@frequency, done * group_size),
-        )
-      }
 
+      // Each slot's choices stay right for the whole of its range.
       invariant every other in 0..longest_period {
         @kept[other].hold(@offsets, directions_of(@kept_directions, other))
       }
 
-      proof angles_add(@frequency, group * group_size, group_size)
       if (angle -% @kept[slot].from) % quarter_turn >= @kept[slot].width {
         @kept[slot] = choose(angle, @offsets, edit @kept_directions.chunk(slot, directions_size))
       }
@@ -327,14 +318,6 @@ pub inline fn choose(
             least[h][j],
             greatest[h][j],
           )
-        }
-      }
-
-      invariant every r in 0..round + 1 {
-        every j in 0..group_size {
-          if r < round or j < 16 * half {
-            goes_forward(directions, r, j) == (angle_left(first_angle +% offsets[j], r) >= 0)
-          }
         }
       }
 

@@ -115,7 +115,6 @@ inline fn next<most, done>(
       == point(from.x[k], from.y[k]).after_round(done, goes_forward(directions, done, k))
   }
 
-  proof mask_has_directions(directions, done)
   mask = directions.load_le32(4 * done)
   var turned = Turned<most + (most >> min(done + 1, 15)) + 1, done + 1> {
     x: [0; group_size],

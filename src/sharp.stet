@@ -212,8 +212,6 @@ inline fn move_up<most>(edit lists: Lists<most>) {
   claim has_moved(lists, old lists, lists.size)
 
   for list in 0..2 {
-    invariant has_moved(lists, old lists, list * list_size)
-
     for start in 0..history by 32 {
       invariant has_moved(lists, old lists, list * list_size + start)
 

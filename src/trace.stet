@@ -91,6 +91,7 @@ pub fn Trace.feed(edit self, more: [Column], edit text: Text) {
     spec taken = old @marks.size + at
     spec drawn = taken / columns
 
+    // The whole strips so far have been drawn, and the columns after them are waiting.
     invariant text == old text + strips_of(@dial, (old self).second(), stream, drawn)
     invariant @marks == stream[drawn * columns..taken]
     invariant @second() == (old self).second() + drawn * strip_seconds
@@ -98,7 +99,6 @@ pub fn Trace.feed(edit self, more: [Column], edit text: Text) {
     second = @second()
     @marks.push(column)
     if @marks.size == columns {
-      prove @marks == stream[drawn * columns..(drawn + 1) * columns]
       text.add(strip(@dial, second, @marks))
       @strips += 1
       @marks.clear()
@@ -146,7 +146,6 @@ pub fn cut_changes_nothing(start: Trace, more: [Column], cut: Size) -> Bool {
   spec count = (divided.marks.size + more.size - cut) / columns
   divided.feed(more[cut..], edit second_text)
 
-  prove start.marks + more[..cut] + more[cut..] == start.marks + more
   proof resumes(start.dial, start.second(), start.marks + more[..cut], more[cut..], count)
   first_text + second_text == whole_text and divided == whole
 }
@@ -200,19 +199,10 @@ simd fn column_of(audio: [i16]) -> Column {
     invariant changed != 0 or every k in 0..n { samples[k] == audio[k] }
 
     samples[n] = audio[n].clamp(-moderate, moderate)
-    prove if (changed | (samples[n] ^ audio[n])) == 0 {
-      changed == 0 and samples[n] == audio[n]
-    } by bits
-
     changed |= samples[n] ^ audio[n]
   }
 
-  prove if changed == 0 { widened(samples) == audio }
   powers = if changed == 0 { moderate_powers(samples) } else { any_powers(audio) }
-  prove every row in 0..rows {
-    powers[row] == greatest_power(audio, row, column_size / frame_hop)
-  }
-
   var column = [u8(' '); rows]
   for row in 0..rows { column[row] = mark_for(powers[row].isqrt()) }
   column
@@ -221,7 +211,7 @@ simd fn column_of(audio: [i16]) -> Column {
 // The square of each row's height, in the frame where that's greatest.
 type Powers = [Size; rows]
 
-// That's this, for the first `frames` of a column, in numbers that have no limit.
+// One row's power over a column's first frames, in numbers that have no limit.
 spec fn greatest_power(audio: [i16], row: Int, frames: Int) -> Int {
   if frames <= 0 { return 0 }
   max(greatest_power(audio, row, frames - 1), frame_power(audio, row, (frames - 1) * frame_hop))

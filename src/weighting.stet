@@ -42,9 +42,7 @@ proof fn passes_take_the_first(taps: [i32], samples: [Int], stride: Int, depth: 
   claim first_passes(taps, samples, stride, stride, depth)
     == first_pairs(taps, samples, stride * depth)
 
-  if depth == 0 {
-    prove every count in 0..stride + 1 { first_passes(taps, samples, count, stride, 0) == 0 }
-  } else {
+  if depth > 0 {
     passes_take_the_first(taps, samples, stride, depth - 1)
     spec taken = stride * (depth - 1)
     prove every count in 0..stride + 1 {
@@ -64,15 +62,10 @@ pub proof fn parts_add_up(taps: [i32], whole: [Int], high: [Int], low: [Int], sc
   prove every count in 0..taps.size / 2 + 1 {
     first_pairs(taps, whole, count)
       == first_pairs(taps, high, count) * scale + first_pairs(taps, low, count)
-  } by {
-    prove pair_sum(taps, whole, count - 1)
-      == pair_sum(taps, high, count - 1) * scale + pair_sum(taps, low, count - 1)
   }
 }
 
 pub proof fn silence_weighs_nothing(taps: [i32], samples: [Int]) {
   require every k in 0..samples.size { samples[k] == 0 }
   claim weighted(taps, samples) == 0
-
-  prove every count in 0..taps.size / 2 + 1 { first_pairs(taps, samples, count) == 0 }
 }

@@ -24,7 +24,6 @@ proof fn quotients_add(a: Int, b: Int, length: Length) {
 
   spec carry = if a * one % length + b * one % length >= length { 1 } else { 0 }
   prove (a + b) * one / length == a * one / length + b * one / length + carry
-  prove (a + b) * one % length == a * one % length + b * one % length - carry * length
 }
 
 proof fn next_bit_is_added(k: Int, bit: Int, length: Length) {
@@ -35,7 +34,7 @@ proof fn next_bit_is_added(k: Int, bit: Int, length: Length) {
     == divided(k % (1 << (bit + 1)), length)
 
   spec more = if (k >> bit) & 1 != 0 { 1 << bit } else { 0 }
-  prove k % (1 << (bit + 1)) == k % (1 << bit) + more by { cases bit }
+  prove k % (1 << (bit + 1)) == k % (1 << bit) + more
   quotients_add(k % (1 << bit), more, length)
 }
 
@@ -75,10 +74,6 @@ proof fn lane_has_sample(call: Call, n: Int, phase: Phase, done: u16) {
   require 0 <= n < call.length and done == divided(n, call.length).0
   claim sine.wave<loudest>(u16(phase >> 16), faded(u16(call.loudness), done))
     == call.sample(n, phase)
-
-  prove done == fraction(n, call.length)
-  prove faded(u16(call.loudness), done)
-    == call.loudness * min(8 * min(Int(done), one - done), one) / one
 }
 
 // Whether these are the steps of the row that starts at sample `at`.
@@ -133,15 +128,6 @@ proof fn row_has_phases(
   }
 
   claim second[15] +% odd[15] == call.phase_after(at, phase, row_size)
-
-  prove every n in 0..row_size {
-    call.phase_after(at, phase, n + 1) == call.phase_after(at, phase, n) +% call.step(at + n)
-  }
-
-  prove every k in 0..16 {
-    first[k] == call.phase_after(at, phase, 2 * k)
-      and second[k] == call.phase_after(at, phase, 2 * k + 1)
-  }
 }
 
 spec fn first_lanes(sums: Phases, count: Int) -> Phase {
@@ -167,8 +153,4 @@ proof fn row_is_added(
 pub proof fn loudness_moves_no_phase(call: Call) {
   claim Call { ..call, loudness: 0 }.phase_after(0, 0, call.length)
     == call.phase_after(0, 0, call.length)
-
-  prove every count in 0..call.length + 1 {
-    Call { ..call, loudness: 0 }.first_steps(count) == call.first_steps(count)
-  }
 }

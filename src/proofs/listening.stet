@@ -57,26 +57,3 @@ proof fn excerpt_sounds_the_same(whole: History, start: Int, count: Int, to: Int
     own.start + if is_last { thinning * to + model.heard_reach } else { count },
   )
 }
-
-proof fn columns_come_next(
-  whole: History,
-  first: Int,
-  from: Int,
-  columns: [Column],
-  audio: [i16],
-  more: [Column],
-) {
-  require has_columns(whole, first, from, columns)
-  require audio.size == trace.lead_in + more.size * trace.column_size
-  require audio == audio_from(whole, from - trace.lead_in, audio.size)
-  require every n, column in more {
-    trace.is_column(column, audio[n * trace.column_size..n * trace.column_size + trace.column_span])
-  }
-
-  claim has_columns(whole, first, from + more.size * trace.column_size, columns + more)
-
-  prove every n in 0..more.size {
-    audio[n * trace.column_size..n * trace.column_size + trace.column_span]
-      == audio_from(whole, from + n * trace.column_size - trace.lead_in, trace.column_span)
-  }
-}

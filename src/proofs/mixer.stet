@@ -76,7 +76,6 @@ proof fn sample_is_rotated(
   spec own_angle = angle +% angle_at(frequency, n)
   claim steered_at(in_phase, quadrature, quarters, directions, n) == from.rotated(own_angle, rounds)
 
-  oscillator.angles_add(frequency, group * group_size, n % group_size)
   rotation.steering_rotates(
     from,
     quarters[group],
@@ -84,14 +83,6 @@ proof fn sample_is_rotated(
     n % group_size,
     own_angle,
   )
-}
-
-proof fn masks_have_directions(directions: [u8], round: Size) {
-  require directions.size == directions_size and round < rounds
-  claim every k in 0..16 {
-    has_bit(directions.load_le16(4 * round), k) == goes_forward(directions, round, k)
-      and has_bit(directions.load_le16(4 * round + 2), k) == goes_forward(directions, round, 16 + k)
-  }
 }
 
 proof fn lowest_bit_is_taken(mask: u32) {

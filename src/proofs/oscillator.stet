@@ -68,8 +68,6 @@ proof fn same_choices(angle: Phase, other: Phase, behind: Phase, ahead: Phase, a
   } by {
     drift_is_carried(angle, other, behind, ahead, round)
   }
-
-  prove angle_left(other, 0) == angle_left(angle, 0) + along % quarter_turn - behind
 }
 
 proof fn choices_hold(
@@ -87,7 +85,6 @@ proof fn choices_hold(
   claim Choices { quarters, from, width: behind -% ahead }.hold(offsets, directions)
   claim (first -% from) % quarter_turn < behind -% ahead
 
-  prove has_room(first +% offsets[0], rounds, behind, ahead)
   prove every angle: Phase {
     if (angle -% from) % quarter_turn < behind -% ahead {
       every k in 0..group_size {
@@ -126,8 +123,4 @@ pub proof fn angles_add(frequency: Hertz, first: Int, second: Int) {
 }
 
 // The choices add up to the angle, to within 2^-16 of a radian.
-pub proof fn choices_add_up(angle: Phase) {
-  claim angle_left(angle, rounds).abs() <= 10_431
-
-  prove every done in 1..rounds + 1 { angle_left(angle, done).abs() <= round_angles[done - 1] + 1 }
-}
+pub proof fn choices_add_up(angle: Phase) { claim angle_left(angle, rounds).abs() <= 10_431 }

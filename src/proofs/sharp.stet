@@ -82,10 +82,6 @@ proof fn runs_make_a_pass<most>(window: [Within<most>], lists: Lists<most>, offs
         + slid(window[64..], minor_taps[offset], n, d)
       == run_sum(samples, offset, 2, d)
   }
-
-  prove every d in 0..3 {
-    slid(window[192..], last_taps[offset], n, d) == run_sum(samples, offset, 6, d)
-  }
 }
 
 proof fn parts_give_sum(low: Lists<lowest>, high: Lists<highest>, input: [Point], n: Int) {
@@ -99,5 +95,4 @@ proof fn parts_give_sum(low: Lists<lowest>, high: Lists<highest>, input: [Point]
   claim if is_quiet(high, 0, list_size) { weighted(plain_taps, highs) == 0 }
 
   weighting.parts_add_up(plain_taps, whole, highs, lows, 1 << low_bits)
-  if is_quiet(high, 0, list_size) { weighting.silence_weighs_nothing(plain_taps, highs) }
 }

@@ -37,7 +37,6 @@ proof fn the_past_stays(history: History, block: [i16]) {
   claim last_thinned(history.then(block), end) == last_thinned(history, end)
 
   model.mixed_agrees(history, history.then(block), end - longest_memory, end)
-  model.thinned_agrees(history, history.then(block), end - longest_memory, end)
 }
 
 proof fn mixer_follows(
@@ -95,9 +94,5 @@ proof fn sharp_follows(history: History, end: Int, input: [Point], output: [i16]
   }
 
   claim input == last_thinned(history, end + block_size)
-  claim every n in 0..output.size { output[n] == history.heard(end + thinning * (n - delay)) } by {
-    spec first = end + thinning * (n - delay) - sharp.reach * coarse.stride
-    prove input[2 * (n + 1)..2 * (n + 1) + sharp.tap_count]
-      == history.thinned_run(first, sharp.tap_count)
-  }
+  claim every n in 0..output.size { output[n] == history.heard(end + thinning * (n - delay)) }
 }

@@ -19,8 +19,6 @@ proof fn resumes(dial: Dial, second: Second, first: [Column], more: [Column], co
     }
   } else {
     resumes(dial, second, first, more, count - 1)
-    prove (first + more)[(drawn + count - 1) * columns..(drawn + count) * columns]
-      == rest[(count - 1) * columns..count * columns]
   }
 }
 
