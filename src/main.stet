@@ -49,7 +49,7 @@ const first_dial = 16_000  // The lowest bat is in this band, so the player can 
 fn play(options: Play) {
   // There's one game, and on every turn its hunters are the bats that sing.
   claim Game.new.calls.size <= 1
-  claim before hear(heard, _, _) {
+  claim before listening.listen(heard, _, _, _) {
     last Game.new returned begun and heard.sound().singers() == begun.hunters
   }
 
@@ -58,7 +58,7 @@ fn play(options: Play) {
   }
 
   // It listens at the dial that was asked for, and judges the bat that was named.
-  claim before hear(_, stretch, _) {
+  claim before listening.listen(_, stretch, _, _) {
     last dialogue.parse returned request and request == :listen(stretch.dial)
   }
 
@@ -99,7 +99,7 @@ fn play(options: Play) {
 }
 
 fn listen(options: Listen) {
-  claim before hear(_, tuned, _) {
+  claim before listening.listen(_, tuned, _, _) {
     tuned.dial == options.dial.units and tuned.seconds == options.seconds
   }
 
