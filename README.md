@@ -58,27 +58,54 @@ is cut into parts, and each core hears one at a time, with a detector of its own
 little early. Set `STET_CORES=1` to use just one core.
 
 ## What's proved
-- Cutting a detector's input into chunks, anywhere, doesn't change its audio.
-- No input at all can overflow the detector's arithmetic, and the meadow's own sums can't overflow
-  either. Only angles, the count of a call's progress and the noise's hash wrap, as they're meant
-  to. An audio sample that would be too large for 16 bits is held at the limit.
-- Between chunks, fewer than 1,024 samples are left waiting in the detector, however long it runs.
-  Its other buffers have a fixed size.
-- The step that's worked out for an oscillator is within 0.00005 Hz of the frequency asked for.
-- A guess is right exactly when it's new and on the game's list of hunters, and no bat is counted
-  twice.
+Much of this rests on src/model.stet, a plain detector that works a sample at a time, on numbers with
+no limit. **The real detector's audio is exactly the model's,** for any input and any dial. The model
+has the real taps and CORDIC angles, so that those make good filters is only tested. The claims are
+about runs that finish, with no failed write. The numbers are those of the rules in NOTES.md.
+
+1. **Pitch.** The mixer turns each sample by one step more than the last, and that step is within
+   0.00005 Hz of the dial, however long it runs. The CORDIC's choices, fresh or kept, add up to each
+   sample's angle to within 2^-16 of a radian, going by its table. A turn listens at the dial that
+   was read from your line. The proof stops short of the pitch that comes out.
+2. **Other bats.** Nothing is proved of this, beyond the model.
+3. **Chunks.** The meadow and the test tone are the same in any chunks, and skipping ahead leaves
+   them where listening would. A stretch's parts cover it, and together they pass on just the audio
+   that one detector would give for all of it, whatever the chunk size. The trace gets that audio's
+   columns in order, and how they're divided doesn't change its text. The proof stops where audio and
+   text are handed on to be saved and printed. It takes for granted that std's fold on several cores
+   has a plain loop's result.
+4. **Wrapping.** No input at all can overflow the detector's arithmetic, or the meadow's, or a
+   column's of the trace. Their 16-bit parts, clamps and skipped work lose nothing, the sine's
+   saturating sum never saturates, and a saved sample's two bytes hold all of it. Angles, the count
+   of a call's progress and the noise's hash wrap, as they're meant to. An audio sample that would be
+   too large for 16 bits is held at the limit.
+5. **Memory.** Between chunks, fewer than 1,024 samples wait in the detector, whose other buffers
+   have a fixed size, and less than one strip waits in the trace. Nothing is proved of the whole
+   program's memory, or of its time.
+6. **The game.** On every turn, the game's hunters are the three different bats that sing. Each call
+   is planned with its species' curve, within 3 kHz of its frequencies (6 for a seesaw), with a height
+   of at least 2,000, and under half a second before the next. A guess is right exactly when it's new
+   and that bat is a hunter, and no bat is counted twice. You win exactly when you've named all
+   three. The score is as above, and any win beats any loss.
 
 ## What's only tested
-- The pitch and height of the tone that comes out, and the 70 dB. The detector is also compared with
-  a plain version in floats, on the loudest noise, square waves and a signal built to overload it.
-- That the vector code gives exactly the numbers of slow versions of the detector, the calls, the
-  noise and the trace. That covers splitting large samples into 16-bit parts and joining them again,
-  and choosing which samples are quiet enough to stay whole.
-- That the parts which the cores hear join up into just what one detector would hear.
-- That the loudest tones and square waves stay below the limit, and so aren't distorted.
-- That the meadow, the trace and the saved file are also the same for any chunk size.
-- The calls and rhythms, that even a distant bat shows in the trace, that the game's hunters are the
-  bats that you hear, and the score.
+1. The pitch and height of the tone that comes out, across the band and at the end of a day. The
+   detector is also compared with slow versions in floats and in integers, which have their own
+   formulas for the taps.
+2. The 70 dB, through the whole detector: on the tallest side lobes, every 11 Hz near the band, and
+   every 317 Hz elsewhere. A bat that's 3 kHz outside the band leaves no mark. These leave out the
+   first and last 3 ms of a stretch, which can click (NOTES.md).
+3. That the file and the printed trace get what was handed on, in its place, with 1 to 4 cores.
+4. That the loudest tones and square waves stay below the limit, and so aren't distorted, and that
+   the tables of the sine and the trace hold the right values.
+5. test/cost.sh allows a minute of meadow two seconds, and half an hour no more memory than a minute,
+   to within 256 KB on one core and 2 MB on four. test/instructions.sh fails if the program does a
+   tenth more work, but only counts the AVX2 code. They need GNU time and valgrind, and are skipped
+   without them.
+6. That each hunter leaves a mark of its own within one turn at its frequency, in all 56 sets of
+   hunters and on generated nights, and that noise doesn't. Also the rhythms, reading what you type,
+   and the game's words.
 
-test/run.sh checks whole recordings against those of the first, untuned version, and slow/load.sh
-does so for two hours of listening and games. Time and memory were measured by hand.
+test/run.sh checks whole recordings against those of the first, untuned version. slow/load.sh does
+so for two hours of listening and games, and slow/day.sh records a whole day. Run those two by hand,
+in an empty folder, with PROGRAM set to the built program. No rule relies on a check at run time.
