@@ -124,3 +124,18 @@ test "a game records each turn, and the meadow goes on between them" with scenar
     expect read_file_bytes("again.wav") is some(again) and again[44..] != saved[96_044..]
   })
 }
+
+// Whether a trace has any mark that's darker than a speck of noise.
+fn shows_a_bat(output: Str) -> Bool {
+  output.lines().any(line => line.ends_with("|") and line.bytes.any(mark => ":+*#".has(mark)))
+}
+
+// On both nights, a bat just below the band is in the middle of a call as a stretch begins.
+test "a band with no bat in it shows none, even as listening starts and stops" with scenarios {
+  set_time_limit(120s)
+  with_tool(() => {
+    expect shows_a_bat(run_command("listen --dial 80 --seed 202 --seconds 1").stdout)
+    expect not shows_a_bat(run_command("listen --dial 88 --seed 202 --seconds 1").stdout)
+    expect not shows_a_bat(run_command("play --seed 170", input: "87\n\n").stdout)
+  })
+}
