@@ -1,5 +1,6 @@
 // Listens as the program does, and keeps all that's heard.
 import ./listening { Source, Stretch }
+import ./signal { audio_rate }
 
 pub data Notes { audio: List<i16> = [], text: Text = "" }
 
@@ -35,12 +36,13 @@ Notebook is Ears {
 }
 
 pub fn hear(edit source: Source, stretch: Stretch) -> Notes {
+  earlier = stretch.start_second * audio_rate
   with Ears = Notebook {} {
     source = listening.listen(
       source,
       stretch,
-      (position, audio) => Ears.save(position, audio),
-      (size, text) => Ears.report(size, text),
+      (position, audio) => Ears.save(position - earlier, audio),
+      (size, text) => Ears.report(size - earlier, text),
     )
     Ears.notes()
   }

@@ -76,3 +76,26 @@ test "a tone still has its pitch and its phase at the end of a day" {
 }
 
 fn plain_step(hertz: Int) -> Phase { u32(textbook.rounded(F64(hertz) / 384_000.0, 32)) }
+
+test "a tone outside the band isn't heard, from a stretch's first sample to its last" (
+  dial: Dial,
+  distance: Hertz,
+) {
+  set_time_limit(120s)
+
+  // This counts up from the band's top, and goes on from 0 Hz up to the dial.
+  var source = tone_source((dial + 12_000 + distance % 180_001) % 192_000)
+  heard = listener.hear(edit source, Stretch { dial, seconds: 1 })
+
+  // That's 60 dB down and not 70, since the steps of the tone's own sine reach into the band.
+  expect tones.peak(heard.audio) <= 5
+  for row in heard.text.lines()[..11] { expect row[9..41].is_blank() }
+}
+
+test "stopping, and going on at the same dial, sounds like never stopping" (seed: Int, dial: Dial) {
+  set_time_limit(120s)
+  var divided = meadow_source(Meadow(seed)), whole = meadow_source(Meadow(seed))
+  first = listener.hear(edit divided, Stretch { dial, seconds: 1 })
+  second = listener.hear(edit divided, Stretch { dial, seconds: 1, start_second: 1 })
+  expect first.audio + second.audio == listener.hear(edit whole, Stretch { dial, seconds: 2 }).audio
+}
