@@ -4,10 +4,6 @@
 - SPEC.md doesn't say what the "tuned band" is, or what becomes of a tone below the dial, whose
   frequency minus the dial's is negative. Here the band is from 1 to 11 kHz above the dial, and a
   tone below the dial is silenced. Many real detectors mirror it into hearing instead.
-- Should rule 2 hold at the very ends of a turn too? The detector hears silence before and after each
-  turn or `listen`. So a loud call near the band, if it's cut off there, clicks for up to 3 ms, and can
-  mark the trace's first or last column: see `listen --dial 88 --seed 202`. That's left as it is,
-  since mending it would change every recording.
 
 ## Rules that must always hold
 1. A tone in the tuned band comes out at its own frequency minus the dial's, to within 0.01 Hz.
@@ -22,7 +18,8 @@
 - Guessing takes no light, and goes on after dark. A repeated guess or a mistyped line costs nothing.
 - A bat answers to either word of its name, in any case.
 - The end of input is like `quit`: it shows the hunters and the score, which can be below zero.
-- The meadow only moves on while you listen. A game's recording is its turns, end to end.
+- The meadow only moves on while you listen. A game's recording is its turns, end to end, and turns
+  at one dial sound just like one long `listen`.
 - `--out` has to be an ordinary file, and is overwritten as soon as the command starts. It can be
   played even if the command is interrupted. It then plays about as far as the trace had got, and
   may have bytes after that which a player ignores.

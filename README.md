@@ -12,17 +12,17 @@ to hear. Turn the dial to bring their calls down into hearing, read the trace, a
 
 That first `listen` ends with a Clover pip's feeding buzz, and then its usual calls:
 
-         52 |  +   +++++++++++++++++     . *  *   +  *   *   *  * .*   * . * |
-         51 |  +   +++++++++*+++++++       +  *:  *  *.  *   *. *  *   *   * |
-         50 |. +   +++++++*++**+++++.      +  *+  *  *   *   *  *  *.  *  .* |
-         49 |  +   ++++*++*+****++++       *. +*  *  *   *   *  *  *   *   * |
-         48 |  +   *+**+*++***+*++++ .  .  *  :*  *  *:. *   *  *. *   *   * |
-         47 |. +  .+****+**+****++++ .     *   *. *  *+  *  .*  *  *: .#   # |
-         46 |  *   ******+*********+       * . *  *  +#  *   *  #  #*  #   * |
-         45 |  * . *****************       #   #  #  .#  #   #  #  +#  #   # |
-         44 | .:   ::+++++**********       +   +  +.  +  +   +  +   +  + . + |
-         43 |    . . .   ....:+++***           .      .  .      .   .    . . |
-         42 |         .        ..:++      .                      .  .      . |
+         52 |  +   +++++++++++++++++       +  *   *  *   *  *.  *  *   *  *  |
+         51 |  +   ++++++++++*++++++    .  +  +   *  +.  *  *   *  *   *  *  |
+         50 |  +   ++++++++*+*++++++.      *  *   *  *   *  *:  *  *   *  *  |
+         49 |  +   *+*++*++***++++++       * .*.  *  *   *  *+ .*  *   *  *  |
+         48 |  +   +****+**+***+++++       +  *   *  *   *  +*  *  *   *  *  |
+         47 |  *   ++++**+*******+++ .     *  *.  *  *   *  :*  *. #   *  *  |
+         46 |  +   ****************+       * .*:  #  *:  #   #  #  *   #  #+ |
+         45 |  * . ****************+       #  #*  #  #:  #   #  #  #   #  *# |
+         44 |  :   :++++++**********       + .:+  +  +:  +   +  +  +   +  .+ |
+         43 |.     .    .  ..::+****       .      .  .   .   .     .    .. . |
+         42 |        .          .:++      .  .                               |
         kHz +- 2 s --------------------------- 3 s --------------------------+
 
 Time runs to the right, and `. : + * #` go from faint to loud. A row's label is its frequency in the
@@ -55,7 +55,7 @@ own code, and a run of 200 minutes took the same. With only AVX2 it's two or thr
 
 The stages work on vectors, in 16 bits wherever that gives the exact answer. A stretch of listening
 is cut into parts, and each core hears one at a time, with a detector of its own that starts a
-little early. Set `STET_CORES=1` to use just one core.
+little early and ends a little late. Set `STET_CORES=1` to use just one core.
 
 ## What's proved
 Much of this rests on src/model.stet, a plain detector that works a sample at a time, on numbers with
@@ -93,8 +93,8 @@ about runs that finish, with no failed write. The numbers are those of the rules
    detector is also compared with slow versions in floats and in integers, which have their own
    formulas for the taps.
 2. The 70 dB, through the whole detector: on the tallest side lobes, every 11 Hz near the band, and
-   every 317 Hz elsewhere. A bat that's 3 kHz outside the band leaves no mark. These leave out the
-   first and last 3 ms of a stretch, which can click (NOTES.md).
+   every 317 Hz elsewhere. A bat that's 3 kHz outside the band leaves no mark, and a stretch's
+   ends don't click.
 3. That the file and the printed trace get what was handed on, in its place, with 1 to 4 cores.
 4. That the loudest tones and square waves stay below the limit, and so aren't distorted, and that
    the tables of the sine and the trace hold the right values.
@@ -106,6 +106,6 @@ about runs that finish, with no failed write. The numbers are those of the rules
    hunters and on generated nights, and that noise doesn't. Also the rhythms, reading what you type,
    and the game's words.
 
-test/run.sh checks whole recordings against those of the first, untuned version. slow/load.sh does
-so for two hours of listening and games, and slow/day.sh records a whole day. Run those two by hand,
-in an empty folder, with PROGRAM set to the built program. No rule relies on a check at run time.
+test/run.sh checks whole recordings against checksums. slow/load.sh does so for two hours of
+listening and games, and slow/day.sh records a whole day. Run those two by hand, in an empty folder,
+with PROGRAM set to the built program. No rule relies on a check at run time.

@@ -93,7 +93,8 @@ pub fn Detector.feed(edit self, samples: [i16], edit audio: List<i16>) {
 }
 
 // Appends the rest of the audio, as if silence followed the input. In all, there's then one audio
-// sample for every 16 of input, rounded up.
+// sample for every 16 of input, rounded up. This is for a signal that really ends, as the tests'
+// do, since one that's cut off clicks.
 pub fn Detector.finish(take self, edit audio: List<i16>) {
   claim never panics
 

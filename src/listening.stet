@@ -1,8 +1,8 @@
 // Streams sound through the detector and the trace.
 //
 // A stretch of listening is cut into parts, and each core hears a part at a time, with a detector
-// of its own. That starts a little early, which is enough to give just the audio that one detector
-// would.
+// of its own. That starts a little early and ends a little late, which is enough to give just the
+// audio of a detector that's never switched off. One that began or ended in silence would click.
 must only panic explicitly
 
 part proofs/listening
@@ -140,10 +140,12 @@ pub type Elapsed = Int where 0 <= it <= 86_400
 // A number of audio samples.
 type Position = Int where 0 <= it <= 86_400 * audio_rate
 
-// How many audio samples a part's detector makes before those that it's for.
+// How many audio samples a part's detector makes before those that it's for. A stretch's
+// first part has a run-up too, so its audio begins that far into the source's sound.
 const run_up = detector.reach.ceil_div(thinning) + trace.lead_in
 
-fn run_up_start(from: Position) -> Position { max(from - run_up, 0) }
+// No part's detector takes more of the source's samples than this, beyond the part's own length.
+const overlap = thinning * run_up + detector.reach + block_size
 
 fn Stretch.size(self) -> Position { @seconds * audio_rate }
 
@@ -151,14 +153,14 @@ fn Stretch.size(self) -> Position { @seconds * audio_rate }
 spec fn Stretch.whole(self, origin: Sound) -> History {
   History {
     dial: @dial,
-    start: 0,
-    input: range_list(0, @seconds * meadow_rate).map(n => origin.sample(n)),
+    start: @start_second * meadow_rate,
+    input: range_list(0, @seconds * meadow_rate + overlap).map(n => origin.sample(n)),
   }
 }
 
-// That detector's audio, with silence before it.
+// That detector's audio, which is numbered from the end of its run-up.
 spec fn audio_at(whole: History, position: Int) -> i16 {
-  if position < 0 { 0 } else { whole.heard(thinning * position) }
+  whole.heard(whole.start + thinning * (run_up + position))
 }
 
 spec fn audio_from(whole: History, position: Int, size: Int) -> [i16] {
@@ -185,15 +187,14 @@ type Part {
 } where from <= to
   // It's whole columns, and its source is at the start of the run-up.
   claim @from % trace.column_size == 0 and @to % trace.column_size == 0 and @to <= @stretch.size()
-  claim @source.sound() == @origin.after(thinning * run_up_start(@from))
+  claim @source.sound() == @origin.after(thinning * @from)
 
 // Deals out a stretch's parts.
 type Dealer { stretch: Stretch, origin: ProofOnly<Sound>, source: Source, from: Position = 0 }
   claim @from % trace.column_size == 0 and @from <= @stretch.size()
 
-  // Its source is at the start of the next one's run-up, or else at the end of the stretch.
-  claim @source.sound()
-    == @origin.after(thinning * if @from < @stretch.size() { run_up_start(@from) } else { @from })
+  // Its source is at the start of the next one's run-up, even if that's in the next stretch.
+  claim @source.sound() == @origin.after(thinning * @from)
 
 fn Dealer.new(take source: Source, stretch: Stretch) -> Dealer {
   spec origin = (old source).sound()
@@ -220,12 +221,9 @@ fn Dealer.next(edit self) -> Part? {
   columns = ((total - @from) / trace.column_size / 6).clamp(3, 2 * trace.columns_a_second)
   to = min(@from + columns * trace.column_size, total)
   part = Part { stretch: @stretch, origin: @origin, source: @source, from: @from, to }
-
-  // After the last part, the source is left at the end of the stretch.
-  next_start = if part.to < total { run_up_start(part.to) } else { part.to }
-  skipped = thinning * (next_start - run_up_start(part.from))
+  skipped = thinning * (part.to - part.from)
   @source.skip(skipped)
-  proof sound_resumes(@origin, thinning * run_up_start(part.from), skipped)
+  proof sound_resumes(@origin, thinning * part.from, skipped)
   @from = part.to
   part
 }
@@ -243,7 +241,7 @@ spec fn is_passed_on(n: Int) -> Bool {
 }
 
 // The audio from `from` on hasn't been passed on yet, and is kept after a run-up.
-data Outlet { from: Position, to: Position, audio: List<i16>, columns: List<Column> = [] }
+data Outlet { from: Position, to: Position, audio: List<i16> = [], columns: List<Column> = [] }
 
 // Passes on the whole columns of audio that are waiting, up to the part's end.
 fn Outlet.empty<E>(
@@ -299,22 +297,18 @@ fn Part.hear<E>(self, save: fn(Position, [i16]) fails E) -> Heard {
     result.to == @to and has_columns(whole, @from, @to, result.columns)
   }
 
-  start = run_up_start(@from)
-  left = thinning * (@stretch.size() - start)
-  needed = (thinning * (@to - start) + detector.reach).round_up(block_size)
-  total = max(min(needed, left), 0)
-
-  // There's silence before the first part, and after the last.
-  var source = copy @source, listener = Detector(@stretch.dial, thinning * start)
-  var outlet = Outlet { from: @from, to: @to, audio: List.filled(run_up - (@from - start), 0) }
+  start = @stretch.start_second * meadow_rate + thinning * @from
+  total = (thinning * (run_up + @to - @from) + detector.reach).round_up(block_size)
+  var source = copy @source, listener = Detector(@stretch.dial, start)
+  var outlet = Outlet { from: @from, to: @to }
   outlet.audio.reserve(piece_size + 2 * usual_chunk_size / thinning)
   var chunk = List.filled(min(@stretch.chunk_size, total), i16(0)), at: Size = 0
   while at < total {
     // The detector has had the stretch's samples from the run-up on, and the outlet has its audio.
-    invariant at <= total and listener.history() == excerpt(whole, start, at)
-    invariant source.sound() == @origin.after(thinning * start + at)
+    invariant at <= total and listener.history() == excerpt(whole, @from, at)
+    invariant source.sound() == @origin.after(thinning * @from + at)
     invariant outlet.follows(whole, @from) and outlet.to == @to
-    invariant outlet.from - run_up + outlet.audio.size == start + listener.given()
+    invariant outlet.from + outlet.audio.size == @from + listener.given()
     invariant every n in @from..outlet.from { is_passed_on(n) }
 
     if outlet.audio.size >= run_up + piece_size {
@@ -323,15 +317,10 @@ fn Part.hear<E>(self, save: fn(Position, [i16]) fails E) -> Heard {
 
     chunk.truncate(total - at)
     source.fill(edit chunk)
-    proof chunk_comes_next(@stretch, @origin, start, at, chunk)
+    proof chunk_comes_next(@stretch, @origin, @from, at, chunk)
     listener.feed(chunk, edit outlet.audio)
     at += chunk.size
-    proof excerpt_sounds_the_same(whole, start, at, listener.given())
-  }
-
-  if needed > left {
-    proof excerpt_sounds_the_same(whole, start, total, total / thinning)
-    listener.finish(edit outlet.audio)
+    proof excerpt_sounds_the_same(whole, @from, at, listener.given())
   }
 
   outlet.empty(save, proof_only(whole), proof_only(@from))
@@ -352,7 +341,7 @@ fn Drawing.add(edit self, heard: Heard, stretch: Stretch) -> Text {
   text
 }
 
-// Listens to the source's next seconds, and returns the source as it is at the end.
+// Listens to the source's next seconds, and returns the source, moved on by just that long.
 //
 // `save` gets the audio in pieces, in any order, each with the number of samples before it.
 // `report` gets the trace's strips in order, with the number of samples that have been saved

@@ -3,14 +3,23 @@ import ./listener { Notes }
 import ./textbook
 import ./tones
 
-// One detector hears the whole stretch, on one core.
+// A stretch's audio begins this many samples into its sound.
+const skipped_audio = 92
+
+// One detector hears the whole stretch on one core, and a tenth of a second more.
 fn hear_plainly(edit source: Source, stretch: Stretch) -> Notes {
   var samples = List.filled(stretch.seconds * meadow_rate, i16(0)), notes = Notes {}
   source.fill(edit samples)
-  var whole = Detector(stretch.dial), drawing = Trace(stretch.dial, stretch.start_second)
-  whole.feed(samples, edit notes.audio)
-  whole.finish(edit notes.audio)
-  drawing.feed(trace.columns_of(List.filled(trace.lead_in, i16(0)) + notes.audio), edit notes.text)
+  var later = copy source, more = List.filled(meadow_rate / 10, i16(0))
+  later.fill(edit more)
+
+  var whole = Detector(stretch.dial), audio = List<i16>()
+  whole.feed(samples + more, edit audio)
+  audio.truncate(skipped_audio + stretch.seconds * audio_rate)
+  notes.audio.extend(audio[skipped_audio..])
+
+  var drawing = Trace(stretch.dial, stretch.start_second)
+  drawing.feed(trace.columns_of(audio[skipped_audio - trace.lead_in..]), edit notes.text)
   drawing.finish(edit notes.text)
   notes
 }
@@ -65,8 +74,8 @@ test "a tone still has its pitch and its phase at the end of a day" {
   while part.from < 86_399 * audio_rate { part = dealer.next() else panic("the last are short") }
   _ = part.hear((_, piece) => audio.extend(piece))
 
-  // The oscillator is at angle zero 1,063 samples before the stretch begins.
-  time = 16 * part.from
+  // The oscillator is at angle zero 1,063 samples before the sound begins.
+  time = 16 * (skipped_audio + part.from)
   angle =
     (u32.wrap(time) *% plain_step(dial + pitch)) -% (u32.wrap(time + 1063) *% plain_step(dial))
   for n, sample in audio {
