@@ -44,3 +44,17 @@ test "$kilobytes" -le $((for_a_minute + 2048))
 # The largest chunks take the most.
 measure 4 --dial 41 --seed 3 --seconds 600 --chunk 384000
 test "$kilobytes" -le 10240
+
+# A game takes no more for a line of 50 MB than for a short one, and goes on after it.
+play_after_line() {
+  { head -c "$1" /dev/zero; printf '\npip\n'; } |
+    env time -f %M -o cost.txt "$bats" play --seed 3 > game.txt
+  kilobytes=$(cat cost.txt)
+  echo "play, with a line of $1 bytes: $kilobytes KB"
+  test "$(tail -n 1 game.txt)" = 'Score: 100'
+}
+
+play_after_line 1
+for_a_short_line=$kilobytes
+play_after_line 50000000
+test "$kilobytes" -le $((for_a_short_line + 1024))
