@@ -44,6 +44,10 @@ Listen is cli.Cli {
   dial as "--dial KHZ", out as "-o --out FILE", tone as "--tone KHZ"
 }
 
+// Whatever is fed to the program, it only asks for a little of it at a time.
+claim never uses Stdin except [io.stdin, io.Reader.read_line]
+claim before io.Reader.read_line(_, most) { most <= 1024 }
+
 const first_dial = 16_000  // The lowest bat is in this band, so the player can work upward.
 
 fn play(options: Play) {
