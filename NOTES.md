@@ -16,6 +16,7 @@
 
 ## Other rules
 - Guessing takes no light, and goes on after dark. A repeated guess or a mistyped line costs nothing.
+- A line of over 1,024 bytes, with its ending, counts as mistyped.
 - A bat answers to either word of its name, in any case.
 - The end of input is like `quit`: it shows the hunters and the score, which can be below zero.
 - The meadow only moves on while you listen. A game's recording is its turns, end to end, and turns

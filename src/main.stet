@@ -79,10 +79,10 @@ fn play(options: Play) {
   show(dialogue.welcome(seed))
   while not night.is_over() {
     show(dialogue.prompt(night, dial))
-    line = input.read_line() else break
+    request = read_request(edit input, dial) else break
     if not Terminal.is_terminal(:input) { show("\n") }  // Nothing echoed the end of the line.
 
-    match dialogue.parse(line.utf8_lossy(), dial) {
+    match request {
       :listen(wanted) => if night.take_turn() is some(start_second) {
         dial = wanted
         source = hear(source, Stretch { dial, seconds: game.turn_seconds, start_second }, recording)
@@ -100,6 +100,23 @@ fn play(options: Play) {
 
   show(dialogue.farewell(night))
   if recording is some(saved) { saved.finish() }
+}
+
+const longest_line = 1024  // In bytes, with its ending. No request comes near this.
+
+// Reads what the next line asks for, or returns none at the end of the input.
+fn read_request(edit input: io.Reader, dial: Dial) -> dialogue.Request? {
+  var is_too_long = false
+  loop {
+    line = input.read_line(longest_line) catch io.Error { reason: :too_large, .. } {
+      // The line is still unread, and doesn't end within this many bytes.
+      input.skip(input.buffered().first_items(longest_line).size)
+      is_too_long = true
+      continue
+    }
+
+    return if is_too_long { :unknown } else { dialogue.parse((try line).utf8_lossy(), dial) }
+  }
 }
 
 fn listen(options: Listen) {

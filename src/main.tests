@@ -113,6 +113,23 @@ test "the hunters are revealed after three misses, a quit or the end of input" w
   })
 }
 
+test "a line that's too long is one mistyped line, whatever is at its ends" with scenarios {
+  padding = " ".repeat(each(1021, 1024, 4093, 200_000))
+  line = each("pip{padding}", "{padding}pip")
+  rest = each("", "\n", "\r\ngong\n")
+  with_tool(() => {
+    expect run_command("play --seed 3", input: " {line}{rest}")
+      == run_command("play --seed 3", input: "banana{rest}")
+  })
+}
+
+test "a line of 1,024 bytes is still read" with scenarios {
+  with_tool(() => {
+    result = run_command("play --seed 3", input: "pip\n".pad_start(1024))
+    expect result.stdout.ends_with("Score: 100\n")
+  })
+}
+
 test "a game records each turn, and the meadow goes on between them" with scenarios {
   with_tool(() => {
     expect run_command("play --seed 3 --out game.wav", input: "20\n41\n").exit_code == 0
