@@ -24,6 +24,7 @@
 - `--out` has to be an ordinary file, and is overwritten as soon as the command starts. It can be
   played even if the command is interrupted. It then plays about as far as the trace had got, and
   may have bytes after that which a player ignores.
+- It's a wrong option if `--out` is the same file as standard input or output, by any name.
 - `listen` runs for a day at most, since a WAV file holds little more. A chunk is a second at most.
 - Frequencies are in kHz, with up to three decimals.
 - The exit code is 2 for a wrong option, 1 if reading or writing fails, and 141 for a closed pipe.

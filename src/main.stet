@@ -145,7 +145,17 @@ fn listen(options: Listen) {
   }
 }
 
-fn start_recording(path: Path?) -> Recording? { Recording(try path) }
+// The file for the audio is also standard input or output, so one would overwrite the other.
+type SharedFile {}
+
+fn start_recording(out: Path?) -> Recording? {
+  path = try out
+  if io.is_same_file(path, "/dev/stdin") or io.is_same_file(path, "/dev/stdout") {
+    fail SharedFile {}
+  }
+
+  Recording(path)
+}
 
 fn hear(
   take source: listening.Source,
@@ -172,7 +182,10 @@ fn main() -> u8 {
     :listen(options) => listen(options)
     :guide => show(dialogue.guide())
   } catch e {
-    return if e.reason is :closed { 141 } else { io.report(1, "bats: {e}") }
+    return match e {
+      SharedFile(_) => cli.report(cli.invalid("bats", "--out can't be standard input or output"))
+      io.Error(error) => if error.reason is :closed { 141 } else { io.report(1, "bats: {error}") }
+    }
   }
 
   0
