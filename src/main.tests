@@ -40,6 +40,15 @@ test "the audio is saved as a WAV file, in place of what was there" with scenari
   })
 }
 
+// One in the band comes out with a height of 5,000, and 70 dB below that is 1.6.
+test "a test tone just below the dial is 70 dB down, as README.md says" with scenarios {
+  with_tool(() => {
+    expect run_command("listen --dial 95.756 --tone 95.672 --seconds 1 -o a.wav").exit_code == 0
+    saved = read_file_bytes("a.wav") else panic("it was saved")
+    expect tones.peak(List.filled_by(24_000, n => i16.wrap(saved.load_le16(44 + 2 * n)))) <= 2
+  })
+}
+
 test "the saved audio is the same for any chunk size" with scenarios {
   with_tool(() => {
     expect run_command("listen --dial 40 --seconds 1 -o a.wav").exit_code == 0
