@@ -86,6 +86,27 @@ test "a tone still has its pitch and its phase at the end of a day" {
 
 fn plain_step(hertz: Int) -> Phase { u32(textbook.rounded(F64(hertz) / 384_000.0, 32)) }
 
+// Whatever else is in a tone could land in the band, and be taken for the detector's fault.
+test "a tone is a true sine, to within 2 in 10,000" (frequency: Hertz, skipped: u32, size: u8) {
+  var source = tone_source(frequency), samples = List.filled(Int(size) + 1, i16(0))
+  source.skip(skipped)
+  source.fill(edit samples)
+  for n, sample in samples {
+    angle = (skipped +% u32(n)) *% plain_step(frequency)
+    expect (F64(sample) - 10_000.0 * (tau * F64(angle) / F64(1 << 32)).sin()).abs() <= 2.0
+  }
+}
+
+fn check_silence(dial: Dial, frequency: Hertz) {
+  var source = tone_source(frequency)
+  heard = listener.hear(edit source, Stretch { dial, seconds: 1 })
+
+  // One in the band has a height of 5,000, and so a power of 12,500,000. This is 70 dB below that.
+  expect heard.audio.sum(sample => Int(sample) * sample) <= audio_rate * 5 / 4
+  expect tones.peak(heard.audio) <= 2
+  for row in heard.text.lines()[..11] { expect row[9..41].is_blank() }
+}
+
 test "a tone outside the band isn't heard, from a stretch's first sample to its last" (
   dial: Dial,
   distance: Hertz,
@@ -93,12 +114,12 @@ test "a tone outside the band isn't heard, from a stretch's first sample to its 
   set_time_limit(120s)
 
   // This counts up from the band's top, and goes on from 0 Hz up to the dial.
-  var source = tone_source((dial + 12_000 + distance % 180_001) % 192_000)
-  heard = listener.hear(edit source, Stretch { dial, seconds: 1 })
+  check_silence(dial, (dial + 12_000 + distance % 180_001) % 192_000)
+}
 
-  // That's 60 dB down and not 70, since the steps of the tone's own sine reach into the band.
-  expect tones.peak(heard.audio) <= 5
-  for row in heard.text.lines()[..11] { expect row[9..41].is_blank() }
+test "nor is a tone on the tallest side lobes" (dial: Dial) {
+  set_time_limit(120s)
+  for offset in [-66, 12_066] { check_silence(dial, dial + offset) }
 }
 
 test "stopping, and going on at the same dial, sounds like never stopping" (seed: Int, dial: Dial) {
