@@ -63,7 +63,7 @@ pub spec fn Sound.after(self, count: Int) -> Sound {
   }
 }
 
-spec fn Oscillator.sample(self, n: Int) -> i16 { call.wave(@after(n).phase, call.loudest) }
+spec fn Oscillator.sample(self, n: Int) -> i16 { tone_at(@after(n).phase) }
 
 spec fn Oscillator.after(self, count: Int) -> Oscillator {
   Oscillator { step: @step, phase: wrapped(@phase + @step * count) }
@@ -103,6 +103,9 @@ fn Source.skip(edit self, count: Size) {
   }
 }
 
+// A tone is as loud as the loudest call.
+inline fn tone_at(phase: Phase) -> i16 { sine.smooth_wave(phase, call.loudest) }
+
 simd fn Oscillator.fill(edit self, edit samples: [i16]) {
   claim every n in 0..samples.size { samples[n] == (old self).sample(n) }
   claim self == (old self).after(samples.size)
@@ -114,15 +117,12 @@ simd fn Oscillator.fill(edit self, edit samples: [i16]) {
 
     at = 32 * number
     first = phase +% (step *% u32.wrap(at))
-    var angles = [u16(0); 32], row = [i16(0); 32]
-    for k in 0..32 { angles[k] = u16((first +% (step *% u32(k))) >> 16) }
-    for k in 0..32 { row[k] = sine.wave<call.loudest>(angles[k], call.loudest) }
+    var row = [i16(0); 32]
+    for k in 0..32 { row[k] = tone_at(first +% (step *% u32(k))) }
     for k in 0..32 { samples[at + k] = row[k] }
   }
 
-  for n in whole..samples.size {
-    samples[n] = call.wave(phase +% (step *% u32.wrap(n)), call.loudest)
-  }
+  for n in whole..samples.size { samples[n] = tone_at(phase +% (step *% u32.wrap(n))) }
 
   @phase = phase +% (step *% u32.wrap(samples.size))
 }

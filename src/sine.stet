@@ -1,4 +1,4 @@
-// Sine waves, with 4,096 steps to a turn and 16 bits after the point.
+// Sine waves. The bats' have 4,096 steps to a turn, and 16 bits after the point.
 //
 // A table of those is too large for a vector to look up. So a quarter turn is kept as 32 parabolas,
 // and a bit for each step that makes up for their rounding. That gives exactly the table's values.
@@ -6,7 +6,7 @@ must only panic explicitly
 
 import math { tau }
 import ./design
-import ./signal { Within }
+import ./signal { Phase, Within }
 
 // Each parabola has 32 steps. Its slope is in 512ths a step, and falls by `bend` from end to end.
 data Parabola { start: u16, slope: Slope, bend: Bend }
@@ -103,11 +103,41 @@ pub inline fn wave<most>(angle: u16, height: Height<most>) -> Within<most> {
   if angle >= 1 << 15 { -size } else { size }
 }
 
+// The size of each term in a quarter turn's power series, in 32,768ths. Their signs alternate.
+const series: [u16; 5] = design.tabulate(k => series_term(2 * k + 1))
+
+fn series_term(power: Int) -> u16 {
+  var term = 1.0
+  for n in 1..=power { term *= tau / 4.0 / F64(n) }
+  u16.of(design.fixed_point(term, 15)) else panic("no term is as large as 2")
+}
+
+// Like `wave`, but with no steps. Their own sound is only about 70 dB down, which the meadow's
+// noise hides, and a lone tone doesn't.
+pub inline fn smooth_wave(phase: Phase, height: Height<32_767>) -> i16 {
+  (angle, in_quarter) = (u16(phase >> 16), u16.wrap(phase >> 14))
+  x = if angle & (1 << 14) == 0 { in_quarter } else { ~in_quarter }
+  square = high_half(x, x)
+  var sum = series[4]
+  for k in reverse 0..4 { sum = series[k] - high_half(square, sum) }
+  size = i16(high_half(high_half(x, sum), 2 * height))
+  if angle >= 1 << 15 { -size } else { size }
+}
+
 test "every step gives exactly the table's value" {
   for angle in 0..65_536 by 8 {
     sine = Int(design.fixed_point((tau * F64(angle / 16) / 4096.0).sin(), 16))
     step = folded(u16(angle))
     expect sine.abs() == if step >= peak { 65_536 } else { Int(before_peak(step)) }
     expect wave<32_767>(u16(angle), 32_767) == sine * 32_767 / 65_536
+  }
+}
+
+test "a smooth wave is within 2 of the true one, all the way around" {
+  for start in 0..1 << 32 by 1 << 14 {
+    for phase in [start, start + (1 << 14) - 1] {
+      sine = (tau * F64(phase) / F64(1 << 32)).sin()
+      expect (F64(smooth_wave(u32(phase), 10_000)) - 10_000.0 * sine).abs() <= 2.0
+    }
   }
 }

@@ -30,4 +30,4 @@ expect_at_most() {
 # Each limit is a tenth above what the tuned program takes.
 expect_at_most 64 --dial 41.5 --seed 3    # The CORDIC's choices are kept, and most samples are quiet.
 expect_at_most 78 --dial 77.777 --seed 5  # The choices are worked out afresh.
-expect_at_most 84 --dial 40 --tone 43     # Every sample is loud.
+expect_at_most 76 --dial 40 --tone 43     # Every sample is loud.

@@ -39,4 +39,4 @@ expect_sum 237711944 --dial 41 --seed 3
 expect_sum 1414088894 --dial 15 --seed 4
 expect_sum 2789170452 --dial 77.777 --seed 5
 expect_sum 558569248 --dial 82.2 --seed 6
-expect_sum 255468504 --dial 120 --tone 123.456
+expect_sum 47376678 --dial 120 --tone 123.456
