@@ -64,6 +64,16 @@ test "a file that can't be made is reported before any listening" with scenarios
   })
 }
 
+test "so is a device, with the reason" with scenarios {
+  command = each("listen --dial 40", "play")
+  with_tool(() => {
+    expect run_command("{command} --out /dev/null") == CommandResult {
+      exit_code: 1,
+      stderr: "bats: \"/dev/null\": it's a pipe, a socket or a device that can't be used here\n",
+    }
+  })
+}
+
 test "a number that's out of range is refused, and its option is named" with scenarios {
   (option, value) = each(
     ("--dial", "14.999"),
