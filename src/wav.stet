@@ -16,6 +16,7 @@ pub type Recording { file: io.File }
 // Replaces whatever the file held.
 pub fn Recording.new(path: Path) -> Recording {
   file = io.open_to_write(path)
+  if file.stat().kind != :file { fail file.error(:not_file) }
   file.resize(0)
   file.write_at(0, header(0))
   Recording { file }
