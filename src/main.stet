@@ -48,6 +48,16 @@ Listen is cli.Cli {
 claim never uses Stdin except [io.stdin, io.Reader.read_line]
 claim before io.Reader.read_line(_, most) { most <= 1024 }
 
+// Nor does it read that by a name such as /dev/stdin. The last four of these read no contents.
+claim never uses files.read except [
+  io.stdin,
+  io.Reader.read_line,
+  io.is_same_file,
+  io.open_to_write,
+  io.File.stat,
+  io.File.sync,
+]
+
 const first_dial = 16_000  // The lowest bat is in this band, so the player can work upward.
 
 fn play(options: Play) {
