@@ -1,6 +1,8 @@
 // These tests run the real main on a simulated machine.
 import codec
-import server/scenarios { CommandResult, read_file_bytes, run_command, start_command, write_file }
+import server/scenarios {
+  CommandResult, main_host, read_file_bytes, run_command, start_command, write_file,
+}
 import ./tones
 
 fn with_tool(scene: fn()) { scenarios.run(main, autostart: false, scene) }
@@ -158,6 +160,65 @@ test "a game records each turn, and the meadow goes on between them" with scenar
     expect saved.size == 44 + 2 * 96_000 and saved.load_le32(40) == 2 * 96_000
     expect read_file_bytes("first.wav") is some(first) and first[44..] == saved[44..96_044]
     expect read_file_bytes("again.wav") is some(again) and again[44..] != saved[96_044..]
+  })
+}
+
+// Each of these saves two seconds, if its input is one empty line.
+const recorders: List<Text> = ["listen --dial 16 --seconds 2 -o a.wav", "play --seed 1 -o a.wav"]
+
+// The audio that a player would play.
+fn played() -> List<u8> {
+  saved = read_file_bytes("a.wav") else panic("it was saved")
+  copy saved[44..44 + saved.load_le32(40)]
+}
+
+test "a write that fails is reported, and the header doesn't take in what was lost" with scenarios {
+  set_time_limit(120s)
+
+  // It takes four changes to make the file and its header.
+  (command, earlier_changes) = (each(recorders), each(4, 5, 12))
+  with_tool(() => {
+    main_host().edit_disk(disk => { disk.failing_changes = [earlier_changes] })
+    result = run_command(command, input: "\n")
+    expect result.exit_code == 1 and result.stderr.starts_with("bats: \"a.wav\": ")
+    expect played().is_empty()
+  })
+}
+
+test "a sync that fails is reported" with scenarios {
+  set_time_limit(120s)
+  command = each(recorders)
+  with_tool(() => {
+    write_file("a.wav", "old")
+    main_host().edit_disk(disk => { disk.syncs_before_failure = 1 })
+    expect run_command(command, input: "\n").exit_code == 1
+  })
+}
+
+test "a recording that's cut short plays about as far as the trace had got" with scenarios {
+  set_time_limit(120s)
+  with_tool(() => {
+    command = "listen --dial 16 --seconds 3 -o a.wav"
+    expect run_command(command).exit_code == 0
+    whole = played()
+    process = start_command(command)
+    process.close_output()
+    expect process.wait_for_exit(1m) == 141 and whole.starts_with(played())
+
+    // That's the first strip, and the rest of the part that completed it.
+    expect 2 * 48_000 <= played().size <= 2 * 48_000 + 12_000
+  })
+}
+
+test "a game's turns at one dial sound like one long listen to the night that it names"
+    with scenarios {
+  set_time_limit(120s)
+  with_tool(() => {
+    welcome = run_command("play -o a.wav", input: "41\n\n").stdout.lines()[0]
+    night = welcome.trim_prefix("Dusk falls on the meadow, on night ").trim_suffix(".")
+    turns = played()
+    expect run_command("listen --dial 41 --seconds 4 --seed {night} -o a.wav").exit_code == 0
+    expect turns.size == 4 * 48_000 and turns == played()
   })
 }
 
