@@ -53,7 +53,12 @@ pub fn Game.is_won(self) -> Bool {
   @found.size == hunter_count
 }
 
-pub fn Game.is_over(self) -> Bool { @is_won() or @missed.size == misses_allowed }
+pub fn Game.is_over(self) -> Bool {
+  // The player can go on guessing until all three are named, or three names were wrong.
+  claim result == (@named() == 3 or @missed.size == 3)
+
+  @is_won() or @missed.size == misses_allowed
+}
 
 pub fn Game.seconds_left(self) -> Size { dusk_seconds - @elapsed }
 
