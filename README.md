@@ -65,7 +65,7 @@ about runs that finish, with no failed write. The numbers are those of the rules
 
 1. **Pitch.** The mixer turns each sample by one step more than the last, and that step is within
    0.00005 Hz of the dial, however long it runs. The CORDIC's choices, fresh or kept, add up to each
-   sample's angle to within 2^-16 of a radian, going by its table. A turn listens at the dial that
+   sample's angle to within 0.000016 of a radian, going by its table. A turn listens at the dial that
    was read from your line. The proof stops short of the pitch that comes out.
 2. **Other bats.** Nothing is proved of this, beyond the model.
 3. **Chunks.** The meadow and the test tone are the same in any chunks, and skipping ahead leaves

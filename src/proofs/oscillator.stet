@@ -122,5 +122,9 @@ pub proof fn angles_add(frequency: Hertz, first: Int, second: Int) {
     == angle_at(frequency, first + second)
 }
 
-// The choices add up to the angle, to within 2^-16 of a radian.
-pub proof fn choices_add_up(angle: Phase) { claim angle_left(angle, rounds).abs() <= 10_431 }
+// The choices add up to the angle, to within 0.000016 of a radian.
+pub proof fn choices_add_up(angle: Phase) {
+  // The quarter turns leave just what the rounds start with, and those leave next to nothing.
+  claim (nearest_quarter(angle) * (1 << 30) + angle_left(angle, 0)).floor_mod(1 << 32) == angle
+  claim angle_left(angle, rounds).abs() <= 10_431
+}
