@@ -4,6 +4,9 @@
 - SPEC.md doesn't say what the "tuned band" is, or what becomes of a tone below the dial, whose
   frequency minus the dial's is negative. Here the band is from 1 to 11 kHz above the dial, and a
   tone below the dial is silenced. Many real detectors mirror it into hearing instead.
+- SPEC.md doesn't say what becomes of a file that `--out` names. Here it's emptied at once, so that a
+  recording plays even if it's interrupted, but a run that then fails has lost the old one. The
+  alternative is to replace it only at the end, and keep nothing of an interrupted run.
 
 ## Rules that must always hold
 1. A tone in the tuned band comes out at its own frequency minus the dial's, to within 0.01 Hz.

@@ -80,13 +80,14 @@ about runs that finish, with no failed write. The numbers are those of the rules
    of a call's progress and the noise's hash wrap, as they're meant to. An audio sample that would be
    too large for 16 bits is held at the limit.
 5. **Memory.** Between chunks, fewer than 1,024 samples wait in the detector, whose other buffers
-   have a fixed size, and less than one strip waits in the trace. Nothing is proved of the whole
-   program's memory, or of its time.
+   have a fixed size, and less than one strip waits in the trace. What you type is only asked for
+   in lines of up to 1,024 bytes. Nothing is proved of the whole program's memory, or of its time.
 6. **The game.** On every turn, the game's hunters are the three different bats that sing. Each call
    is planned with its species' curve, within 3 kHz of its frequencies (6 for a seesaw), with a height
    of at least 2,000, and under half a second before the next. A guess is right exactly when it's new
    and that bat is a hunter, and no bat is counted twice. You win exactly when you've named all
-   three. The score is as above, and any win beats any loss.
+   three, and the game is over exactly when you've won or missed three times. The score is as above,
+   and any win beats any loss. That the answer and the score are then shown to you is only tested.
 
 ## What's only tested
 1. The pitch and height of the tone that comes out, across the band and at the end of a day. The
@@ -94,14 +95,16 @@ about runs that finish, with no failed write. The numbers are those of the rules
    formulas for the taps.
 2. The 70 dB, through the whole detector: on the tallest side lobes, every 11 Hz near the band, and
    every 317 Hz elsewhere. A bat that's 3 kHz outside the band leaves no mark, and a stretch's
-   ends don't click.
+   ends don't click. The 70 dB is also tested with `--tone`, which is within 2 in 10,000 of a
+   true sine.
 3. That the file and the printed trace get what was handed on, in its place, with 1 to 4 cores.
+   That a failed write or sync is reported, and that a recording that's cut short still plays.
 4. That the loudest tones and square waves stay below the limit, and so aren't distorted, and that
    the tables of the sine and the trace hold the right values.
 5. test/cost.sh allows a minute of meadow two seconds, and half an hour no more memory than a minute,
    to within 256 KB on one core and 2 MB on four. test/instructions.sh fails if the program does a
    tenth more work, but only counts the AVX2 code. They need GNU time and valgrind, and are skipped
-   without them.
+   without them. test/cost.sh also gives a game a line of 50 MB.
 6. That each hunter leaves a mark of its own within one turn at its frequency, in all 56 sets of
    hunters and on generated nights, and that noise doesn't. Also the rhythms, reading what you type,
    and the game's words.

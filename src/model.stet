@@ -1,7 +1,7 @@
 // What the detector has to give, a sample at a time and in numbers that have no limit. It knows
 // nothing of chunks, blocks, vectors or cores. Only claims use this.
 //
-// A time is a number of meadow samples since the stretch began.
+// A time is a number of meadow samples since the first stretch began.
 import ./coarse
 import ./hilbert
 import ./mixer
