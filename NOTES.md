@@ -1,21 +1,23 @@
 # Notes
 
 ## Open questions
-- SPEC.md doesn't say what the "tuned band" is, or what becomes of a tone below the dial, whose
-  frequency minus the dial's is negative. Here the band is from 1 to 11 kHz above the dial, and a
-  tone below the dial is silenced. Many real detectors mirror it into hearing instead.
-- SPEC.md doesn't say what becomes of a file that `--out` names. Here it's emptied at once, so that a
-  recording plays even if it's interrupted, but a run that then fails has lost the old one. The
-  alternative is to replace it only at the end, and keep nothing of an interrupted run.
+None.
 
 ## Rules that must always hold
-1. A tone in the tuned band comes out at its own frequency minus the dial's, to within 0.01 Hz.
-2. I don't hear bats that I'm not tuned to.
+1. A tone in the tuned band comes out at its own frequency minus the dial's, to within 0.01 Hz. In a
+   file of 192,000 or 256,000 samples a second, that's only promised up to 45% of the rate, and its
+   height is then right to within 1%.
+2. I don't hear bats that I'm not tuned to, at any rate, and even above half a file's rate.
 3. The sound and the trace are the same however the input is divided into chunks.
 4. Even the loudest call never wraps the arithmetic around.
 5. A minute of meadow takes seconds at most, and a longer one takes no more memory.
 6. The game is fair: I can hear every hunter that's out, and a guess is right exactly when that bat
    is hunting.
+7. A night that I saved sounds exactly as it did live, sample for sample and column for column, at
+   any dial, as far as its audio goes.
+8. Listening never changes the file that I'm listening to.
+9. No file, however long, loud or damaged, makes the program crash, hang, wrap around or take more
+   than a small, fixed amount of memory.
 
 ## Other rules
 - Guessing takes no light, and goes on after dark. A repeated guess or a mistyped line costs nothing.
@@ -27,7 +29,16 @@
 - `--out` has to be an ordinary file, and is overwritten as soon as the command starts. It can be
   played even if the command is interrupted. It then plays about as far as the trace had got, and
   may have bytes after that which a player ignores.
-- It's a wrong option if `--out` is the same file as standard input or output, by any name.
-- `listen` runs for a day at most, since a WAV file holds little more. A chunk is a second at most.
+- It's a wrong option if `--out` is the same file as standard input or output, or as `--in`, by any
+  name. So is `--in` with `--seed` or `--tone`, and `--from` without `--in`.
+- By rule 8, it's also a wrong option if standard output or standard error goes to the `--in` file.
+  If standard error does, the refusal has no message.
+- `--in` has to be an ordinary file, and not a pipe or a device. Its format has to come before its
+  sound, which has to start in the first 4 GB. Only its first section of sound is heard.
+- A file that can't be read, isn't of a kind that works or has no audio to hear gives exit code 1,
+  and one line that names it. Every refusal prints no trace, and comes before `--out` is touched.
+- A file that's cut short while it's being heard counts as a failed read.
+- `listen` runs for a day at most, since a WAV file holds little more, and `record` for an hour. A
+  chunk is a second at most, and is counted at 384,000 samples a second, whatever a file's rate.
 - Frequencies are in kHz, with up to three decimals.
 - The exit code is 2 for a wrong option, 1 if reading or writing fails, and 141 for a closed pipe.
