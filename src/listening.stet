@@ -127,6 +127,21 @@ simd fn Oscillator.fill(edit self, edit samples: [i16]) {
   @phase = phase +% (step *% u32.wrap(samples.size))
 }
 
+// A WAV file can hold about an hour and a half of what the microphone picks up.
+pub type RecordedSeconds = Int where 1 <= it <= 3600
+
+const pieces_a_second = 4
+
+// Passes on the source's next seconds just as they are, in pieces and in order. `save` gets each
+// with the number of samples before it.
+pub fn record<E>(take source: Source, seconds: RecordedSeconds, save: fn(Size, [i16]) fails E) {
+  var piece = List.filled(meadow_rate / pieces_a_second, i16(0))
+  for number in 0..seconds * pieces_a_second {
+    source.fill(edit piece)
+    save(number * piece.size, piece)
+  }
+}
+
 // A stretch of listening with the dial left alone, which follows `start_second` seconds of others.
 pub data Stretch {
   dial: Dial,

@@ -7,15 +7,16 @@ import tasks
 import ./detector { Dial }
 import ./dialogue
 import ./game { Game }
-import ./listening { ChunkSize, Seconds, Stretch }
+import ./listening { ChunkSize, RecordedSeconds, Seconds, Stretch }
 import ./meadow { Meadow }
-import ./signal { Hertz, Kilohertz }
+import ./signal { Hertz, Kilohertz, audio_rate, meadow_rate }
 import ./wav { Recording }
 
 // A bat detector for a made-up meadow. Turn the dial, and find out who is hunting.
 type Command =
   | play(Play)      // tune across the meadow, and name the hunters before dark
   | listen(Listen)  // leave the dial at one frequency, and print the trace
+  | record(Record)  // save what the microphone picks up, to listen to later
   | guide           // print the field guide
 
 data Play {
@@ -32,6 +33,13 @@ data Listen {
   chunk: ChunkSize = listening.usual_chunk_size,  // feed the detector this many samples at a time
 }
 
+data Record {
+  out: cli.File,                 // the WAV file to save
+  seconds: RecordedSeconds = 6,  // how long to record
+  seed: Int = 1,                 // which night it is
+  tone: ToneOption?,             // record a steady tone, in place of the meadow
+}
+
 type DialOption = Kilohertz where Dial.of(it.units) is not none, "has to be from 15 to 120 kHz"
 
 type ToneOption = Kilohertz
@@ -43,6 +51,8 @@ Play is cli.Cli { out as "-o --out FILE" }
 Listen is cli.Cli {
   dial as "--dial KHZ", out as "-o --out FILE", tone as "--tone KHZ"
 }
+
+Record is cli.Cli { out as "-o --out FILE", tone as "--tone KHZ" }
 
 // Whatever is fed to the program, it only asks for a little of it at a time.
 claim never uses Stdin except [io.stdin, io.Reader.read_line]
@@ -134,12 +144,7 @@ fn listen(options: Listen) {
     tuned.dial == options.dial.units and tuned.seconds == options.seconds
   }
 
-  source = if options.tone is some(tone) {
-    listening.tone_source(tone.units)
-  } else {
-    listening.meadow_source(Meadow(options.seed))
-  }
-
+  source = microphone(options.seed, options.tone)
   stretch = Stretch {
     dial: options.dial.units,
     seconds: options.seconds,
@@ -155,16 +160,35 @@ fn listen(options: Listen) {
   }
 }
 
+fn record(options: Record) {
+  recording = open_out(options.out.path(), meadow_rate)
+  listening.record(microphone(options.seed, options.tone), options.seconds, (position, samples) => {
+    recording.write(position, samples)
+    recording.set_size(position + samples.size)
+  })
+
+  recording.finish()
+}
+
+fn microphone(seed: Int, tone: ToneOption?) -> listening.Source {
+  if tone is some(frequency) {
+    listening.tone_source(frequency.units)
+  } else {
+    listening.meadow_source(Meadow(seed))
+  }
+}
+
 // The file for the audio is also standard input or output, so one would overwrite the other.
 type SharedFile {}
 
-fn start_recording(out: Path?) -> Recording? {
-  path = try out
+fn start_recording(out: Path?) -> Recording? { open_out(try out, audio_rate) }
+
+fn open_out(path: Path, rate: wav.SampleRate) -> Recording {
   if io.is_same_file(path, "/dev/stdin") or io.is_same_file(path, "/dev/stdout") {
     fail SharedFile {}
   }
 
-  Recording(path)
+  Recording(path, rate)
 }
 
 fn hear(
@@ -190,6 +214,7 @@ fn main() -> u8 {
   match command {
     :play(options) => play(options)
     :listen(options) => listen(options)
+    :record(options) => record(options)
     :guide => show(dialogue.guide())
   } catch e {
     return match e {

@@ -67,7 +67,7 @@ test "a file that can't be made is reported before any listening" with scenarios
 }
 
 test "so is a device, with the reason" with scenarios {
-  command = each("listen --dial 40", "play")
+  command = each("listen --dial 40", "play", "record")
   with_tool(() => {
     expect run_command("{command} --out /dev/null") == CommandResult {
       exit_code: 1,
@@ -187,7 +187,7 @@ test "a write that fails is reported, and the header doesn't take in what was lo
 
 test "a sync that fails is reported" with scenarios {
   set_time_limit(120s)
-  command = each(recorders)
+  command = each(recorders + ["record --seconds 1 -o a.wav"])
   with_tool(() => {
     write_file("a.wav", "old")
     main_host().edit_disk(disk => { disk.syncs_before_failure = 1 })
@@ -234,5 +234,58 @@ test "a band with no bat in it shows none, even as listening starts and stops" w
     expect shows_a_bat(run_command("listen --dial 80 --seed 202 --seconds 1").stdout)
     expect not shows_a_bat(run_command("listen --dial 88 --seed 202 --seconds 1").stdout)
     expect not shows_a_bat(run_command("play --seed 170", input: "87\n\n").stdout)
+  })
+}
+
+test "a tone is recorded from its first sample, in place of what was there" with scenarios {
+  with_tool(() => {
+    write_file("a.wav", "x".repeat(1_000_000))
+    expect run_command("record --tone 96 --seconds 1 --out a.wav") == CommandResult { exit_code: 0 }
+    saved = read_file_bytes("a.wav") else panic("it was saved")
+    expect saved.size == 44 + 768_000
+    expect codec.hex(saved[..44])
+      == "5249464624b80b0057415645666d7420100000000100010000dc050000b80b00020010006461746100b80b00"
+
+    // At 96 kHz, a cycle is four samples.
+    for n in 0..384_000 {
+      expect (Int(i16.wrap(saved.load_le16(44 + 2 * n))) - [0, 10_000, 0, -10_000][n % 4]).abs()
+        <= 2
+    }
+  })
+}
+
+test "six seconds of night 1 are recorded by default" with scenarios {
+  set_time_limit(120s)
+  with_tool(() => {
+    expect run_command("record -o a.wav") == CommandResult { exit_code: 0 }
+    var field = Meadow(1), expected = List.filled(6 * 384_000, i16(0))
+    field.fill(edit expected)
+    saved = played()
+    expect List.filled_by(saved.size / 2, n => i16.wrap(saved.load_le16(2 * n))) == expected
+  })
+}
+
+test "a wrong option for record is named, and nothing is saved" with scenarios {
+  (options, wrong) = each(
+    ("--seconds 1", "--out"),
+    ("-o a.wav --seconds 0", "--seconds"),
+    ("-o a.wav --seconds 3601", "--seconds"),
+    ("-o a.wav --tone 192", "--tone"),
+  )
+  with_tool(() => {
+    result = run_command("record {options}")
+    expect result.exit_code == 2 and result.stdout == "" and result.stderr.contains(wrong)
+    expect read_file_bytes("a.wav") is none
+  })
+}
+
+test "a night whose write fails is reported, and plays as far as it got" with scenarios {
+  set_time_limit(120s)
+  with_tool(() => {
+    // It takes four changes to make the file and its header, and two for each quarter second.
+    main_host().edit_disk(disk => { disk.failing_changes = [6] })
+    result = run_command("record --seconds 1 -o a.wav")
+    expect result.exit_code == 1 and result.stderr.starts_with("bats: \"a.wav\": ")
+    expect played().size == 768_000 / 4
   })
 }

@@ -16,7 +16,7 @@ expect_refusal() {
   test "$(cat file)" = pip
 }
 
-for command in 'listen --dial 40 --seconds 2' 'play --seed 1'; do
+for command in 'listen --dial 40 --seconds 2' 'play --seed 1' 'record --seconds 1'; do
   for name in file ./file "$PWD/file" hard soft; do
     expect_refusal $command --out "$name" < /dev/null >> file
     expect_refusal $command --out "$name" < file > /dev/null
@@ -26,8 +26,10 @@ for command in 'listen --dial 40 --seconds 2' 'play --seed 1'; do
   expect_refusal $command --out /dev/stdout < /dev/null >> file
   expect_refusal $command --out /dev/fd/1 < /dev/null >> file
   expect_refusal $command --out /dev/stdin < file > /dev/null
+done
 
-  # Any other file is saved, new or not, whether the streams are files or pipes.
+# Any other file is saved, new or not, whether the streams are files or pipes.
+for command in 'listen --dial 40 --seconds 2' 'play --seed 1'; do
   echo 40 > moves
   rm -f new.wav
   echo old > old.wav
