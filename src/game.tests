@@ -30,7 +30,7 @@ test "there's light for thirty turns, and guessing goes on in the dark" {
 // Returns the trace's rows for one turn, without their labels.
 fn marks_at(edit source: listening.Source, dial: Int) -> Text {
   var marks = ""
-  text = listener.hear(edit source, Stretch { dial, seconds: turn_seconds }).text
+  text = listener.hear(edit source, Stretch { dial, size: turn_seconds * 24_000 }).text
   for line in text.lines().first_items(11) { marks.add(line[8..]) }
   marks
 }

@@ -145,7 +145,7 @@ pub fn record<E>(take source: Source, seconds: RecordedSeconds, save: fn(Size, [
 // A stretch of listening with the dial left alone, which follows `start_second` seconds of others.
 pub data Stretch {
   dial: Dial,
-  seconds: Seconds,
+  size: Position,  // A recording's may end partway through a column.
   start_second: Elapsed = 0,
   chunk_size: ChunkSize = usual_chunk_size,
 }
@@ -153,7 +153,7 @@ pub data Stretch {
 pub type Elapsed = Int where 0 <= it <= 86_400
 
 // A number of audio samples.
-type Position = Int where 0 <= it <= 86_400 * audio_rate
+pub type Position = Int where 0 <= it <= 86_400 * audio_rate
 
 // How many audio samples a part's detector makes before those that it's for. A stretch's
 // first part has a run-up too, so its audio begins that far into the source's sound.
@@ -162,14 +162,16 @@ const run_up = detector.reach.ceil_div(thinning) + trace.lead_in
 // No part's detector takes more of the source's samples than this, beyond the part's own length.
 const overlap = thinning * run_up + detector.reach + block_size
 
-fn Stretch.size(self) -> Position { @seconds * audio_rate }
+spec fn Stretch.can_cut_at(self, position: Int) -> Bool {
+  position == @size or (position < @size and position % trace.column_size == 0)
+}
 
 // What one detector would be given, to hear the whole stretch. The chunk size has no part in it.
 spec fn Stretch.whole(self, origin: Sound) -> History {
   History {
     dial: @dial,
     start: @start_second * meadow_rate,
-    input: range_list(0, @seconds * meadow_rate + overlap).map(n => origin.sample(n)),
+    input: range_list(0, thinning * @size + overlap).map(n => origin.sample(n)),
   }
 }
 
@@ -182,9 +184,9 @@ spec fn audio_from(whole: History, position: Int, size: Int) -> [i16] {
   range_list(0, size).map(n => audio_at(whole, position + n))
 }
 
-// Whether these are all the columns of that audio, between two positions.
+// Whether these are all the whole columns of that audio, between two positions.
 spec fn has_columns(whole: History, from: Int, to: Int, columns: [Column]) -> Bool {
-  to == from + columns.size * trace.column_size and every n, column in columns {
+  columns.size == (to - from) / trace.column_size and every n, column in columns {
     trace.is_column(
       column,
       audio_from(whole, from + n * trace.column_size - trace.lead_in, trace.column_span),
@@ -200,13 +202,13 @@ type Part {
   from: Position,
   to: Position,
 } where from <= to
-  // It's whole columns, and its source is at the start of the run-up.
-  claim @from % trace.column_size == 0 and @to % trace.column_size == 0 and @to <= @stretch.size()
+  // It's whole columns, unless it's the last, and its source is at the start of the run-up.
+  claim @from % trace.column_size == 0 and @stretch.can_cut_at(@to)
   claim @source.sound() == @origin.after(thinning * @from)
 
 // Deals out a stretch's parts.
 type Dealer { stretch: Stretch, origin: ProofOnly<Sound>, source: Source, from: Position = 0 }
-  claim @from % trace.column_size == 0 and @from <= @stretch.size()
+  claim @stretch.can_cut_at(@from)
 
   // Its source is at the start of the next one's run-up, even if that's in the next stretch.
   claim @source.sound() == @origin.after(thinning * @from)
@@ -218,7 +220,7 @@ fn Dealer.new(take source: Source, stretch: Stretch) -> Dealer {
 
 fn Dealer.next(edit self) -> Part? {
   // Each part starts where the last ended, and they only stop at the end of the stretch.
-  claim (result is none) == (old @from == @stretch.size())
+  claim (result is none) == (old @from == @stretch.size)
   claim if result is some(part) {
     part.from == old @from and part.from < part.to and part.to == @from
   } else {
@@ -228,7 +230,7 @@ fn Dealer.next(edit self) -> Part? {
   claim if result is some(part) { part.stretch == @stretch and part.origin == @origin }
   claim @stretch == old @stretch and @origin == old @origin
 
-  total = @stretch.size()
+  total = @stretch.size
   if @from >= total { return none }
 
   // Each part repeats a little of the work, so they're long at first. They get shorter toward the
@@ -258,7 +260,7 @@ spec fn is_passed_on(n: Int) -> Bool {
 // The audio from `from` on hasn't been passed on yet, and is kept after a run-up.
 data Outlet { from: Position, to: Position, audio: List<i16> = [], columns: List<Column> = [] }
 
-// Passes on the whole columns of audio that are waiting, up to the part's end.
+// Passes on the whole columns of audio that are waiting, or all the rest if that's the part's end.
 fn Outlet.empty<E>(
   edit self,
   save: fn(Position, [i16]) fails E,
@@ -284,7 +286,8 @@ fn Outlet.empty<E>(
 
   claim if succeeds and old @from + old @audio.size - run_up >= @to { @from == @to }
 
-  size = min((@audio.size - run_up) / trace.column_size * trace.column_size, @to - @from)
+  (waiting, left) = (@audio.size - run_up, @to - @from)
+  size = if waiting >= left { left } else { waiting / trace.column_size * trace.column_size }
   if size <= 0 { return }
   pass_on(@from, @audio[run_up..run_up + size], save)
   drawn = @audio[run_up - trace.lead_in..run_up + size]
@@ -352,15 +355,16 @@ fn Drawing.add(edit self, heard: Heard, stretch: Stretch) -> Text {
   var text = ""
   @columns = proof_only(@columns + heard.columns)
   @trace.feed(heard.columns, edit text)
-  if heard.to == stretch.size() { @trace.finish(edit text) }
+  if heard.to == stretch.size { @trace.finish(edit text) }
   text
 }
 
-// Listens to the source's next seconds, and returns the source, moved on by just that long.
+// Listens to the source's next stretch, and returns the source, moved on by just that long.
 //
 // `save` gets the audio in pieces, in any order, each with the number of samples before it.
 // `report` gets the trace's strips in order, with the number of samples that have been saved
-// without a gap. Both numbers count the earlier stretches too.
+// without a gap. It's always called at the end, even with no strip. Both numbers count the earlier
+// stretches too.
 pub fn listen<E: Copy>(
   take source: Source,
   stretch: Stretch,
@@ -368,7 +372,7 @@ pub fn listen<E: Copy>(
   report: concurrent fn(Size, Str) fails E,
 ) -> Source {
   claim if succeeds {
-    result.sound() == (old source).sound().after(stretch.seconds * meadow_rate)
+    result.sound() == (old source).sound().after(thinning * stretch.size)
   }
 
   (_, dealer) = hear_parts(source, stretch, save, report)
@@ -384,11 +388,11 @@ fn hear_parts<E: Copy>(
   // Every part is heard, and the trace gets the whole stretch's columns, in order.
   spec origin = (old source).sound()
   claim if succeeds {
-    has_columns(stretch.whole(origin), 0, stretch.size(), result.0.columns)
+    has_columns(stretch.whole(origin), 0, stretch.size, result.0.columns)
   }
 
   claim if succeeds {
-    result.1.source.sound() == origin.after(stretch.seconds * meadow_rate)
+    result.1.source.sound() == origin.after(thinning * stretch.size)
   }
 
   earlier = stretch.start_second * audio_rate
@@ -400,7 +404,7 @@ fn hear_parts<E: Copy>(
     (take part) => part.hear((position, audio) => save(earlier + position, audio)),
     (edit drawing, take heard) => {
       text = drawing.add(heard, stretch)
-      if not text.is_empty() { report(earlier + heard.to, text) }
+      if not text.is_empty() or heard.to == stretch.size { report(earlier + heard.to, text) }
     },
   )
 

@@ -8,14 +8,14 @@ const skipped_audio = 92
 
 // One detector hears the whole stretch on one core, and a tenth of a second more.
 fn hear_plainly(edit source: Source, stretch: Stretch) -> Notes {
-  var samples = List.filled(stretch.seconds * meadow_rate, i16(0)), notes = Notes {}
+  var samples = List.filled(16 * stretch.size, i16(0)), notes = Notes {}
   source.fill(edit samples)
   var later = copy source, more = List.filled(meadow_rate / 10, i16(0))
   later.fill(edit more)
 
   var whole = Detector(stretch.dial), audio = List<i16>()
   whole.feed(samples + more, edit audio)
-  audio.truncate(skipped_audio + stretch.seconds * audio_rate)
+  audio.truncate(skipped_audio + stretch.size)
   notes.audio.extend(audio[skipped_audio..])
 
   var drawing = Trace(stretch.dial, stretch.start_second)
@@ -41,22 +41,35 @@ test "the parts join up into just what one detector hears" (
   chunk_size: ChunkSize,
 ) {
   set_time_limit(120s)
-  check(meadow_source(Meadow(seed)), Stretch { dial, seconds: 1, chunk_size })
+  check(meadow_source(Meadow(seed)), Stretch { dial, size: audio_rate, chunk_size })
 }
 
 test "so do longer parts, of the meadow and of a tone" {
   set_time_limit(120s)
   source = if each(true, false) { meadow_source(Meadow(4)) } else { tone_source(81_234) }
-  check(source, Stretch { dial: 77_000, seconds: 3 })
+  check(source, Stretch { dial: 77_000, size: 3 * audio_rate })
 }
 
 test "so does a part that's passed on in more than one piece" {
   set_time_limit(120s)
-  check(meadow_source(Meadow(7)), Stretch { dial: 41_500, seconds: 8, chunk_size: 20_001 })
+  check(meadow_source(Meadow(7)), Stretch {
+    dial: 41_500,
+    size: 8 * audio_rate,
+    chunk_size: 20_001,
+  })
+}
+
+test "a stretch may end partway through a column, which is heard but not drawn" {
+  set_time_limit(120s)
+
+  // These end in the first column, the first part and just after a strip.
+  size = each(1, 749, 750, 751, 2251, 48_001)
+  check(meadow_source(Meadow(3)), Stretch { dial: 41_000, size })
 }
 
 test "a stretch of any length is dealt out whole, in whole columns" (seconds: Seconds) {
-  var dealer = Dealer(tone_source(1000), Stretch { dial: 40_000, seconds }), at = 0
+  var dealer = Dealer(tone_source(1000), Stretch { dial: 40_000, size: seconds * audio_rate })
+  var at = 0
   while dealer.next() is some(part) {
     expect part.from == at and part.to > at and part.to % trace.column_size == 0
     at = part.to
@@ -69,7 +82,7 @@ test "a stretch of any length is dealt out whole, in whole columns" (seconds: Se
 // each be 0.00005 Hz off, and this expects just the drift that those give.
 test "a tone still has its pitch and its phase at the end of a day" {
   (dial, pitch) = each((15_001, 1000), (77_777, 4321), (120_000, 11_000))
-  var dealer = Dealer(tone_source(dial + pitch), Stretch { dial, seconds: 86_400 })
+  var dealer = Dealer(tone_source(dial + pitch), Stretch { dial, size: 86_400 * audio_rate })
   var part = dealer.next() else panic("a day has parts"), audio = List<i16>()
   while part.from < 86_399 * audio_rate { part = dealer.next() else panic("the last are short") }
   _ = part.hear((_, piece) => audio.extend(piece))
@@ -99,7 +112,7 @@ test "a tone is a true sine, to within 2 in 10,000" (frequency: Hertz, skipped: 
 
 fn check_silence(dial: Dial, frequency: Hertz) {
   var source = tone_source(frequency)
-  heard = listener.hear(edit source, Stretch { dial, seconds: 1 })
+  heard = listener.hear(edit source, Stretch { dial, size: audio_rate })
 
   // One in the band has a height of 5,000, and so a power of 12,500,000. This is 70 dB below that.
   expect heard.audio.sum(sample => Int(sample) * sample) <= audio_rate * 5 / 4
@@ -125,7 +138,8 @@ test "nor is a tone on the tallest side lobes" (dial: Dial) {
 test "stopping, and going on at the same dial, sounds like never stopping" (seed: Int, dial: Dial) {
   set_time_limit(120s)
   var divided = meadow_source(Meadow(seed)), whole = meadow_source(Meadow(seed))
-  first = listener.hear(edit divided, Stretch { dial, seconds: 1 })
-  second = listener.hear(edit divided, Stretch { dial, seconds: 1, start_second: 1 })
-  expect first.audio + second.audio == listener.hear(edit whole, Stretch { dial, seconds: 2 }).audio
+  first = listener.hear(edit divided, Stretch { dial, size: audio_rate })
+  second = listener.hear(edit divided, Stretch { dial, size: audio_rate, start_second: 1 })
+  expect first.audio + second.audio
+    == listener.hear(edit whole, Stretch { dial, size: 2 * audio_rate }).audio
 }

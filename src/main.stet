@@ -105,7 +105,8 @@ fn play(options: Play) {
     match request {
       :listen(wanted) => if night.take_turn() is some(start_second) {
         dial = wanted
-        source = hear(source, Stretch { dial, seconds: game.turn_seconds, start_second }, recording)
+        stretch = Stretch { dial, size: game.turn_seconds * audio_rate, start_second }
+        source = hear(source, stretch, recording)
       } else {
         show(dialogue.too_dark)
       }
@@ -141,13 +142,13 @@ fn read_request(edit input: io.Reader, dial: Dial) -> dialogue.Request? {
 
 fn listen(options: Listen) {
   claim before listening.listen(_, tuned, _, _) {
-    tuned.dial == options.dial.units and tuned.seconds == options.seconds
+    tuned.dial == options.dial.units and tuned.size == options.seconds * audio_rate
   }
 
   source = microphone(options.seed, options.tone)
   stretch = Stretch {
     dial: options.dial.units,
-    seconds: options.seconds,
+    size: options.seconds * audio_rate,
     chunk_size: options.chunk,
   }
 

@@ -12,7 +12,7 @@ spec fn excerpt(whole: History, start: Int, count: Int) -> History {
 spec fn Outlet.follows(self, whole: History, first: Int) -> Bool {
   has_columns(whole, first, @from, @columns)
     and @from <= @to
-    and (@to - @from) % trace.column_size == 0
+    and (@from == @to or (@from - first) % trace.column_size == 0)
     and every n in run_up - trace.lead_in..@audio.size {
       @audio[n] == audio_at(whole, @from - run_up + n)
     }
