@@ -4,6 +4,13 @@ pub const meadow_rate = 384_000  // Samples a second, at the microphone.
 pub const audio_rate = 24_000    // Samples a second, at the listener's ear.
 pub const thinning = meadow_rate / audio_rate
 
+// The sample rates that a recording may have.
+pub table Rate | hertz: Int {
+  half         | 192_000
+  two_thirds   | 256_000
+  full         | 384_000
+}
+
 // The detector works on this many meadow samples at a time. Its buffers then fit the fastest cache.
 pub const block_size = 1024
 pub const audio_block_size = block_size / thinning
