@@ -5,7 +5,7 @@
 must only panic explicitly
 
 import ./model { History }
-import ./signal { audio_block_size, block_size, thinning }
+import ./signal { Boost, audio_block_size, block_size, thinning }
 import ./stages { Stages }
 
 pub const lowest_dial = 15_000
@@ -36,10 +36,10 @@ pub spec fn Detector.given(self) -> Int {
 
 // Its oscillator starts where another's would be after `start` samples. So if that's a multiple of
 // 16, it gives the same audio as the other, once it's `reach` samples along.
-pub fn Detector.new(dial: Dial, start: Size = 0) -> Detector {
-  claim result.history() == History { dial, start, input: [] }
+pub fn Detector.new(dial: Dial, start: Size = 0, boost: Boost = 0) -> Detector {
+  claim result.history() == History { dial, boost, start, input: [] }
 
-  Detector { stages: Stages(dial, start) }
+  Detector { stages: Stages(dial, start, boost) }
 }
 
 // Takes the next chunk of input, of any size, and appends the audio that it completes.
@@ -65,6 +65,7 @@ pub fn Detector.feed(edit self, samples: [i16], edit audio: List<i16>) {
     invariant rest_of(@pending + samples[at..]) == rest_of(stream)
     invariant stages_after(@pending + samples[at..], @stages) == stages_after(stream, old @stages)
     invariant @stages.history.dial == old @stages.history.dial
+    invariant @stages.history.boost == old @stages.history.boost
     invariant @stages.history.start == old @stages.history.start
     invariant @stages.history.input + @pending
       == old @stages.history.input + old @pending + samples[..at]

@@ -7,8 +7,8 @@ import ./tones
 
 type Pitch = Int where 1000 <= it <= 11_000
 
-fn detect(dial: Dial, samples: [i16]) -> List<i16> {
-  var detector = Detector(dial), audio = List<i16>()
+fn detect(dial: Dial, samples: [i16], boost: Boost = 0) -> List<i16> {
+  var detector = Detector(dial, boost: boost), audio = List<i16>()
   detector.feed(samples, edit audio)
   detector.finish(edit audio)
   audio
@@ -205,4 +205,9 @@ test "so does a long one, at the dials that people choose" {
   dial = each(18_000, 41_500, 55_000, 77_250, 82_200)
   samples = medley(dial, dial, 100_000)
   expect detect(dial, samples) == exact.detect(dial, samples)
+}
+
+test "so does one that's boosted, with no steps in it" (dial: Dial, seed: u32, boost: Boost) {
+  samples = medley(seed, dial, 12_000)
+  expect detect(dial, samples, boost) == exact.detect(dial, samples, boost)
 }

@@ -12,7 +12,7 @@ import ./call
 import ./detector { Detector, Dial }
 import ./meadow { Meadow, Night }
 import ./model { History }
-import ./signal { Hertz, Phase, audio_rate, block_size, meadow_rate, thinning, wrapped }
+import ./signal { Boost, Hertz, Phase, audio_rate, block_size, meadow_rate, thinning, wrapped }
 import ./sine
 import ./species { Species }
 import ./trace { Column, Trace }
@@ -148,6 +148,7 @@ pub data Stretch {
   size: Position,  // A recording's may end partway through a column.
   start_second: Elapsed = 0,
   chunk_size: ChunkSize = usual_chunk_size,
+  boost: Boost = 0,
 }
 
 pub type Elapsed = Int where 0 <= it <= 86_400
@@ -170,6 +171,7 @@ spec fn Stretch.can_cut_at(self, position: Int) -> Bool {
 spec fn Stretch.whole(self, origin: Sound) -> History {
   History {
     dial: @dial,
+    boost: @boost,
     start: @start_second * meadow_rate,
     input: range_list(0, thinning * @size + overlap).map(n => origin.sample(n)),
   }
@@ -317,7 +319,7 @@ fn Part.hear<E>(self, save: fn(Position, [i16]) fails E) -> Heard {
 
   start = @stretch.start_second * meadow_rate + thinning * @from
   total = (thinning * (run_up + @to - @from) + detector.reach).round_up(block_size)
-  var source = copy @source, listener = Detector(@stretch.dial, start)
+  var source = copy @source, listener = Detector(@stretch.dial, start, @stretch.boost)
   var outlet = Outlet { from: @from, to: @to }
   outlet.audio.reserve(piece_size + 2 * usual_chunk_size / thinning)
   var chunk = List.filled(min(@stretch.chunk_size, total), i16(0)), at: Size = 0

@@ -8,12 +8,12 @@ import ./mixer
 import ./oscillator { angle_at, rounds }
 import ./rotation { Point, point }
 import ./sharp
-import ./signal { Hertz, thinning }
+import ./signal { Boost, Hertz, thinning }
 import ./weighting
 
 // All that a detector has been given. Its input began at time `start`, and has silence on each
 // side.
-pub spec data History { dial: Hertz, start: Int, input: List<i16> }
+pub spec data History { dial: Hertz, boost: Boost, start: Int, input: List<i16> }
 
 pub spec fn History.end(self) -> Int { @start + @input.size }
 
@@ -51,7 +51,7 @@ pub spec fn History.thinned_run(self, from: Int, count: Int) -> [Point] {
 
 pub spec fn History.heard(self, time: Int) -> i16 {
   opaque
-  i16(sharp.output_for(@thinned_run(time - sharp.reach * coarse.stride, sharp.tap_count)))
+  i16(sharp.output_for(@thinned_run(time - sharp.reach * coarse.stride, sharp.tap_count), @boost))
 }
 
 // Some of the audio samples, which are numbered from the input's start.
@@ -60,7 +60,9 @@ pub spec fn History.audio(self, from: Int, to: Int) -> [i16] {
 }
 
 pub spec fn agree(one: History, other: History, from: Int, to: Int) -> Bool {
-  one.dial == other.dial and every time in from..to { one.sample(time) == other.sample(time) }
+  one.dial == other.dial
+    and one.boost == other.boost
+    and every time in from..to { one.sample(time) == other.sample(time) }
 }
 
 // Each stage only depends on the input that's this near. These count the taps that are zero.

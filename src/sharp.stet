@@ -15,7 +15,7 @@ import ./design { Taps, minor_bits }
 import ./mixer
 import ./products { fits, slid, slide }
 import ./rotation { Point }
-import ./signal { Sum, Within, audio_block_size, meadow_rate }
+import ./signal { Boost, Sum, Within, audio_block_size, meadow_rate }
 import ./weighting { first_passes, pass_sum, weighted }
 
 pub const band_low = 1000
@@ -62,8 +62,8 @@ pub spec fn parts_for(samples: [Point]) -> [Int] {
 }
 
 // The output for the samples that are under the taps. It's rounded, and then held within 16 bits.
-pub spec fn output_for(samples: [Point]) -> Int {
-  bits = tap_bits + mixer.fraction_bits
+pub spec fn output_for(samples: [Point], boost: Boost) -> Int {
+  bits = tap_bits + mixer.fraction_bits - boost
   level = (weighted(plain_taps, parts_for(samples)) + (1 << (bits - 1))) >> bits
   max(-32_768, min(level, 32_767))
 }
@@ -121,11 +121,12 @@ pub simd fn Filter.select_band(
   edit self,
   real: Thinned,
   imaginary: Thinned,
+  boost: Boost,
 ) -> [i16; audio_block_size] {
   // Each output is the plain sum, however the samples are split and whichever parts are skipped.
   spec input = (old @recent)[2 * audio_block_size..] + coarse.points_of(real, imaginary)
   claim every n in 0..audio_block_size {
-    result[n] == output_for(input[2 * (n + 1)..2 * (n + 1) + tap_count])
+    result[n] == output_for(input[2 * (n + 1)..2 * (n + 1) + tap_count], boost)
   }
 
   claim @recent == input
@@ -162,29 +163,33 @@ pub simd fn Filter.select_band(
 
   @loud_for = if any_high != 0 { 3 } else { max(@loud_for - 1, 0) }
 
-  audio_of(@low, @high, @loud_for > 0, proof_only(input))
+  audio_of(@low, @high, @loud_for > 0, boost, proof_only(input))
 }
 
 inline fn audio_of(
   low: Lists<lowest>,
   high: Lists<highest>,
   is_loud: Bool,
+  boost: Boost,
   input: ProofOnly<List<Point>>,
 ) -> [i16; audio_block_size] {
   proved require input.size == list_size and hold(low, high, input, list_size)
   proved require is_loud or is_quiet(high, 0, list_size)
   claim every n in 0..audio_block_size {
-    result[n] == output_for(input[2 * (n + 1)..2 * (n + 1) + tap_count])
+    result[n] == output_for(input[2 * (n + 1)..2 * (n + 1) + tap_count], boost)
   } by {
     parts_give_sum(low, high, input, n)
   }
 
-  // These are in units of 2^15, and then of 2^22.
+  // These are in units of 2^15, and then of 2^22. That's as coarse as the audio at the most boost,
+  // so the half that rounds it is added first.
+  shift = tap_bits + mixer.fraction_bits - low_bits - minor_bits - boost
+  half = i32(1 << (shift + minor_bits - 1))
   var sums: [Sum<1 << 23>; audio_block_size] = [0; audio_block_size]
   var levels: [Sum<1 << 30>; audio_block_size] = [0; audio_block_size]
   (major, minor) = weigh(low)
   for n in 0..audio_block_size {
-    sums[n] = (major[n] + (minor[n] >> minor_bits)) >> (low_bits - minor_bits)
+    sums[n] = ((major[n] + (minor[n] >> minor_bits)) >> (low_bits - minor_bits)) + half
     levels[n] = sums[n] >> minor_bits
   }
 
@@ -195,9 +200,8 @@ inline fn audio_of(
     }
   }
 
-  shift = tap_bits + mixer.fraction_bits - low_bits - minor_bits
   var audio = [i16(0); audio_block_size]
-  for n in 0..audio_block_size { audio[n] = limit((levels[n] + (1 << (shift - 1))) >> shift) }
+  for n in 0..audio_block_size { audio[n] = limit(levels[n] >> shift) }
   audio
 }
 

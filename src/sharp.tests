@@ -41,7 +41,9 @@ test "everything below the dial, or 12 kHz and more above it, is 70 dB down" {
 }
 
 fn check(real: [Int], imaginary: [Int]) {
-  expect blocks.select_band(real, imaginary) == exact.select_band(real, imaginary)
+  for boost in 0..=2 {
+    expect blocks.select_band(real, imaginary, boost) == exact.select_band(real, imaginary, boost)
+  }
 }
 
 test "noise with loud bursts gives exactly the slow version's audio" (seed: u32) {

@@ -11,7 +11,7 @@ import ./model { History }
 import ./oscillator { angle_at }
 import ./rotation { Point }
 import ./sharp
-import ./signal { Hertz, audio_block_size, block_size, thinning }
+import ./signal { Boost, Hertz, audio_block_size, block_size, thinning }
 
 // An audio sample depends on this many input samples on each side of the one that it belongs to.
 pub const reach = hilbert.reach + coarse.reach + sharp.reach * coarse.stride
@@ -24,6 +24,7 @@ type Owed = Int where 0 <= it <= delay
 // The buffers are kept from block to block, since clearing new ones would take time.
 pub type Stages {
   mixer: mixer.Mixer,
+  boost: Boost,
   pub readonly owed: Owed = 0,  // How many audio samples are still on their way through.
   transformer: hilbert.Transformer = hilbert.Transformer(),
   mixed: mixer.Mixed = mixer.Mixed {},
@@ -33,7 +34,7 @@ pub type Stages {
   pub readonly history: ProofOnly<History>,
 }
   // The mixer is tuned to the dial, and has taken one step for each sample so far.
-  claim @mixer.oscillator.frequency == @history.dial
+  claim @mixer.oscillator.frequency == @history.dial and @boost == @history.boost
   claim @mixer.oscillator.angle == angle_at(@history.dial, head_start + @history.end())
 
   // What each filter remembers is what the model has for those times.
@@ -44,12 +45,12 @@ pub type Stages {
 // The mixer's samples are behind the input, by the Hilbert transformer's delay.
 const head_start = model.head_start - hilbert.delay
 
-pub fn Stages.new(dial: Hertz, start: Size) -> Stages {
-  spec empty = History { dial, start, input: [] }
+pub fn Stages.new(dial: Hertz, start: Size, boost: Boost) -> Stages {
+  spec empty = History { dial, boost, start, input: [] }
   claim result.history == empty and result.owed == 0
 
   proof nothing_is_remembered(empty)
-  Stages { mixer: mixer.Mixer(dial, head_start + start), history: proof_only(empty) }
+  Stages { mixer: mixer.Mixer(dial, head_start + start), boost, history: proof_only(empty) }
 }
 
 // Takes the next block of input, and returns the audio that it completes.
@@ -80,6 +81,6 @@ fn Stages.pass_through(edit self, block: [i16]) {
   proof mixer_follows(longer, end, @transformer, @mixed)
   @coarse.thin(@mixed)
   proof coarse_follows(longer, end, old @coarse.recent + @mixed.points(), @coarse.output())
-  @heard = @sharp.select_band(@coarse.real, @coarse.imaginary)
+  @heard = @sharp.select_band(@coarse.real, @coarse.imaginary, @boost)
   proof sharp_follows(longer, end, @sharp.recent, @heard)
 }

@@ -4,7 +4,7 @@ part of listening
 // What a detector has been given, if its part begins at `start`, and it has had `count` samples.
 spec fn excerpt(whole: History, start: Int, count: Int) -> History {
   time = whole.start + thinning * start
-  History { dial: whole.dial, start: time, input: whole.samples(time, count) }
+  History { ..whole, start: time, input: whole.samples(time, count) }
 }
 
 // Whether the outlet has the stretch's audio, apart from the start of the run-up, and has drawn its

@@ -90,7 +90,7 @@ proof fn sharp_follows(history: History, end: Int, input: [Point], output: [i16]
   require input
     == last_thinned(history, end)[count..] + history.thinned_run(end - coarse_delay, count)
   require output.size == audio_block_size and every n in 0..output.size {
-    output[n] == sharp.output_for(input[2 * (n + 1)..2 * (n + 1) + sharp.tap_count])
+    output[n] == sharp.output_for(input[2 * (n + 1)..2 * (n + 1) + sharp.tap_count], history.boost)
   }
 
   claim input == last_thinned(history, end + block_size)
