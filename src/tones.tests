@@ -10,14 +10,14 @@ pub fn cosine(hertz: Int, amplitude: Int, size: Size) -> List<i16> {
   })
 }
 
-// Returns the height and phase of one frequency in `audio[from..to]`, which has a 24 kHz rate.
+// Returns the height and phase of one frequency in `audio[from..to]`.
 // A Hann window keeps other frequencies out of the answer.
-pub fn measure(audio: [i16], hertz: Int, from: Size, to: Size) -> (F64, F64) {
+pub fn measure(audio: [i16], hertz: Int, from: Size, to: Size, rate: Int = 24_000) -> (F64, F64) {
   var x = 0.0, y = 0.0
   for n in from..to {
     weighted = F64(audio[n]) * (1.0 - angle_at(1.0, n - from, to - from).cos())
-    x += weighted * angle_at(F64(hertz), n, 24_000).cos()
-    y -= weighted * angle_at(F64(hertz), n, 24_000).sin()
+    x += weighted * angle_at(F64(hertz), n, rate).cos()
+    y -= weighted * angle_at(F64(hertz), n, rate).sin()
   }
 
   (2.0 * x.hypot(y) / F64(to - from), y.atan2(x))

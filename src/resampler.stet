@@ -1,0 +1,88 @@
+// The resampler brings a slower recording up to the meadow's rate, by working out what its sound
+// was between the samples. It passes everything up to 45% of the recording's rate, and stops
+// everything from 50% on, where each tone has a mirror image that the detector would hear.
+must only panic explicitly
+
+import ./design
+import ./signal { Boost, Rate, Sum, meadow_rate }
+
+// Between loud samples, the sound can be nearly three times as high as any of them. Clipping that
+// would make tones of its own, so it's turned down by this many bits, for the detector to give
+// back.
+const headroom = 2
+
+pub fn boost_for(rate: Rate) -> Boost {
+  if rate is :full { 0 } else { headroom }
+}
+
+// At each rate, the meadow's samples fall on whole sixths of the recording's.
+const phases = 6
+
+table sixths_apart(rate: Rate) -> Int {
+  :half       => 3
+  :two_thirds => 4
+  :full       => 6
+}
+
+claim every rate: Rate { sixths_apart(rate) * meadow_rate == phases * rate.hertz }
+
+const tap_count = 128
+const tap_bits = 22
+
+// Of the samples under the taps, this many come before the one that the phase is counted from.
+pub const lead = tap_count / 2 - 1
+
+// The taps are small enough in all that no sum of theirs is too large, once it's turned down.
+type Taps = [Sum<1 << tap_bits>; tap_count] where it.sum(tap => Int(tap).abs()) <= 3 << tap_bits
+
+const taps: [Taps; phases] = design.tabulate(phase => taps_for(phase))
+
+fn taps_for(phase: Size) -> Taps {
+  found: [Sum<1 << tap_bits>; tap_count] = design.tabulate(k => {
+    offset = F64(k) - F64(lead) - F64(phase) / F64(phases)
+    weight = design.low_pass(offset, 0.475) * design.window(offset, F64(tap_count / 2), 9.0)
+    Sum<1 << tap_bits>.of(design.fixed_point(weight, tap_bits)) else panic("no tap is over 1")
+  })
+
+  Taps.of(found) else panic("the taps add up to less than 3")
+}
+
+pub type Count = Int where 0 <= it <= 1 << 40
+
+// How many of a recording's samples it takes to make `count` of the meadow's.
+pub fn input_size(rate: Rate, count: Count) -> Size {
+  count * sixths_apart(rate) / phases + tap_count
+}
+
+// Returns `count` samples at the meadow's rate. The first is at the same time as `input[lead]`.
+pub fn resample(rate: Rate, input: [i16], count: Count) -> List<i16> {
+  require input.size == input_size(rate, count)
+
+  if rate is :full { copy input[lead..lead + count] } else { interpolate(rate, input, count) }
+}
+
+simd fn interpolate(rate: Rate, input: [i16], count: Count) -> List<i16> {
+  require input.size == input_size(rate, count)
+
+  var output = List.filled(count, i16(0))
+  for n in 0..count {
+    place = n * sixths_apart(rate)
+    output[n] = weigh(taps[place % phases], input[place / phases..place / phases + tap_count])
+  }
+
+  output
+}
+
+inline fn weigh(weights: Taps, samples: [i16]) -> i16 {
+  require samples.size == tap_count
+
+  var sum = 0
+  for k in 0..tap_count {
+    invariant sum.abs() <= 32_768 * weights[..k].sum(tap => Int(tap).abs())
+
+    sum += Int(weights[k]) * samples[k]
+  }
+
+  bits = tap_bits + headroom
+  i16((sum + (1 << (bits - 1))) >> bits)
+}
