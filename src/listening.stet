@@ -5,17 +5,20 @@
 // audio of a detector that's never switched off. One that began or ended in silence would click.
 must only panic explicitly
 
-part proofs/listening
+part replay, proofs/listening
 
 import cores
+import io
 import ./call
 import ./detector { Detector, Dial }
 import ./meadow { Meadow, Night }
 import ./model { History }
+import ./resampler
 import ./signal { Boost, Hertz, Phase, audio_rate, block_size, meadow_rate, thinning, wrapped }
 import ./sine
 import ./species { Species }
 import ./trace { Column, Trace }
+import ./track { Track }
 
 // A WAV file can hold a little more than a day of the audio.
 pub type Seconds = Int where 1 <= it <= 86_400
@@ -24,17 +27,21 @@ pub type ChunkSize = Int where 1 <= it <= meadow_rate
 pub const usual_chunk_size = 16_384
 
 // What the microphone hears. A steady tone is for checking the detector.
-pub type Source = meadow(Meadow) | tone(Oscillator)
+pub type Source = meadow(Meadow) | tone(Oscillator) | clip(Clip)
 
 pub type Oscillator { step: Phase, phase: Phase = 0 }
 
+// A little of a file, at the meadow's rate. Silence follows it.
+pub type Clip { samples: List<i16>, at: Size = 0 } where at <= samples.size
+
 // All that a source has still to give. Only claims use this.
-pub spec type Sound = night(Night) | tone(Oscillator)
+pub spec type Sound = night(Night) | tone(Oscillator) | clip(List<i16>)
 
 pub spec fn Source.sound(self) -> Sound {
   match self {
     :meadow(field) => :night(field.night())
     :tone(oscillator) => :tone(oscillator)
+    :clip(clip) => :clip(clip.samples[clip.at..])
   }
 }
 
@@ -44,6 +51,7 @@ pub spec fn Sound.sample(self, n: Int) -> i16 {
   match self {
     :night(night) => night.sample(n)
     :tone(oscillator) => oscillator.sample(n)
+    :clip(samples) => samples.get(n) else 0
   }
 }
 
@@ -60,6 +68,7 @@ pub spec fn Sound.after(self, count: Int) -> Sound {
   match self {
     :night(night) => :night(night.after(count))
     :tone(oscillator) => :tone(oscillator.after(count))
+    :clip(samples) => :clip(samples[max(0, min(count, samples.size))..])
   }
 }
 
@@ -91,6 +100,7 @@ fn Source.fill(edit self, edit samples: [i16]) {
   match edit self {
     :meadow(meadow) => meadow.fill(edit samples)
     :tone(oscillator) => oscillator.fill(edit samples)
+    :clip(clip) => clip.fill(edit samples)
   }
 }
 
@@ -100,7 +110,15 @@ fn Source.skip(edit self, count: Size) {
   match edit self {
     :meadow(meadow) => meadow.skip(count)
     :tone(oscillator) => oscillator.phase = oscillator.phase +% (oscillator.step *% u32.wrap(count))
+    :clip(clip) => clip.at = min(clip.at + count, clip.samples.size)
   }
+}
+
+fn Clip.fill(edit self, edit samples: [i16]) {
+  size = min(samples.size, @samples.size - @at)
+  samples[..size].copy_from(@samples[@at..@at + size])
+  samples[size..].fill(0)
+  @at += size
 }
 
 // A tone is as loud as the loudest call.

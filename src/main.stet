@@ -7,9 +7,10 @@ import tasks
 import ./detector { Dial }
 import ./dialogue
 import ./game { Game }
-import ./listening { ChunkSize, RecordedSeconds, Seconds, Stretch }
+import ./listening { ChunkSize, Elapsed, RecordedSeconds, Seconds, Stretch }
 import ./meadow { Meadow }
 import ./signal { Hertz, Kilohertz, audio_rate, meadow_rate }
+import ./track { Track }
 import ./wav { Recording }
 
 // A bat detector for a made-up meadow. Turn the dial, and find out who is hunting.
@@ -26,18 +27,23 @@ data Play {
 
 data Listen {
   dial: DialOption,                               // hear from 1 to 11 kHz above this frequency
-  seconds: Seconds = 6,                           // how long to listen
-  seed: Int = 1,                                  // which night it is
+  seconds: Seconds?,                              // how long to listen (6, or a whole file)
+  seed: Int?,                                     // which night it is (1 by default)
+  input: cli.File?,                               // listen to a WAV file, in place of the meadow
+  from: Elapsed?,                                 // leave out this many seconds of the file
   out: cli.File?,                                 // save the audio as a WAV file
   tone: ToneOption?,                              // listen to a steady tone, in place of the meadow
   chunk: ChunkSize = listening.usual_chunk_size,  // feed the detector this many samples at a time
 }
 
+const usual_seconds = 6
+const usual_seed = 1
+
 data Record {
-  out: cli.File,                 // the WAV file to save
-  seconds: RecordedSeconds = 6,  // how long to record
-  seed: Int = 1,                 // which night it is
-  tone: ToneOption?,             // record a steady tone, in place of the meadow
+  out: cli.File,                             // the WAV file to save
+  seconds: RecordedSeconds = usual_seconds,  // how long to record
+  seed: Int = usual_seed,                    // which night it is
+  tone: ToneOption?,                         // record a steady tone, in place of the meadow
 }
 
 type DialOption = Kilohertz where Dial.of(it.units) is not none, "has to be from 15 to 120 kHz"
@@ -49,7 +55,11 @@ Command is cli.Cli
 Play is cli.Cli { out as "-o --out FILE" }
 
 Listen is cli.Cli {
-  dial as "--dial KHZ", out as "-o --out FILE", tone as "--tone KHZ"
+  dial as "--dial KHZ",
+  input as "--in FILE",
+  from as "--from S",
+  out as "-o --out FILE",
+  tone as "--tone KHZ"
 }
 
 Record is cli.Cli { out as "-o --out FILE", tone as "--tone KHZ" }
@@ -58,12 +68,19 @@ Record is cli.Cli { out as "-o --out FILE", tone as "--tone KHZ" }
 claim never uses Stdin except [io.stdin, io.Reader.read_line]
 claim before io.Reader.read_line(_, most) { most <= 1024 }
 
-// Nor does it read that by a name such as /dev/stdin. The last four of these read no contents.
+// Nor does it read more than a little of a file at a time, even by a name such as /dev/stdin. Of
+// these, only the first three read contents.
+claim before io.File.read_exact(_, _, size) { size <= 200_000 }
+
 claim never uses files.read except [
   io.stdin,
   io.Reader.read_line,
+  io.File.read_exact,
   io.is_same_file,
+  io.stat,
+  io.open,
   io.open_to_write,
+  io.File.size,
   io.File.stat,
   io.File.sync,
 ]
@@ -142,22 +159,52 @@ fn read_request(edit input: io.Reader, dial: Dial) -> dialogue.Request? {
 
 fn listen(options: Listen) {
   claim before listening.listen(_, tuned, _, _) {
-    tuned.dial == options.dial.units and tuned.size == options.seconds * audio_rate
+    tuned.dial == options.dial.units and tuned.size == (options.seconds else 6) * audio_rate
   }
 
-  source = microphone(options.seed, options.tone)
+  if options.from is not none { fail Clash.from_without_input }
+  source = microphone(options.seed else usual_seed, options.tone)
   stretch = Stretch {
     dial: options.dial.units,
-    size: options.seconds * audio_rate,
+    size: (options.seconds else usual_seconds) * audio_rate,
     chunk_size: options.chunk,
   }
 
   recording = start_recording(options.out?.path())
+  with_syncing(recording, () => { _ = hear(source, stretch, recording) })
+}
+
+fn replay(input: Path, options: Listen) {
+  out = options.out?.path()
+  refuse_to_change(input, out)
+  if options.seed is not none or options.tone is not none { fail Clash.two_sources }
+  file = Track.open(input)
+  stretch = listening.stretch_of(
+    file,
+    options.dial.units,
+    options.from else 0,
+    options.seconds,
+    options.chunk,
+  ) else fail track.Refusal { name: input.display(), problem: :too_short }
+
+  recording = start_recording(out)
+  with_syncing(
+    recording,
+    () => listening.replay(
+      file,
+      stretch,
+      (position, audio) => save(recording, position, audio),
+      (size, text) => report(recording, size, text),
+    ),
+  )
+}
+
+fn with_syncing(recording: Recording?, work: fn() fails io.Error) {
   if recording is some(saved) {
-    _ = tasks.cancel_when(() => hear(source, stretch, recording), () => saved.keep_syncing())
+    _ = tasks.cancel_when(() => work(), () => saved.keep_syncing())
     saved.finish()
   } else {
-    _ = hear(source, stretch, none)
+    work()
   }
 }
 
@@ -179,14 +226,31 @@ fn microphone(seed: Int, tone: ToneOption?) -> listening.Source {
   }
 }
 
-// The file for the audio is also standard input or output, so one would overwrite the other.
-type SharedFile {}
+// Options that don't go together, or a file with two uses, of which one would overwrite the other.
+table Clash          | message: LogLine? {
+  two_sources        | "--in can't be used with --seed or --tone"
+  from_without_input | "--from needs --in"
+  out_is_stream      | "--out can't be standard input or output"
+  out_is_input       | "--out can't be the --in file"
+  input_is_output    | "--in can't be standard output"
+  input_is_errors    | none  // A message would land in the file.
+}
+
+fn refuse_to_change(input: Path, out: Path?) {
+  // Anything else, such as a terminal, is about to be refused for what it is.
+  if io.stat(input)?.kind == :file {
+    if io.is_same_file(input, "/dev/stderr") { fail Clash.input_is_errors }
+    if io.is_same_file(input, "/dev/stdout") { fail Clash.input_is_output }
+  }
+
+  if out is some(path) and io.is_same_file(input, path) { fail Clash.out_is_input }
+}
 
 fn start_recording(out: Path?) -> Recording? { open_out(try out, audio_rate) }
 
 fn open_out(path: Path, rate: wav.SampleRate) -> Recording {
   if io.is_same_file(path, "/dev/stdin") or io.is_same_file(path, "/dev/stdout") {
-    fail SharedFile {}
+    fail Clash.out_is_stream
   }
 
   Recording(path, rate)
@@ -200,12 +264,18 @@ fn hear(
   listening.listen(
     source,
     stretch,
-    (position, audio) => if recording is some(saved) { saved.write(position, audio) },
-    (size, text) => {
-      if recording is some(saved) { saved.set_size(size) }
-      show(text)
-    },
+    (position, audio) => save(recording, position, audio),
+    (size, text) => report(recording, size, text),
   )
+}
+
+fn save(recording: Recording?, position: Size, audio: [i16]) {
+  if recording is some(saved) { saved.write(position, audio) }
+}
+
+fn report(recording: Recording?, size: Size, text: Str) {
+  if recording is some(saved) { saved.set_size(size) }
+  show(text)
 }
 
 fn show(text: Str) { io.write_stdout(text) }
@@ -214,12 +284,21 @@ fn main() -> u8 {
   command = cli.read<Command>("bats") catch e { return cli.report(e) }
   match command {
     :play(options) => play(options)
-    :listen(options) => listen(options)
+    :listen(options) => if options.input?.path() is some(input) {
+      replay(input, options)
+    } else {
+      listen(options)
+    }
     :record(options) => record(options)
     :guide => show(dialogue.guide())
   } catch e {
     return match e {
-      SharedFile(_) => cli.report(cli.invalid("bats", "--out can't be standard input or output"))
+      Clash(clash) => if clash.message is some(why) {
+        cli.report(cli.invalid("bats", why))
+      } else {
+        2
+      }
+      track.Refusal(refusal) => io.report(1, "bats: {refusal.name}: {refusal.problem}")
       io.Error(error) => if error.reason is :closed { 141 } else { io.report(1, "bats: {error}") }
     }
   }

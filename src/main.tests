@@ -4,6 +4,7 @@ import server/scenarios {
   CommandResult, main_host, read_file_bytes, run_command, start_command, write_file,
 }
 import ./tones
+import ./wav_files
 
 fn with_tool(scene: fn()) { scenarios.run(main, autostart: false, scene) }
 
@@ -287,5 +288,178 @@ test "a night whose write fails is reported, and plays as far as it got" with sc
     result = run_command("record --seconds 1 -o a.wav")
     expect result.exit_code == 1 and result.stderr.starts_with("bats: \"a.wav\": ")
     expect played().size == 768_000 / 4
+  })
+}
+
+const whole_tone = """
+       51 |                                                                |
+       50 |                                                                |
+       49 |                                                                |
+       48 |                                                                |
+       47 |                                                                |
+       46 |                                                                |
+       45 |                                                                |
+       44 |                                                                |
+       43 |################################################################|
+       42 |                                                                |
+       41 |                                                                |
+      kHz +- 0 s --------------------------- 1 s --------------------------+
+       51 |                               |
+       50 |                               |
+       49 |                               |
+       48 |                               |
+       47 |                               |
+       46 |                               |
+       45 |                               |
+       44 |                               |
+       43 |###############################|
+       42 |                               |
+       41 |                               |
+      kHz +- 2 s -------------------------+
+
+  """
+
+const second_of_tone = """
+       46 |                                |
+       45 |                                |
+       44 |                                |
+       43 |################################|
+       42 |                                |
+       41 |                                |
+       40 |                                |
+       39 |                                |
+       38 |                                |
+       37 |                                |
+       36 |                                |
+      kHz +- 1 s --------------------------+
+
+  """
+
+test "a recorded tone is heard whole or in part, and is never overwritten" with scenarios {
+  set_time_limit(120s)
+  with_tool(() => {
+    expect run_command("record --tone 43 --seconds 3 --out tone.wav")
+      == CommandResult { exit_code: 0 }
+    saved = read_file_bytes("tone.wav") else panic("it was saved")
+    expect saved.size == 44 + 2 * 1_152_000
+    expect run_command("listen --dial 40 --in tone.wav --out ./tone.wav")
+      == CommandResult { exit_code: 2, stderr: "bats: --out can't be the --in file (see --help)\n" }
+    expect run_command("listen --dial 40 --in tone.wav")
+      == CommandResult { exit_code: 0, stdout: whole_tone }
+    expect run_command("listen --dial 35 --in tone.wav --from 1 --seconds 1 --chunk 7")
+      == CommandResult { exit_code: 0, stdout: second_of_tone }
+    expect read_file_bytes("tone.wav") == saved
+  })
+}
+
+const feeding_buzz = """
+       52 |  +   +++++++++++++++++       +  *   *  *   *  *.  *  *   *  *  |
+       51 |  +   ++++++++++*++++++    .  +  +   *  +.  *  *   *  *   *  *  |
+       50 |  +   ++++++++*+*++++++.      *  *   *  *   *  *:  *  *   *  *  |
+       49 |  +   *+*++*++***++++++       * .*.  *  *   *  *+ .*  *   *  *  |
+       48 |  +   +****+**+***+++++       +  *   *  *   *  +*  *  *   *  *  |
+       47 |  *   ++++**+*******+++ .     *  *.  *  *   *  :*  *. #   *  *  |
+       46 |  +   ****************+       * .*:  #  *:  #   #  #  *   #  #+ |
+       45 |  * . ****************+       #  #*  #  #:  #   #  #  #   #  *# |
+       44 |  :   :++++++**********       + .:+  +  +:  +   +  +  +   +  .+ |
+       43 |.     .    .  ..::+****       .      .  .   .   .     .    .. . |
+       42 |        .          .:++      .  .                               |
+      kHz +- 2 s --------------------------- 3 s --------------------------+
+
+  """
+
+test "part of a recorded night is heard just as it was live" with scenarios {
+  set_time_limit(120s)
+  with_tool(() => {
+    expect run_command("record --seed 3 --seconds 5 --out night.wav")
+      == CommandResult { exit_code: 0 }
+    expect read_file_bytes("night.wav")?.size == 44 + 2 * 1_920_000
+    expect run_command("listen --dial 41 --in night.wav --from 2 --seconds 2 --out heard.wav")
+      == CommandResult { exit_code: 0, stdout: feeding_buzz }
+    expect run_command("listen --dial 41 --seed 3 --seconds 4 --out a.wav").exit_code == 0
+    heard = read_file_bytes("heard.wav") else panic("it was saved")
+    expect heard.load_le32(40) == 96_000 and heard[44..] == played()[96_000..]
+
+    expect run_command("listen --dial 41 --in night.wav --from 5 --out heard.wav")
+      == CommandResult {
+        exit_code: 1,
+        stderr: "bats: night.wav: the recording is too short, and there's no audio to hear\n",
+      }
+
+    expect read_file_bytes("heard.wav") == heard
+    expect run_command("listen --dial 41 --in heard.wav") == CommandResult {
+      exit_code: 1,
+      stderr: "bats: heard.wav: it has 24000 samples a second, and only 192000, 256000 and 384000 work\n",
+    }
+  })
+}
+
+fn silence(rate: u32, size: Size) -> List<u8> { wav_files.plain(rate, List.filled(size, i16(0))) }
+
+test "a file's audio is 184 samples shorter than it is, and only whole columns are drawn"
+    with scenarios {
+  set_time_limit(120s)
+  (rate, size, samples, columns) = each(
+    (384_000, 2960, 1, 0),
+    (256_000, 1974, 1, 0),
+    (192_000, 1480, 1, 0),
+    (384_000, 14_943, 749, 0),
+    (256_000, 9963, 750, 1),
+    (192_000, 49_487, 6001, 8),
+  )
+  with_tool(() => {
+    write_file("in.wav", silence(u32(rate), size))
+    result = run_command("listen --dial 40 --in in.wav --seconds 86400 -o a.wav")
+    expect result.exit_code == 0 and played().size == 2 * samples
+    expect read_file_bytes("a.wav")?.size == 44 + 2 * samples
+    expect if columns == 0 {
+      result.stdout == ""
+    } else {
+      result.stdout.starts_with("     51 |{" ".repeat(columns)}|\n")
+    }
+  })
+}
+
+test "a refusal is one line, with no trace, and comes before --out is touched" with scenarios {
+  set_time_limit(120s)
+  (options, code, words) = each(
+    ("--in good.wav --seed 1", 2, "--seed"),
+    ("--in good.wav --tone 43", 2, "--tone"),
+    ("--from 0", 2, "--from"),
+    ("--in good.wav --from -1", 2, "--from"),
+    ("--in good.wav --from 86401", 2, "--from"),
+    ("--in good.wav --from 0.5", 2, "--from"),
+    ("--in a.wav", 2, "--out"),
+    ("--in good.wav --from 86400", 1, "good.wav: the recording is too short"),
+    ("--in short.wav", 1, "short.wav: the recording is too short"),
+    ("--in missing.wav", 1, "\"missing.wav\": no such file"),
+    ("--in text.wav", 1, "text.wav: it isn't a WAV file"),
+    ("--in .", 1, "folder"),
+    ("--in /dev/null", 1, "\"/dev/null\": it's a pipe, a socket or a device"),
+  )
+  with_tool(() => {
+    write_file("good.wav", silence(192_000, 1480))
+    write_file("short.wav", silence(192_000, 1479))
+    write_file("text.wav", "Dusk falls on the meadow.")
+    write_file("a.wav", "old")
+    result = run_command("listen --dial 40 {options} --out a.wav")
+    expect result.exit_code == code and result.stdout == ""
+    expect result.stderr.lines().size == 1 and result.stderr.contains(words)
+    expect read_file_bytes("a.wav") == "old".bytes
+  })
+}
+
+test "a failed write or a closed pipe ends the listening to a file too" with scenarios {
+  set_time_limit(120s)
+  with_tool(() => {
+    write_file("in.wav", silence(384_000, 20_000))
+    process = start_command("listen --dial 40 --in in.wav")
+    process.close_output()
+    expect process.wait_for_exit(1m) == 141
+
+    main_host().edit_disk(disk => { disk.failing_changes = [4] })
+    result = run_command("listen --dial 40 --in in.wav -o a.wav")
+    expect result.exit_code == 1 and result.stderr.starts_with("bats: \"a.wav\": ")
+    expect played().is_empty()
   })
 }

@@ -38,3 +38,36 @@ for command in 'listen --dial 40 --seconds 2' 'play --seed 1'; do
   test "$(wc -c < new.wav)" -eq 96044
   cmp new.wav old.wav
 done
+
+# Nothing is ever written to the --in file: not the audio, the trace or a message.
+"$PROGRAM" record --seconds 1 --out night.wav
+cp night.wav kept.wav
+ln night.wav hard.wav
+ln -s night.wav soft.wav
+
+expect_status() {
+  wanted=$1
+  shift
+  status=0
+  timeout 60 "$PROGRAM" listen --dial 40 "$@" || status=$?
+  test "$status" -eq "$wanted"
+  cmp night.wav kept.wav
+}
+
+for name in night.wav ./night.wav "$PWD/night.wav" hard.wav soft.wav; do
+  expect_status 2 --in night.wav --out "$name"
+  expect_status 2 --in "$name" --out night.wav
+  expect_status 2 --in "$name" >> night.wav
+  expect_status 2 --in "$name" 1<> night.wav
+  expect_status 2 --in "$name" >> night.wav 2>&1
+  expect_status 2 --in "$name" --from 9 2>> night.wav
+done
+
+expect_status 2 --in /dev/stdin --out night.wav < night.wav
+expect_status 0 --in /dev/stdin < night.wav > trace.txt
+
+# A pipe that nobody writes to, or a device with no end, is refused without waiting.
+mkfifo pipe
+expect_status 1 --in pipe
+expect_status 1 --in /dev/zero
+expect_status 1 --in /dev/null > /dev/null
