@@ -1,6 +1,7 @@
 // Listens as the program does, and keeps all that's heard.
 import ./listening { Source, Stretch }
 import ./signal { audio_rate }
+import ./track { Track }
 
 pub data Notes { audio: List<i16> = [], text: Text = "" }
 
@@ -43,6 +44,18 @@ pub fn hear(edit source: Source, stretch: Stretch) -> Notes {
       stretch,
       (position, audio) => Ears.save(position - earlier, audio),
       (size, text) => Ears.report(size - earlier, text),
+    )
+    Ears.notes()
+  }
+}
+
+pub fn replay(file: Track, stretch: Stretch) -> Notes {
+  with Ears = Notebook {} {
+    listening.replay(
+      file,
+      stretch,
+      (position, audio) => Ears.save(position, audio),
+      (size, text) => Ears.report(size, text),
     )
     Ears.notes()
   }

@@ -1,0 +1,154 @@
+// Listening to files, through the reader, the resampler and the detector.
+import io
+import math { tau }
+import random
+import system { FakeDisk }
+import ./detector { Dial }
+import ./exact
+import ./listener { Notes }
+import ./listening { ChunkSize, Elapsed, Seconds, Stretch }
+import ./meadow { Meadow }
+import ./resampler
+import ./signal { Rate }
+import ./tones
+import ./track { Track }
+import ./wav_files
+
+with Fs, Disk, FileInfo, FileControl = FakeDisk.new()
+
+fn file_of(rate: Rate, samples: [i16]) -> Track {
+  io.save("a.wav", wav_files.plain(u32(rate.hertz), samples))
+  Track.open("a.wav")
+}
+
+fn hear(
+  file: Track,
+  dial: Dial,
+  from: Elapsed = 0,
+  most: Seconds? = none,
+  chunk_size: ChunkSize = 16_384,
+) -> Notes {
+  stretch = listening.stretch_of(file, dial, from, most, chunk_size) else panic("it has audio")
+  listener.replay(file, stretch)
+}
+
+test "a saved night sounds exactly as it did live" (seed: Int, dial: Dial, chunk_size: ChunkSize) {
+  set_time_limit(120s)
+  var source = listening.meadow_source(Meadow(seed)), samples = List<i16>()
+  listening.record(source, 1, (_, piece) => samples.extend(piece))
+  expect hear(file_of(:full, samples), dial, chunk_size: chunk_size)
+    == listener.hear(edit source, Stretch { dial, size: 24_000 - 184 })
+}
+
+fn loudest_noise(seed: Int, size: Size) -> List<i16> {
+  var rng = random.new(seed)
+  List.filled_by(size, _ => if rng.chance(0.5) { 32_767 } else { -32_768 })
+}
+
+test "the parts of the loudest noise join up into what the slow detector hears in the whole" {
+  set_time_limit(120s)
+  rate = each(Rate.all)
+  samples = loudest_noise(1, rate.hertz * 27 / 100)
+  count = samples.size * 384_000 / rate.hertz
+  input = List.filled(resampler.lead, i16(0)) + samples + List.filled(65, i16(0))
+  whole = exact.detect(77_777, resampler.resample(rate, input, count), resampler.boost_for(rate))
+  expect hear(file_of(rate, samples), 77_777, chunk_size: 1001).audio == whole[92..whole.size - 92]
+}
+
+test "--from and --seconds give exactly that part of the whole" {
+  set_time_limit(120s)
+  rate = each(Rate.all)
+  file = file_of(rate, loudest_noise(2, rate.hertz * 21 / 10).map(sample => sample / 50))
+  whole = hear(file, 44_321)
+  middle = hear(file, 44_321, from: 1, most: 1)
+  end = hear(file, 44_321, from: 2, most: 1)
+  expect middle.audio == whole.audio[24_000..48_000] and end.audio == whole.audio[48_000..]
+  expect whole.text.ends_with(end.text) and middle.text.contains("kHz +- 1 s -")
+  for row in 0..11 {
+    expect middle.text.lines()[row][9..41] == whole.text.lines()[row][41..73]
+  }
+}
+
+// A tone that's at this angle in the file's first sample, and lasts a tenth of a second.
+fn tone_file(rate: Rate, hertz: Int, height: F64, phase: F64) -> Track {
+  file_of(rate, List.filled_by(rate.hertz / 10, n => {
+    value = height * (tones.angle_at(F64(hertz), n, rate.hertz) + phase).cos()
+    i16(value.round().to_int() else panic("a cosine is finite"))
+  }))
+}
+
+// Every sample is that of a tone at half the height, on time. In the tenth of a second, a pitch
+// that was 0.01 Hz off would put the last samples out by three times what's allowed.
+fn check_tone(rate: Rate, dial: Dial, hertz: Int, height: F64, phase: F64 = 0.0) {
+  for n, sample in hear(tone_file(rate, hertz, height, phase), dial).audio {
+    // The oscillator is at angle zero 1,063 samples before the sound begins.
+    time = 16 * (92 + n)
+    angle =
+      tones.angle_at(F64(hertz), time, 384_000) - tones.angle_at(F64(dial), time + 1063, 384_000)
+    expect (F64(sample) - height / 2.0 * (angle + phase).cos()).abs() <= height / 1000.0 + 1.0
+  }
+}
+
+type Pitch = Int where 1000 <= it <= 11_000
+
+test "the loudest tone keeps its pitch and its height, at any rate" (
+  rate: Rate,
+  place: u32,
+  pitch: Pitch,
+) {
+  set_time_limit(120s)
+  highest_dial = min(rate.hertz * 45 / 100 - pitch, 120_000)
+  dial = highest_dial - place % (highest_dial - 15_000 + 1)
+  check_tone(rate, dial, dial + pitch, 32_767.0)
+}
+
+test "so does a tone at 45% of the rate, a faint one and one whose peaks are above full scale" {
+  rate = each(Rate.half, Rate.two_thirds)
+  check_tone(rate, rate.hertz * 45 / 100 - 11_000, rate.hertz * 45 / 100, 32_767.0)
+  check_tone(rate, 40_000, 43_210, 50.0)
+  check_tone(rate, rate.hertz / 4 - 3000, rate.hertz / 4, 46_339.0, tau / 8.0)
+}
+
+// Nothing is heard or drawn, from the file's first sample to its last.
+fn check_silence(rate: Rate, dial: Dial, hertz: Int, phase: F64 = 0.0) {
+  heard = hear(tone_file(rate, hertz, 32_767.0, phase), dial)
+  expect tones.peak(heard.audio) <= 5  // 70 dB below a tone in the band
+  for row in heard.text.lines()[..11] { expect row[9..11].is_blank() }
+}
+
+test "the loudest tone outside the band isn't heard, and its ends don't click" (
+  rate: Rate,
+  dial: Dial,
+  place: u32,
+  phase: u8,
+) {
+  set_time_limit(120s)
+  hertz = place % (rate.hertz / 2 + 1)
+  if not dial < hertz < dial + 12_000 { check_silence(rate, dial, hertz, F64(phase)) }
+}
+
+test "nor is one on the tallest side lobes, or a steady level" {
+  set_time_limit(120s)
+  (rate, dial) = (each(Rate.all), each(15_000, 44_321, 72_000))
+  for hertz in [0, dial - 66, dial + 12_066] { check_silence(rate, dial, hertz) }
+}
+
+test "nor is a tone's mirror image, however near to half the rate it is" {
+  set_time_limit(120s)
+  for distance in [0, 50, 300, 1000, 3000] {
+    check_silence(:half, 96_000, 96_000 - distance)
+    check_silence(:half, 96_000 - distance, 96_000 - distance)
+  }
+
+  for hertz in [61_000, 70_000, 86_400] {
+    check_silence(:half, min(190_000 - hertz, 120_000), hertz)
+  }
+
+  for hertz in [125_000, 128_000] { check_silence(:two_thirds, 113_000, hertz) }
+}
+
+// At this dial the band has both a tone and its image, which would be as high with no resampler.
+test "a tone that shares the band with its mirror image comes out alone" {
+  audio = hear(tone_file(:two_thirds, 125_000, 32_767.0, 0.0), 120_000).audio
+  expect tones.measure(audio, 11_000, 0, audio.size).0 <= 16_383.5 / 3162.0
+}
