@@ -20,18 +20,22 @@ pub fn stretch_of(
 // A clip is held whole, so these parts are only a quarter of a second long.
 const clip_size = 8 * trace.column_size
 
-// Deals out where a file's parts start.
-data Cutter { size: Position, from: Position = 0 }
+// The audio from `from` to `to`, before its clip has been read.
+type Cut { stretch: Stretch, from: Position, to: Position } where from <= to <= from + clip_size
+  claim @from % trace.column_size == 0 and @stretch.can_cut_at(@to)
 
-fn Cutter.next(edit self) -> Position? {
-  if @from >= @size { return none }
-  replace(edit @from, min(@from + clip_size, @size))
+type Cutter { stretch: Stretch, from: Position = 0 }
+  claim @stretch.can_cut_at(@from)
+
+fn Cutter.next(edit self) -> Cut? {
+  if @from >= @stretch.size { return none }
+  cut = Cut { stretch: @stretch, from: @from, to: min(@from + clip_size, @stretch.size) }
+  @from = cut.to
+  cut
 }
 
-fn read_part(file: Track, stretch: Stretch, from: Position) -> Part {
-  require from < stretch.size and from % clip_size == 0
-
-  to = min(from + clip_size, stretch.size)
+fn read_part(file: Track, cut: Cut) -> Part {
+  (stretch, from, to) = (cut.stretch, cut.from, cut.to)
   count = thinning * (to - from) + overlap
 
   // At any rate, a column starts on one of the file's own samples.
@@ -51,11 +55,11 @@ pub fn replay(
   report: concurrent fn(Size, Str) fails io.Error,
 ) {
   _ = cores.fold_stream(
-    Cutter { size: stretch.size },
+    Cutter { stretch },
     Cutter.next,
     :in_order,
     Drawing { trace: Trace(stretch.dial, stretch.start_second) },
-    from => read_part(file, stretch, from).hear((position, audio) => save(position, audio)),
+    cut => read_part(file, cut).hear((position, audio) => save(position, audio)),
     (edit drawing, take heard) => {
       text = drawing.add(heard, stretch)
       if not text.is_empty() or heard.to == stretch.size { report(heard.to, text) }
