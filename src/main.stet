@@ -175,6 +175,29 @@ fn listen(options: Listen) {
 }
 
 fn replay(input: Path, options: Listen) {
+  // The only file that it changes is one that it has found not to be the input.
+  claim never uses files except [
+    files.read,
+    io.open_to_write,
+    io.File.resize,
+    io.File.write_at,
+    io.File.sync,
+  ]
+  claim before io.open_to_write(written, _, _) { io.is_same_file(input, written) returned false }
+
+  // There's no refusal of the file once --out has been touched, or the trace has begun.
+  claim before io.open_to_write(_, _, _) {
+    last listening.stretch_of returned found and found is not none
+  }
+
+  claim before listening.replay(_, heard, _, _) {
+    last listening.stretch_of(_, dial, from, most, _) returned found
+      and found == heard
+      and dial == options.dial.units
+      and from == (options.from else 0)
+      and most == options.seconds
+  }
+
   out = options.out?.path()
   refuse_to_change(input, out)
   if options.seed is not none or options.tone is not none { fail Clash.two_sources }

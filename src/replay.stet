@@ -10,6 +10,15 @@ pub fn stretch_of(
   most: Seconds?,
   chunk_size: ChunkSize,
 ) -> Stretch? {
+  spec rest = file.size * 24_000 / file.rate.hertz - 184 - start_second * 24_000
+  claim (result is none) == (rest <= 0)
+  claim if result is some(stretch) {
+    stretch.size == (if most is some(seconds) { min(rest, seconds * 24_000) } else { rest })
+      and stretch.dial == dial
+      and stretch.start_second == start_second
+      and stretch.boost == resampler.boost_for(file.rate)
+  }
+
   // It stops as far short of the end as it starts in, so that neither end clicks.
   left = file.size * audio_rate / file.rate.hertz - 2 * run_up - start_second * audio_rate
   if left <= 0 { return none }

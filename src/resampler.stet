@@ -47,6 +47,26 @@ fn taps_for(phase: Size) -> Taps {
   Taps.of(found) else panic("the taps add up to less than 3")
 }
 
+// The sample at the meadow's rate that's `time` after `sound[first]`, in numbers that have no
+// limit. There's silence on each side of the sound.
+pub spec fn output_at(rate: Rate, sound: [i16], first: Int, time: Int) -> Int {
+  opaque
+  place = time * sixths_apart(rate)
+  middle = first + place.floor_div(phases)
+  if rate is :full { return sound.get(middle) else 0 }
+  under_taps = range_list(0, tap_count).map(k => sound.get(middle - lead + k) else 0)
+  turned_down(weighted(taps[place.floor_mod(phases)], under_taps, tap_count))
+}
+
+spec fn weighted(weights: Taps, samples: [i16], count: Int) -> Int {
+  if not 0 < count <= min(tap_count, samples.size) { return 0 }
+  weighted(weights, samples, count - 1) + weights[count - 1] * samples[count - 1]
+}
+
+spec fn turned_down(sum: Int) -> Int {
+  (sum + (1 << (tap_bits + headroom - 1))) >> (tap_bits + headroom)
+}
+
 pub type Count = Int where 0 <= it <= 1 << 40
 
 // How many of a recording's samples it takes to make `count` of the meadow's.
@@ -57,15 +77,22 @@ pub fn input_size(rate: Rate, count: Count) -> Size {
 // Returns `count` samples at the meadow's rate. The first is at the same time as `input[lead]`.
 pub fn resample(rate: Rate, input: [i16], count: Count) -> List<i16> {
   require input.size == input_size(rate, count)
+  claim never panics
+  claim result.size == count
+  claim every n in 0..count { result[n] == output_at(rate, input, lead, n) }
 
   if rate is :full { copy input[lead..lead + count] } else { interpolate(rate, input, count) }
 }
 
 simd fn interpolate(rate: Rate, input: [i16], count: Count) -> List<i16> {
-  require input.size == input_size(rate, count)
+  require input.size == input_size(rate, count) and rate != :full
+  claim result.size == count
+  claim every n in 0..count { result[n] == output_at(rate, input, lead, n) }
 
   var output = List.filled(count, i16(0))
   for n in 0..count {
+    invariant every done in 0..n { output[done] == output_at(rate, input, lead, done) }
+
     place = n * sixths_apart(rate)
     output[n] = weigh(taps[place % phases], input[place / phases..place / phases + tap_count])
   }
@@ -75,10 +102,12 @@ simd fn interpolate(rate: Rate, input: [i16], count: Count) -> List<i16> {
 
 inline fn weigh(weights: Taps, samples: [i16]) -> i16 {
   require samples.size == tap_count
+  claim result == turned_down(weighted(weights, samples, tap_count))
 
   var sum = 0
   for k in 0..tap_count {
     invariant sum.abs() <= 32_768 * weights[..k].sum(tap => Int(tap).abs())
+    invariant sum == weighted(weights, samples, k)
 
     sum += Int(weights[k]) * samples[k]
   }

@@ -48,7 +48,24 @@ pub type Track {
   pub readonly size: SampleCount,
 }
 
+// Whether every read of the file so far has agreed with these contents.
+pub spec fn Track.holds(self, contents: [u8]) -> Bool { io.holds(@file.name, contents) }
+
+// The sound, if the file has these contents.
+pub spec fn Track.samples(self, contents: [u8]) -> [i16] {
+  range_list(0, @size).map(n => sample_at(contents, @start + 2 * n))
+}
+
+// A sample is its low byte and then its high one, which has the sign.
+spec fn sample_at(bytes: [u8], at: Int) -> i16 {
+  unsigned = (bytes.get(at) else 0) + 256 * Int(bytes.get(at + 1) else 0)
+  i16(if unsigned >= 32_768 { unsigned - 65_536 } else { unsigned })
+}
+
 pub fn Track.open(path: Path) -> Track {
+  claim never panics
+  claim never uses files except [files.read]
+
   file = io.open(path)
   stat = file.stat()
   if stat.kind == :folder { fail file.error(:is_folder) }
@@ -134,6 +151,15 @@ fn rate_of(fields: [u8]) -> Rate {
 
 // Returns `count` samples, from number `first` on. There's silence on each side of the sound.
 pub fn Track.read(self, first: Place, count: Size) -> List<i16> {
+  // Nothing else in the file is ever heard.
+  claim never uses files except [files.read]
+  claim if succeeds { result.size == count }
+  claim every contents: List<u8> {
+    if succeeds and @holds(contents) {
+      every n in 0..count { result[n] == (@samples(contents).get(first + n) else 0) }
+    }
+  }
+
   var samples = List.filled(count, i16(0))
   (from, to) = (max(first, 0), min(first + count, @size))
   if from < to {
@@ -146,6 +172,7 @@ pub fn Track.read(self, first: Place, count: Size) -> List<i16> {
 
 simd fn decode(bytes: [u8], edit samples: [i16]) {
   require bytes.size == 2 * samples.size
+  claim every n in 0..samples.size { samples[n] == sample_at(bytes, 2 * n) }
 
   for n in 0..samples.size { samples[n] = i16.wrap(bytes.load_le16(2 * n)) }
 }
