@@ -5,7 +5,7 @@
 // audio of a detector that's never switched off. One that began or ended in silence would click.
 must only panic explicitly
 
-part replay, proofs/listening
+part replay, proofs/listening, proofs/replay
 
 import cores
 import io
@@ -14,7 +14,9 @@ import ./detector { Detector, Dial }
 import ./meadow { Meadow, Night }
 import ./model { History }
 import ./resampler
-import ./signal { Boost, Hertz, Phase, audio_rate, block_size, meadow_rate, thinning, wrapped }
+import ./signal {
+  Boost, Hertz, Phase, Rate, audio_rate, block_size, meadow_rate, thinning, wrapped,
+}
 import ./sine
 import ./species { Species }
 import ./trace { Column, Trace }

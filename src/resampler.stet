@@ -67,6 +67,23 @@ spec fn turned_down(sum: Int) -> Int {
   (sum + (1 << (tap_bits + headroom - 1))) >> (tap_bits + headroom)
 }
 
+// An excerpt gives what the whole sound would, if its `lead` ends at a time that both rates share.
+pub proof fn excerpt_gives_the_same(
+  rate: Rate,
+  sound: [i16],
+  excerpt: [i16],
+  first: Int,
+  start: Int,
+  time: Int,
+) {
+  require first * meadow_rate == start * rate.hertz and time >= 0
+  require time * sixths_apart(rate) / phases + tap_count <= excerpt.size
+  require every n in 0..excerpt.size { excerpt[n] == (sound.get(first - lead + n) else 0) }
+  claim output_at(rate, excerpt, lead, time) == output_at(rate, sound, 0, start + time) by {
+    cases rate
+  }
+}
+
 pub type Count = Int where 0 <= it <= 1 << 40
 
 // How many of a recording's samples it takes to make `count` of the meadow's.
