@@ -58,3 +58,41 @@ play_after_line 1
 for_a_short_line=$kilobytes
 play_after_line 50000000
 test "$kilobytes" -le $((for_a_short_line + 1024))
+
+# Nor does a longer recording take more, to save or to hear.
+record() {
+  env time -f %M -o cost.txt "$bats" record --seconds "$1" --out "$2"
+  kilobytes=$(cat cost.txt)
+  echo "record --seconds $1: $kilobytes KB"
+}
+
+record 5 short.wav
+for_a_short_file=$kilobytes
+record 120 long.wav
+test "$kilobytes" -le $((for_a_short_file + 256))
+
+# The rate in the header is changed to 384,000, 256,000 and then 192,000. The slower two take about
+# 1 s a minute.
+for rate in '\0\334\5\0' '\0\350\3\0' '\0\356\2\0'; do
+  for file in short.wav long.wav; do
+    printf "$rate" | dd of="$file" bs=1 seek=24 conv=notrunc 2> /dev/null
+  done
+
+  measure 1 --dial 41 --in short.wav
+  for_a_short_file=$kilobytes
+  measure 1 --dial 41 --in long.wav --seconds 60
+  test "$milliseconds" -le 5000
+  test "$kilobytes" -le $((for_a_short_file + 256))
+  measure 4 --dial 41 --in long.wav --chunk 384000
+  test "$kilobytes" -le 10240
+done
+
+# A damaged file of zeros seems to be all empty sections. However long it is, it's refused in about
+# 3 s, with no more memory.
+printf 'RIFF\377\377\377\377WAVE' > long.wav
+truncate -s 64G long.wav
+status=0
+timeout 60 env time -q -f %M -o cost.txt "$bats" listen --dial 41 --in long.wav || status=$?
+rm long.wav
+test "$status" -eq 1
+test "$(cat cost.txt)" -le "$for_a_short_file"
