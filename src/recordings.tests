@@ -77,14 +77,18 @@ fn tone_file(rate: Rate, hertz: Int, height: F64, phase: F64) -> Track {
   }))
 }
 
+// How far a tone has turned by audio sample n. The oscillator is at angle zero 1,063 samples before
+// the sound begins.
+fn heard_angle(dial: Dial, hertz: Int, n: Int) -> F64 {
+  time = 16 * (92 + n)
+  tones.angle_at(F64(hertz), time, 384_000) - tones.angle_at(F64(dial), time + 1063, 384_000)
+}
+
 // Every sample is that of a tone at half the height, on time. In the tenth of a second, a pitch
 // that was 0.01 Hz off would put the last samples out by three times what's allowed.
 fn check_tone(rate: Rate, dial: Dial, hertz: Int, height: F64, phase: F64 = 0.0) {
   for n, sample in hear(tone_file(rate, hertz, height, phase), dial).audio {
-    // The oscillator is at angle zero 1,063 samples before the sound begins.
-    time = 16 * (92 + n)
-    angle =
-      tones.angle_at(F64(hertz), time, 384_000) - tones.angle_at(F64(dial), time + 1063, 384_000)
+    angle = heard_angle(dial, hertz, n)
     expect (F64(sample) - height / 2.0 * (angle + phase).cos()).abs() <= height / 1000.0 + 1.0
   }
 }
@@ -102,11 +106,19 @@ test "the loudest tone keeps its pitch and its height, at any rate" (
   check_tone(rate, dial, dial + pitch, 32_767.0)
 }
 
-test "so does a tone at 45% of the rate, a faint one and one whose peaks are above full scale" {
+test "so does a tone at 45% of the rate, and one whose peaks are above full scale" {
   rate = each(Rate.half, Rate.two_thirds)
   check_tone(rate, rate.hertz * 45 / 100 - 11_000, rate.hertz * 45 / 100, 32_767.0)
-  check_tone(rate, 40_000, 43_210, 50.0)
   check_tone(rate, rate.hertz / 4 - 3000, rate.hertz / 4, 46_339.0, tau / 8.0)
+}
+
+test "a faint tone keeps its height to within 1%, and each sample is right but for the hiss" {
+  (rate, hertz) = (each(Rate.half, Rate.two_thirds), each(43_210, 48_000))
+  audio = hear(tone_file(rate, hertz, 50.0, 0.0), 40_000).audio
+  expect (tones.measure(audio, hertz - 40_000, 0, audio.size).0 / 25.0 - 1.0).abs() <= 0.01
+  for n, sample in audio {
+    expect (F64(sample) - 25.0 * heard_angle(40_000, hertz, n).cos()).abs() <= 1.5
+  }
 }
 
 // Nothing is heard or drawn, from the file's first sample to its last.
@@ -151,4 +163,12 @@ test "nor is a tone's mirror image, however near to half the rate it is" {
 test "a tone that shares the band with its mirror image comes out alone" {
   audio = hear(tone_file(:two_thirds, 125_000, 32_767.0, 0.0), 120_000).audio
   expect tones.measure(audio, 11_000, 0, audio.size).0 <= 16_383.5 / 3162.0
+}
+
+// These tones repeat every few samples, so errors of rounding could too, and make an overtone.
+test "a faint, steady tone has no overtones, and only a hiss of one unit" {
+  rate = each(Rate.half, Rate.two_thirds)
+  (hertz, height, phase) = (each(16_000, 32_000), each(30.0, 1000.0), each(0.0, 1.0))
+  audio = hear(tone_file(rate, hertz, height, phase), 3 * hertz - 4000).audio
+  expect tones.measure(audio, 4000, 0, audio.size).0 <= 0.15 and tones.peak(audio) <= 1
 }

@@ -3,6 +3,7 @@
 // everything from 50% on, where each tone has a mirror image that the detector would hear.
 must only panic explicitly
 
+import random
 import ./design
 import ./signal { Boost, Rate, Sum, meadow_rate }
 
@@ -47,6 +48,17 @@ fn taps_for(phase: Size) -> Taps {
   Taps.of(found) else panic("the taps add up to less than 3")
 }
 
+// Plain rounding would give a faint, steady tone overtones. So each sample is rounded down after a
+// random fraction has been added, in 256ths, which turns them into a far fainter hiss. The
+// fractions repeat with each column of the trace, which is where a part can start.
+const dither_size = 12_000
+const dither: [u8; dither_size] = design.tabulate(n => dither_at(n))
+
+fn dither_at(n: Size) -> u8 {
+  var rng = random.new(n)
+  u8(rng.below(256))
+}
+
 // The sample at the meadow's rate that's `time` after `sound[first]`, in numbers that have no
 // limit. There's silence on each side of the sound.
 pub spec fn output_at(rate: Rate, sound: [i16], first: Int, time: Int) -> Int {
@@ -55,7 +67,10 @@ pub spec fn output_at(rate: Rate, sound: [i16], first: Int, time: Int) -> Int {
   middle = first + place.floor_div(phases)
   if rate is :full { return sound.get(middle) else 0 }
   under_taps = range_list(0, tap_count).map(k => sound.get(middle - lead + k) else 0)
-  turned_down(weighted(taps[place.floor_mod(phases)], under_taps, tap_count))
+  turned_down(
+    weighted(taps[place.floor_mod(phases)], under_taps, tap_count),
+    dither[time.floor_mod(dither_size)],
+  )
 }
 
 spec fn weighted(weights: Taps, samples: [i16], count: Int) -> Int {
@@ -63,11 +78,11 @@ spec fn weighted(weights: Taps, samples: [i16], count: Int) -> Int {
   weighted(weights, samples, count - 1) + weights[count - 1] * samples[count - 1]
 }
 
-spec fn turned_down(sum: Int) -> Int {
-  (sum + (1 << (tap_bits + headroom - 1))) >> (tap_bits + headroom)
+spec fn turned_down(sum: Int, fraction: u8) -> Int {
+  (sum + fraction * (1 << (tap_bits + headroom - 8))) >> (tap_bits + headroom)
 }
 
-// An excerpt gives what the whole sound would, if its `lead` ends at a time that both rates share.
+// An excerpt gives what the whole sound would, if its `lead` ends where a column starts.
 pub proof fn excerpt_gives_the_same(
   rate: Rate,
   sound: [i16],
@@ -76,7 +91,7 @@ pub proof fn excerpt_gives_the_same(
   start: Int,
   time: Int,
 ) {
-  require first * meadow_rate == start * rate.hertz and time >= 0
+  require first * meadow_rate == start * rate.hertz and start % dither_size == 0 and time >= 0
   require time * sixths_apart(rate) / phases + tap_count <= excerpt.size
   require every n in 0..excerpt.size { excerpt[n] == (sound.get(first - lead + n) else 0) }
   claim output_at(rate, excerpt, lead, time) == output_at(rate, sound, 0, start + time) by {
@@ -111,15 +126,16 @@ simd fn interpolate(rate: Rate, input: [i16], count: Count) -> List<i16> {
     invariant every done in 0..n { output[done] == output_at(rate, input, lead, done) }
 
     place = n * sixths_apart(rate)
-    output[n] = weigh(taps[place % phases], input[place / phases..place / phases + tap_count])
+    samples = input[place / phases..place / phases + tap_count]
+    output[n] = weigh(taps[place % phases], samples, dither[n % dither_size])
   }
 
   output
 }
 
-inline fn weigh(weights: Taps, samples: [i16]) -> i16 {
+inline fn weigh(weights: Taps, samples: [i16], fraction: u8) -> i16 {
   require samples.size == tap_count
-  claim result == turned_down(weighted(weights, samples, tap_count))
+  claim result == turned_down(weighted(weights, samples, tap_count), fraction)
 
   var sum = 0
   for k in 0..tap_count {
@@ -130,5 +146,5 @@ inline fn weigh(weights: Taps, samples: [i16]) -> i16 {
   }
 
   bits = tap_bits + headroom
-  i16((sum + (1 << (bits - 1))) >> bits)
+  i16((sum + Int(fraction) * (1 << (bits - 8))) >> bits)
 }

@@ -17,7 +17,7 @@ fn resampled_tone(rate: Rate, hertz: Int, height: F64, phase: F64, count: Count)
 fn check_tone(rate: Rate, hertz: Int, height: F64, phase: F64) {
   for n, sample in resampled_tone(rate, hertz, height, phase, 300) {
     expected = height / 4.0 * (tones.angle_at(F64(hertz), n, 384_000) + phase).cos()
-    expect (F64(sample) - expected).abs() <= 1.0
+    expect (F64(sample) - expected).abs() <= 1.5
   }
 }
 
@@ -48,7 +48,7 @@ test "the input that pushes every tap the same way is neither clipped nor wrappe
   var input = List.filled(input_size(rate, 3), i16(0))
   for k, tap in taps[place % 6] { input[place / 6 + k] = i16(height * tap.sign()) }
   gain = F64(taps[place % 6].sum(tap => Int(tap).abs())) / F64(1 << tap_bits)
-  expect (F64(resample(rate, input, 3)[n]) - F64(height) * gain / 4.0).abs() <= 0.5
+  expect (F64(resample(rate, input, 3)[n]) - F64(height) * gain / 4.0).abs() <= 1.0
 }
 
 test "samples that are at the meadow's rate are left as they are" (samples: List<i16>) {
