@@ -185,7 +185,8 @@ fn replay(input: Path, options: Listen) {
   ]
   claim before io.open_to_write(written, _, _) { io.is_same_file(input, written) returned false }
 
-  // There's no refusal of the file once --out has been touched, or the trace has begun.
+  // --out isn't touched until the file is known to have audio, and what's heard is what was asked
+  // for.
   claim before io.open_to_write(_, _, _) {
     last listening.stretch_of returned found and found is not none
   }

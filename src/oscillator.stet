@@ -242,6 +242,7 @@ pub inline fn choose(
   var least = [[Phase(0); 16]; 2], greatest = [[Phase(0); 16]; 2], angles = [[i32(0); 16]; 2]
   var quarters = Quarters {}
   for half in 0..2 {
+    // The halves so far are ready for the first round.
     invariant every h in 0..half {
       every j in 0..16 {
         is_after(first_angle +% offsets[16 * h + j], 0, angles[h][j], least[h][j], greatest[h][j])

@@ -245,6 +245,8 @@ simd fn weigh<most>(
   for offset in 0..16 {
     invariant fits(outer, 8 * most * largest_tap * offset)
     invariant fits(major, 8 * most * largest_tap * offset)
+
+    // The minor parts are far smaller than the others.
     invariant fits(minor, 8 * most * 64 * offset)
     invariant every n in 0..64 {
       major[n] * (1 << minor_bits) + minor[n] + outer[n]
