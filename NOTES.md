@@ -32,7 +32,8 @@ None.
 - It's a wrong option if `--out` is the same file as standard input or output, or as `--in`, by any
   name. So is `--in` with `--seed` or `--tone`, and `--from` without `--in`.
 - By rule 8, it's also a wrong option if standard output or standard error goes to the `--in` file.
-  If standard error does, the refusal has no message.
+  If standard error does, the refusal has no message. A command line that can't be read at all is
+  still reported there, since no file has been named yet.
 - `--in` has to be an ordinary file, and not a pipe or a device. Its format has to come before its
   sound, which has to start in the first 4 GB. Only its first section of sound is heard.
 - A file that can't be read, isn't of a kind that works or has no audio to hear gives exit code 1,

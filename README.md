@@ -9,6 +9,8 @@ to hear. Turn the dial to bring their calls down into hearing, read the trace, a
     tmp/bats guide                                  # the eight species
     tmp/bats listen --dial 41 --seed 3 --seconds 4  # just the trace
     tmp/bats listen --dial 40 --tone 43 -o a.wav    # a test tone: 43 kHz comes out at 3 kHz
+    tmp/bats record --seed 3 --out friend.wav       # save a night, without its number
+    tmp/bats listen --dial 41 --in friend.wav       # tune across that, or a real bat recorder's file
 
 That first `listen` ends with a Clover pip's feeding buzz, and then its usual calls:
 
@@ -33,6 +35,21 @@ Type a frequency in kHz to listen there for two seconds, or a bat's name to gues
 seconds of light. A hunter is worth 100 points, a wrong name costs 25, and three wrong names end the
 night. Name all three, and each second of light that's left adds 2. `--seed` replays a night.
 
+## Recordings
+`record` saves what the microphone picks up, as a 16-bit mono WAV of 384,000 samples a second. It
+takes `--seed` and `--tone` as `listen` does, and `--seconds` from 1 to 3600, which is 6 by default.
+
+`listen --in FILE` hears a WAV file of 16-bit mono integers, with the plain or the extensible header,
+at 192,000, 256,000 or 384,000 samples a second. Its other sections are skipped, and if it was cut
+short, it's heard as far as its last whole sample. So that its ends don't click, the audio starts 92
+samples (3.8 ms) in, and stops as far short of the end. The trace shows whole columns only.
+`--from S` leaves out the first S seconds, taking no time over them, and `--seconds N` stops after N.
+
+The two lower rates are first brought up to 384,000, by a filter of 128 taps (src/resampler.stet).
+A tone keeps its pitch, and its height to within 1%, up to 45% of the file's rate. Above that it
+fades, and its mirror image beyond half the rate is stopped. Full scale isn't clipped. The price is
+a hiss of one unit in a few of the audio's samples, which the 70 dB below doesn't count.
+
 ## The detector
     16-bit samples, 384,000 a second
       -> Hilbert transformer, 63 taps                      src/hilbert.stet
@@ -52,6 +69,9 @@ floats are used just to work out the tables, when the program is built.
 On four cores with AVX-512, twenty minutes of meadow took about 0.6 s, with the trace printed and
 the audio saved, and a whole game took 0.05 s. The memory was 3.4 MB, of which 2 MB is the program's
 own code, and a run of 200 minutes took the same. With only AVX2 it's two or three times slower.
+
+An hour's recording took 3 s to save and 1.5 s to hear. At the lower rates, a minute takes about
+0.25 s. Hearing a file of any length takes about 4 MB on one core, and 1 MB for each of the others.
 
 The stages work on vectors, in 16 bits wherever that gives the exact answer. A stretch of listening
 is cut into parts, and each core hears one at a time, with a detector of its own that starts a
@@ -81,13 +101,25 @@ about runs that finish, with no failed write. The numbers are those of the rules
    too large for 16 bits is held at the limit.
 5. **Memory.** Between chunks, fewer than 1,024 samples wait in the detector, whose other buffers
    have a fixed size, and less than one strip waits in the trace. What you type is only asked for
-   in lines of up to 1,024 bytes. Nothing is proved of the whole program's memory, or of its time.
+   in lines of up to 1,024 bytes, and a file in pieces of up to 200,000. Nothing is proved of the
+   whole program's memory, or of its time.
 6. **The game.** On every turn, the game's hunters are the three different bats that sing. Each call
    is planned with its species' curve, within 3 kHz of its frequencies (6 for a seesaw), with a height
    of at least 2,000, and under half a second before the next. A guess is right exactly when it's new
    and that bat is a hunter, and no bat is counted twice. You win exactly when you've named all
    three, and the game is over exactly when you've won or missed three times. The score is as above,
    and any win beats any loss. That the answer and the score are then shown to you is only tested.
+7. **Saved nights.** `record` passes on just the microphone's samples, each in its place. A file of
+   those has the live audio, at any dial, as far as its own goes. If a file doesn't change while it's
+   heard, its parts give just the audio and columns that one detector would for all of it, whatever
+   the chunk size, and `--from` and `--seconds` give exactly their share of those. That audio is as
+   long as the file, less 184 samples. Only the bytes that were found to be the sound are heard.
+   Writing the header and finding the sound again are only tested.
+8. **The file that's heard.** The only file that's opened for writing is one that was found not to
+   be the `--in` file, and only once that's known to have audio. That the trace and the messages
+   can't be redirected into it is only tested.
+9. **Any file.** No contents can cause a panic, or overflow the resampler, which has no clamp. Its
+   samples are exactly the plain sums', but that its taps make a good filter is only tested.
 
 ## What's only tested
 1. The pitch and height of the tone that comes out, across the band and at the end of a day. The
@@ -108,7 +140,12 @@ about runs that finish, with no failed write. The numbers are those of the rules
 6. That each hunter leaves a mark of its own within one turn at its frequency, in all 56 sets of
    hunters and on generated nights, and that noise doesn't. Also the rhythms, reading what you type,
    and the game's words.
+7. At each of a file's rates: pitch and height, the 70 dB with mirror images too, full scale, and
+   that the ends don't click. Both headers, other sections, damaged files and each refusal.
+   test/cost.sh checks that a longer file takes no more memory, and that 64 GB of zeros is refused
+   in time. test/streams.sh checks that nothing is written to the `--in` file, by any name.
 
 test/run.sh checks whole recordings against checksums. slow/load.sh does so for two hours of
-listening and games, and slow/day.sh records a whole day. Run those two by hand, in an empty folder,
-with PROGRAM set to the built program. No rule relies on a check at run time.
+listening and games, slow/day.sh records a whole day, and slow/hour.sh saves the longest night and
+hears the longest file. Run those three by hand, in an empty folder, with PROGRAM set to the built
+program. No rule relies on a check at run time.
