@@ -159,7 +159,9 @@ fn read_request(edit input: io.Reader, dial: Dial) -> dialogue.Request? {
 
 fn listen(options: Listen) {
   claim before listening.listen(_, tuned, _, _) {
-    tuned.dial == options.dial.units and tuned.size == (options.seconds else 6) * audio_rate
+    tuned.dial == options.dial.units
+      and tuned.boost == 0
+      and tuned.size == (options.seconds else 6) * audio_rate
   }
 
   if options.from is not none { fail Clash.from_without_input }
