@@ -1,25 +1,34 @@
 # Notes
 
 ## Open questions
-None.
+1. What should `--gain` do to a sound that's then too loud for 16 bits? For now, its samples are held
+   at the limit, as any such sample is. That distorts it, so while it lasts it has overtones, in the
+   audio and in the trace's other rows. Turning the gain down around it would avoid those, but a
+   faint bat beside it would then no longer be N times as high.
 
 ## Rules that must always hold
 1. A tone in the tuned band comes out at its own frequency minus the dial's, to within 0.01 Hz. In a
    file of 192,000 or 256,000 samples a second, that's only promised up to 45% of the rate, and its
-   height is then right to within 1%.
-2. I don't hear bats that I'm not tuned to, at any rate, and even above half a file's rate.
+   height is then right to within 1%, so long as it fits in 16 bits.
+2. I don't hear bats that I'm not tuned to, at any rate or gain, and even above half a file's rate.
 3. The sound and the trace are the same however the input is divided into chunks.
-4. Even the loudest call never wraps the arithmetic around.
+4. Even the loudest call never wraps the arithmetic around, at any gain.
 5. A minute of meadow takes seconds at most, and a longer one takes no more memory.
 6. The game is fair: I can hear every hunter that's out, and a guess is right exactly when that bat
    is hunting.
 7. A night that I saved sounds exactly as it did live, sample for sample and column for column, at
-   any dial, as far as its audio goes.
+   any dial and gain, as far as its audio goes.
 8. Listening never changes the file that I'm listening to.
 9. No file, however long, loud or damaged, makes the program crash, hang, wrap around or take more
    than a small, fixed amount of memory.
+10. With `--gain N`, a faint tone in the band keeps its pitch, and comes out N times as high, to
+    within 1% or N units, whichever is more.
+11. Without `--gain`, or with `--gain 1`, every answer is as it was before there was a gain, byte for
+    byte, and comes as fast.
 
 ## Other rules
+- The gain never overloads the microphone. By rule 2, only what's in the band can reach the limit,
+  since clipping a loud bat outside it would put overtones inside.
 - Guessing takes no light, and goes on after dark. A repeated guess or a mistyped line costs nothing.
 - A line of over 1,024 bytes, with its ending, counts as mistyped.
 - A bat answers to either word of its name, in any case.
