@@ -44,7 +44,7 @@ fn thinned_of(samples: [Int]) -> coarse.Thinned {
 }
 
 // Item n of the result belongs to the input's item 2 n + 127.
-pub fn select_band(real: [Int], imaginary: [Int], boost: Boost = 0) -> List<i16> {
+pub fn select_band(real: [Int], imaginary: [Int], boost: Boost = 1) -> List<i16> {
   var filter = sharp.Filter(), audio = List<i16>()
   for at in 0..real.size by block_size / 8 {
     end = min(at + block_size / 8, real.size)

@@ -36,7 +36,7 @@ pub spec fn Detector.given(self) -> Int {
 
 // Its oscillator starts where another's would be after `start` samples. So if that's a multiple of
 // 16, it gives the same audio as the other, once it's `reach` samples along.
-pub fn Detector.new(dial: Dial, start: Size = 0, boost: Boost = 0) -> Detector {
+pub fn Detector.new(dial: Dial, start: Size = 0, boost: Boost = 1) -> Detector {
   claim result.history() == History { dial, boost, start, input: [] }
 
   Detector { stages: Stages(dial, start, boost) }

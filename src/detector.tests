@@ -7,7 +7,7 @@ import ./tones
 
 type Pitch = Int where 1000 <= it <= 11_000
 
-fn detect(dial: Dial, samples: [i16], boost: Boost = 0) -> List<i16> {
+fn detect(dial: Dial, samples: [i16], boost: Boost = 1) -> List<i16> {
   var detector = Detector(dial, boost: boost), audio = List<i16>()
   detector.feed(samples, edit audio)
   detector.finish(edit audio)

@@ -61,14 +61,14 @@ pub fn thin(mixed: [Int]) -> List<Int> {
 }
 
 // Item n belongs to `real[2 * n + 127]`.
-pub fn select_band(real: [Int], imaginary: [Int], boost: Size = 0) -> List<i16> {
+pub fn select_band(real: [Int], imaginary: [Int], boost: Int = 1) -> List<i16> {
   List.filled_by((real.size - 255) / 2 + 1, n => {
     sum = apply(real_taps, real, 2 * n) + apply(imaginary_taps, imaginary, 2 * n)
-    i16(((sum * (1 << boost) + (1 << 23)) >> 24).clamp(-32_768, 32_767))
+    i16(((sum * boost + (1 << 23)) >> 24).clamp(-32_768, 32_767))
   })
 }
 
-pub fn detect(dial: Int, samples: [i16], boost: Size = 0) -> List<i16> {
+pub fn detect(dial: Int, samples: [i16], boost: Int = 1) -> List<i16> {
   reach = 31 + 47 + 8 * 127
   input = List.filled(reach, 0) + samples.map(sample => Int(sample)) + List.filled(reach, 0)
   step = ((dial << 32) + 192_000) / 384_000

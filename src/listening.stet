@@ -188,7 +188,7 @@ pub data Stretch {
   size: Position,  // A recording's may end partway through a column.
   start_second: Elapsed = 0,
   chunk_size: ChunkSize = usual_chunk_size,
-  boost: Boost = 0,
+  boost: Boost = 1,
 }
 
 pub type Elapsed = Int where 0 <= it <= 86_400

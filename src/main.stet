@@ -160,7 +160,7 @@ fn read_request(edit input: io.Reader, dial: Dial) -> dialogue.Request? {
 fn listen(options: Listen) {
   claim before listening.listen(_, tuned, _, _) {
     tuned.dial == options.dial.units
-      and tuned.boost == 0
+      and tuned.boost == 1
       and tuned.size == (options.seconds else 6) * audio_rate
   }
 

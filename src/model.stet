@@ -51,7 +51,7 @@ pub spec fn History.thinned_run(self, from: Int, count: Int) -> [Point] {
 
 pub spec fn History.heard(self, time: Int) -> i16 {
   opaque
-  i16(sharp.output_for(@thinned_run(time - sharp.reach * coarse.stride, sharp.tap_count), @boost))
+  sharp.output_for(@thinned_run(time - sharp.reach * coarse.stride, sharp.tap_count), @boost)
 }
 
 // Some of the audio samples, which are numbered from the input's start.

@@ -13,7 +13,7 @@ import ./signal { Boost, Rate, Sum, meadow_rate }
 const headroom = 2
 
 pub fn boost_for(rate: Rate) -> Boost {
-  if rate is :full { 0 } else { headroom }
+  if rate is :full { 1 } else { 1 << headroom }
 }
 
 // At each rate, the meadow's samples fall on whole sixths of the recording's.

@@ -61,11 +61,16 @@ pub spec fn parts_for(samples: [Point]) -> [Int] {
     .map(tap => if samples.get(tap) is some(sample) { part_for(sample, tap) } else { 0 })
 }
 
-// The output for the samples that are under the taps. It's rounded, and then held within 16 bits.
-pub spec fn output_for(samples: [Point], boost: Boost) -> Int {
-  bits = tap_bits + mixer.fraction_bits - boost
-  level = (weighted(plain_taps, parts_for(samples)) + (1 << (bits - 1))) >> bits
-  max(-32_768, min(level, 32_767))
+// The output for the samples that are under the taps.
+pub spec fn output_for(samples: [Point], boost: Boost) -> i16 {
+  sample_for(weighted(plain_taps, parts_for(samples)), boost)
+}
+
+// A sum is boosted, then rounded, and then held within 16 bits.
+spec fn sample_for(sum: Int, boost: Boost) -> i16 {
+  opaque
+  bits = tap_bits + mixer.fraction_bits
+  i16(max(-32_768, min((boost * sum + (1 << (bits - 1))) >> bits, 32_767)))
 }
 
 // Of the 128 pairs of taps, the outer half stay whole, and the rest have a major and a minor part.
@@ -181,28 +186,70 @@ inline fn audio_of(
     parts_give_sum(low, high, input, n)
   }
 
-  // These are in units of 2^15, and then of 2^22. That's as coarse as the audio at the most boost,
-  // so the half that rounds it is added first.
-  shift = tap_bits + mixer.fraction_bits - low_bits - minor_bits - boost
-  half = i32(1 << (shift + minor_bits - 1))
-  var sums: [Sum<1 << 23>; audio_block_size] = [0; audio_block_size]
-  var levels: [Sum<1 << 30>; audio_block_size] = [0; audio_block_size]
+  // A whole sum would need 64 bits, which is slower. So it's kept as level * 2^15 + rest.
+  var levels: [Level; audio_block_size] = [0; audio_block_size]
+  var rests: [Rest; audio_block_size] = [0; audio_block_size]
   (major, minor) = weigh(low)
   for n in 0..audio_block_size {
-    sums[n] = ((major[n] + (minor[n] >> minor_bits)) >> (low_bits - minor_bits)) + half
-    levels[n] = sums[n] >> minor_bits
+    invariant every k in 0..n {
+      levels[k] * (1 << low_bits) + rests[k] == weighted(plain_taps, under_taps(low, k))
+    }
+
+    upper = major[n] + (minor[n] >> minor_bits)
+    levels[n] = upper >> (low_bits - minor_bits)
+    rests[n] = upper.floor_mod(1 << (low_bits - minor_bits)) * (1 << minor_bits)
+      + minor[n].floor_mod(1 << minor_bits)
   }
 
   if is_loud {
     (high_major, high_minor) = weigh(high)
     for n in 0..audio_block_size {
-      levels[n] = high_major[n] + ((high_minor[n] + sums[n]) >> minor_bits)
+      invariant every k in 0..n { stands_for(levels[k], rests[k], sum_of_parts(low, high, k)) }
+      invariant every k in n..audio_block_size {
+        levels[k] * (1 << low_bits) + rests[k] == weighted(plain_taps, under_taps(low, k))
+      }
+
+      levels[n] = level_of(high_major[n], high_minor[n] + levels[n])
     }
   }
 
+  prove every n in 0..audio_block_size {
+    stands_for(levels[n], rests[n], sum_of_parts(low, high, n))
+  } by {
+    parts_give_sum(low, high, input, n)
+  }
+
   var audio = [i16(0); audio_block_size]
-  for n in 0..audio_block_size { audio[n] = limit(levels[n] >> shift) }
+  for n in 0..audio_block_size {
+    invariant every done in 0..n {
+      audio[done] == sample_for(sum_of_parts(low, high, done), boost)
+    }
+
+    audio[n] = boosted(levels[n], rests[n], boost, proof_only(sum_of_parts(low, high, n)))
+  }
+
   audio
+}
+
+type Level = Sum<1 << 25>
+type Rest = i32 where 0 <= it < 1 << low_bits
+
+// An audio sample's unit is this many bits above a level's.
+const level_bits = tap_bits + mixer.fraction_bits - low_bits
+
+// Returns major * 2^7 + minor, or a smaller level if that's far too loud for the audio, even with
+// no boost.
+inline fn level_of(major: Sum<1 << 30>, minor: i32) -> Level {
+  upper = (major + (minor >> minor_bits)).clamp(-200_000, 200_000)
+  upper * (1 << minor_bits) + minor.floor_mod(1 << minor_bits)
+}
+
+inline fn boosted(level: Level, rest: Rest, boost: Boost, sum: ProofOnly<Int>) -> i16 {
+  proved require stands_for(level, rest, sum)
+  claim result == sample_for(sum, boost) by { cases boost }
+
+  times = i32(boost)
+  limit((level * times + ((rest * times) >> low_bits) + (1 << (level_bits - 1))) >> level_bits)
 }
 
 inline fn parts_of(sample: Sum<1 << 28>) -> (Sum<highest>, Sum<lowest>) {
@@ -274,7 +321,8 @@ simd fn weigh<most>(
   (majors, rest)
 }
 
-// No call is loud enough to need this, but a signal that's built to match the taps' signs is.
+// A loud call needs this if it's boosted, and so does a signal that's built to match the taps'
+// signs.
 inline fn limit(level: i32) -> i16 {
   claim if -32_768 <= level <= 32_767 { result == level }
   claim if level > 32_767 { result == 32_767 }

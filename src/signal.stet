@@ -19,8 +19,9 @@ pub const audio_block_size = block_size / thinning
 pub type Within<most> = i16 where -most <= it <= most
 pub type Sum<most> = i32 where -most <= it <= most
 
-// How many bits the input has been turned down by, which the detector gives back to the audio.
-pub type Boost = Int where 0 <= it <= 2
+// What the detector multiplies the audio by, before it rounds. That gives back whatever the input
+// has been turned down by.
+pub type Boost = Int where 1 <= it <= 32
 
 // A frequency that the meadow's sample rate can carry.
 pub type Hertz = Int where 0 <= it < meadow_rate / 2

@@ -96,3 +96,16 @@ proof fn parts_give_sum(low: Lists<lowest>, high: Lists<highest>, input: [Point]
 
   weighting.parts_add_up(plain_taps, whole, highs, lows, 1 << low_bits)
 }
+
+spec fn sum_of_parts(low: Lists<lowest>, high: Lists<highest>, n: Int) -> Int {
+  weighted(plain_taps, under_taps(high, n)) * (1 << low_bits)
+    + weighted(plain_taps, under_taps(low, n))
+}
+
+// Whether a level and its rest make up the sum, or else are past the same limit of the audio as it
+// is.
+spec fn stands_for(level: Level, rest: Rest, sum: Int) -> Bool {
+  kept = level * (1 << low_bits) + rest
+  loudest = 32_768 * (1 << (low_bits + level_bits))
+  kept == sum or min(kept, sum) >= loudest or max(kept, sum) <= -loudest
+}
