@@ -15,7 +15,7 @@ import ./meadow { Meadow, Night }
 import ./model { History }
 import ./resampler
 import ./signal {
-  Boost, Hertz, Phase, Rate, audio_rate, block_size, meadow_rate, thinning, wrapped,
+  Boost, Gain, Hertz, Phase, Rate, audio_rate, block_size, meadow_rate, thinning, wrapped,
 }
 import ./sine
 import ./species { Species }

@@ -9,7 +9,7 @@ import ./dialogue
 import ./game { Game }
 import ./listening { ChunkSize, Elapsed, RecordedSeconds, Seconds, Stretch }
 import ./meadow { Meadow }
-import ./signal { Hertz, Kilohertz, audio_rate, meadow_rate }
+import ./signal { Gain, Hertz, Kilohertz, audio_rate, meadow_rate }
 import ./track { Track }
 import ./wav { Recording }
 
@@ -26,13 +26,14 @@ data Play {
 }
 
 data Listen {
-  dial: DialOption,                               // hear from 1 to 11 kHz above this frequency
-  seconds: Seconds?,                              // how long to listen (6, or a whole file)
-  seed: Int?,                                     // which night it is (1 by default)
-  input: cli.File?,                               // listen to a WAV file, in place of the meadow
-  from: Elapsed?,                                 // leave out this many seconds of the file
-  out: cli.File?,                                 // save the audio as a WAV file
-  tone: ToneOption?,                              // listen to a steady tone, in place of the meadow
+  dial: DialOption,  // hear from 1 to 11 kHz above this frequency
+  gain: Gain = 1,  // make the sound and the trace this many times as loud
+  seconds: Seconds?,  // how long to listen (6, or a whole file)
+  seed: Int?,  // which night it is (1 by default)
+  input: cli.File?,  // listen to a WAV file, in place of the meadow
+  from: Elapsed?,  // leave out this many seconds of the file
+  out: cli.File?,  // save the audio as a WAV file
+  tone: ToneOption?,  // listen to a steady tone, in place of the meadow
   chunk: ChunkSize = listening.usual_chunk_size,  // feed the detector this many samples at a time
 }
 
@@ -98,9 +99,9 @@ fn play(options: Play) {
     last Game.new returned begun and judged.hunters == begun.hunters
   }
 
-  // It listens at the dial that was asked for, and judges the bat that was named.
+  // It listens at the dial that was asked for, with no gain, and judges the bat that was named.
   claim before listening.listen(_, stretch, _, _) {
-    last dialogue.parse returned request and request == :listen(stretch.dial)
+    last dialogue.parse returned request and request == :listen(stretch.dial) and stretch.boost == 1
   }
 
   claim before Game.guess(_, named) {
@@ -160,7 +161,7 @@ fn read_request(edit input: io.Reader, dial: Dial) -> dialogue.Request? {
 fn listen(options: Listen) {
   claim before listening.listen(_, tuned, _, _) {
     tuned.dial == options.dial.units
-      and tuned.boost == 1
+      and tuned.boost == options.gain
       and tuned.size == (options.seconds else 6) * audio_rate
   }
 
@@ -170,6 +171,7 @@ fn listen(options: Listen) {
     dial: options.dial.units,
     size: (options.seconds else usual_seconds) * audio_rate,
     chunk_size: options.chunk,
+    boost: options.gain,
   }
 
   recording = start_recording(options.out?.path())
@@ -194,11 +196,12 @@ fn replay(input: Path, options: Listen) {
   }
 
   claim before listening.replay(_, heard, _, _) {
-    last listening.stretch_of(_, dial, from, most, _) returned found
+    last listening.stretch_of(_, dial, from, most, _, gain) returned found
       and found == heard
       and dial == options.dial.units
       and from == (options.from else 0)
       and most == options.seconds
+      and gain == options.gain
   }
 
   out = options.out?.path()
@@ -211,6 +214,7 @@ fn replay(input: Path, options: Listen) {
     options.from else 0,
     options.seconds,
     options.chunk,
+    options.gain,
   ) else fail track.Refusal { name: input.display(), problem: :too_short }
 
   recording = start_recording(out)

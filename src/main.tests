@@ -173,6 +173,11 @@ fn played() -> List<u8> {
   copy saved[44..44 + saved.load_le32(40)]
 }
 
+fn played_samples() -> List<i16> {
+  saved = played()
+  List.filled_by(saved.size / 2, n => i16.wrap(saved.load_le16(2 * n)))
+}
+
 test "a write that fails is reported, and the header doesn't take in what was lost" with scenarios {
   set_time_limit(120s)
 
@@ -261,8 +266,7 @@ test "six seconds of night 1 are recorded by default" with scenarios {
     expect run_command("record -o a.wav") == CommandResult { exit_code: 0 }
     var field = Meadow(1), expected = List.filled(6 * 384_000, i16(0))
     field.fill(edit expected)
-    saved = played()
-    expect List.filled_by(saved.size / 2, n => i16.wrap(saved.load_le16(2 * n))) == expected
+    expect played_samples() == expected
   })
 }
 
@@ -461,5 +465,127 @@ test "a failed write or a closed pipe ends the listening to a file too" with sce
     result = run_command("listen --dial 40 --in in.wav -o a.wav")
     expect result.exit_code == 1 and result.stderr.starts_with("bats: \"a.wav\": ")
     expect played().is_empty()
+  })
+}
+
+const tone_at_gain_1 = """
+       51 |                                |
+       50 |                                |
+       49 |                                |
+       48 |                                |
+       47 |                                |
+       46 |                                |
+       45 |                                |
+       44 |********************************|
+       43 |********************************|
+       42 |                                |
+       41 |                                |
+      kHz +- 0 s --------------------------+
+
+  """
+
+const tone_at_gain_2 = """
+       51 |                                |
+       50 |                                |
+       49 |                                |
+       48 |                                |
+       47 |                                |
+       46 |                                |
+       45 |                                |
+       44 |################################|
+       43 |################################|
+       42 |                                |
+       41 |                                |
+      kHz +- 0 s --------------------------+
+
+  """
+
+test "the gain darkens the test tone's marks" with scenarios {
+  (gain, drawn) = each((1, tone_at_gain_1), (2, tone_at_gain_2))
+  with_tool(() => {
+    expect run_command("listen --dial 40 --tone 43.5 --seconds 1 --gain {gain}")
+      == CommandResult { exit_code: 0, stdout: drawn }
+  })
+}
+
+const tone_at_gain_3 = """
+       66 |                               |
+       65 |                               |
+       64 |                               |
+       63 |...............................|
+       62 |+++++++++++++++++++++++++++++++|
+       61 |###############################|
+       60 |:::::::::::::::::::::::::::::::|
+       59 |                               |
+       58 |                               |
+       57 |                               |
+       56 |                               |
+      kHz +- 2 s -------------------------+
+
+  """
+
+test "the gain goes with --in, --from, --chunk and --out" with scenarios {
+  set_time_limit(120s)
+  with_tool(() => {
+    expect run_command("record --tone 61.1 --seconds 3 --out tone.wav")
+      == CommandResult { exit_code: 0 }
+    expect run_command("listen --dial 55 --in tone.wav --from 2 --gain 3 --chunk 1000 --out a.wav")
+      == CommandResult { exit_code: 0, stdout: tone_at_gain_3 }
+    audio = played_samples()
+    expect audio.size == 23_816
+    expect (tones.measure(audio, 6100, 0, audio.size).0 - 15_000.0).abs() <= 150.0
+  })
+}
+
+test "a faint tone leaves no mark until it's turned up" with scenarios {
+  (gain, height, marks) = each((1, 30.0, "  "), (8, 240.0, "::"))
+  with_tool(() => {
+    write_file("in.wav", wav_files.plain(384_000, tones.cosine(45_000, 60, 38_400)))
+    result = run_command("listen --dial 40 --in in.wav --gain {gain} -o a.wav")
+    expect result.exit_code == 0 and result.stdout.contains("     45 |{marks}|\n")
+    expect (tones.measure(played_samples(), 5000, 0, 2216).0 - height).abs() <= 1.0
+  })
+}
+
+test "a gain of 1 changes nothing in the meadow, and others turn up each sample" with scenarios {
+  set_time_limit(120s)
+  with_tool(() => {
+    command = "listen --dial 41 --seed 3 --seconds 1 -o a.wav"
+    usual = run_command(command)
+    (saved, audio) = (read_file_bytes("a.wav"), played_samples())
+    expect run_command("{command} --gain 1") == usual and read_file_bytes("a.wav") == saved
+
+    louder = run_command("{command} --gain 5")
+    expect louder.exit_code == 0 and louder.stdout.count("#") > usual.stdout.count("#")
+    expect louder.stdout.size == usual.stdout.size and played_samples().size == audio.size
+    for n, sample in played_samples() { expect (sample - 5 * Int(audio[n])).abs() <= 2 }
+  })
+}
+
+test "a wrong gain is refused before --out is touched, and only listen takes one" with scenarios {
+  command = each(
+    "listen --dial 40 --gain 9",
+    "listen --dial 40 --gain 0",
+    "listen --dial 40 --gain 1.5",
+    "listen --dial 40 --gain -1",
+    "listen --dial 40 --gain loud",
+    "listen --dial 40 --in missing.wav --gain 9",
+    "play --seed 3 --gain 2",
+    "record --gain 1",
+  )
+  out = each("", "--out a.wav")
+  with_tool(() => {
+    write_file("a.wav", "old")
+    result = run_command("{command} {out}")
+    expect result.exit_code == 2 and result.stdout == "" and result.stderr.contains("--gain")
+    expect read_file_bytes("a.wav") == "old".bytes
+  })
+}
+
+test "the help describes the gain" with scenarios {
+  with_tool(() => {
+    expect run_command("listen --help").stdout
+      .lines()
+      .any(line => line.contains("--gain N") and line.ends_with("(1 to 8) (1 by default)"))
   })
 }

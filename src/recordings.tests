@@ -9,7 +9,7 @@ import ./listener { Notes }
 import ./listening { ChunkSize, Elapsed, Seconds, Stretch }
 import ./meadow { Meadow }
 import ./resampler
-import ./signal { Rate }
+import ./signal { Gain, Rate }
 import ./tones
 import ./track { Track }
 import ./wav_files
@@ -27,8 +27,10 @@ fn hear(
   from: Elapsed = 0,
   most: Seconds? = none,
   chunk_size: ChunkSize = 16_384,
+  gain: Gain = 1,
 ) -> Notes {
-  stretch = listening.stretch_of(file, dial, from, most, chunk_size) else panic("it has audio")
+  stretch =
+    listening.stretch_of(file, dial, from, most, chunk_size, gain) else panic("it has audio")
   listener.replay(file, stretch)
 }
 

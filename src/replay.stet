@@ -29,6 +29,7 @@ pub fn stretch_of(
   start_second: Elapsed,
   most: Seconds?,
   chunk_size: ChunkSize,
+  gain: Gain,
 ) -> Stretch? {
   spec rest = file.size * 24_000 / file.rate.hertz - 184 - start_second * 24_000
   claim (result is none) == (rest <= 0)
@@ -36,14 +37,14 @@ pub fn stretch_of(
     stretch.size == (if most is some(seconds) { min(rest, seconds * 24_000) } else { rest })
       and stretch.dial == dial
       and stretch.start_second == start_second
-      and stretch.boost == resampler.boost_for(file.rate)
+      and stretch.boost == gain * resampler.boost_for(file.rate)
   }
 
   // It stops as far short of the end as it starts in, so that neither end clicks.
   left = file.size * audio_rate / file.rate.hertz - 2 * run_up - start_second * audio_rate
   if left <= 0 { return none }
   size = if most is some(seconds) { min(left, seconds * audio_rate) } else { left }
-  Stretch { dial, size, start_second, chunk_size, boost: resampler.boost_for(file.rate) }
+  Stretch { dial, size, start_second, chunk_size, boost: gain * resampler.boost_for(file.rate) }
 }
 
 // A clip is held whole, so these parts are only a quarter of a second long.

@@ -19,8 +19,12 @@ pub const audio_block_size = block_size / thinning
 pub type Within<most> = i16 where -most <= it <= most
 pub type Sum<most> = i32 where -most <= it <= most
 
-// What the detector multiplies the audio by, before it rounds. That gives back whatever the input
-// has been turned down by.
+// How many times as sensitive the microphone is to seem.
+pub type Gain = Int where 1 <= it <= 8
+
+// What the detector multiplies the audio by, before it rounds: the gain, times whatever the input
+// has been turned down by. Turning up the input itself would clip loud bats that are outside the
+// band, and put their overtones inside it.
 pub type Boost = Int where 1 <= it <= 32
 
 // A frequency that the meadow's sample rate can carry.
