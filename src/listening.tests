@@ -13,7 +13,7 @@ fn hear_plainly(edit source: Source, stretch: Stretch) -> Notes {
   var later = copy source, more = List.filled(meadow_rate / 10, i16(0))
   later.fill(edit more)
 
-  var whole = Detector(stretch.dial), audio = List<i16>()
+  var whole = Detector(stretch.dial, boost: stretch.boost), audio = List<i16>()
   whole.feed(samples + more, edit audio)
   audio.truncate(skipped_audio + stretch.size)
   notes.audio.extend(audio[skipped_audio..])
@@ -39,9 +39,10 @@ test "the parts join up into just what one detector hears" (
   seed: Int,
   dial: Dial,
   chunk_size: ChunkSize,
+  gain: Gain,
 ) {
   set_time_limit(120s)
-  check(meadow_source(Meadow(seed)), Stretch { dial, size: audio_rate, chunk_size })
+  check(meadow_source(Meadow(seed)), Stretch { dial, size: audio_rate, chunk_size, boost: gain })
 }
 
 test "so do longer parts, of the meadow and of a tone" {

@@ -34,12 +34,17 @@ fn hear(
   listener.replay(file, stretch)
 }
 
-test "a saved night sounds exactly as it did live" (seed: Int, dial: Dial, chunk_size: ChunkSize) {
+test "a saved night sounds exactly as it did live" (
+  seed: Int,
+  dial: Dial,
+  chunk_size: ChunkSize,
+  gain: Gain,
+) {
   set_time_limit(120s)
   var source = listening.meadow_source(Meadow(seed)), samples = List<i16>()
   listening.record(source, 1, (_, piece) => samples.extend(piece))
-  expect hear(file_of(:full, samples), dial, chunk_size: chunk_size)
-    == listener.hear(edit source, Stretch { dial, size: 24_000 - 184 })
+  expect hear(file_of(:full, samples), dial, chunk_size: chunk_size, gain: gain)
+    == listener.hear(edit source, Stretch { dial, size: 24_000 - 184, boost: gain })
 }
 
 fn loudest_noise(seed: Int, size: Size) -> List<i16> {
@@ -49,12 +54,14 @@ fn loudest_noise(seed: Int, size: Size) -> List<i16> {
 
 test "the parts of the loudest noise join up into what the slow detector hears in the whole" {
   set_time_limit(120s)
-  rate = each(Rate.all)
+  (rate, gain) = (each(Rate.all), each(1, 7))
   samples = loudest_noise(1, rate.hertz * 27 / 100)
   count = samples.size * 384_000 / rate.hertz
   input = List.filled(resampler.lead, i16(0)) + samples + List.filled(65, i16(0))
-  whole = exact.detect(77_777, resampler.resample(rate, input, count), resampler.boost_for(rate))
-  expect hear(file_of(rate, samples), 77_777, chunk_size: 1001).audio == whole[92..whole.size - 92]
+  whole =
+    exact.detect(77_777, resampler.resample(rate, input, count), gain * resampler.boost_for(rate))
+  expect hear(file_of(rate, samples), 77_777, chunk_size: 1001, gain: gain).audio
+    == whole[92..whole.size - 92]
 }
 
 test "--from and --seconds give exactly that part of the whole" {
@@ -123,11 +130,70 @@ test "a faint tone keeps its height to within 1%, and each sample is right but f
   }
 }
 
-// Nothing is heard or drawn, from the file's first sample to its last.
+type Faint = Int where 1 <= it <= 4000
+
+test "a faint tone keeps its pitch, and is N times as high, at any rate" (
+  rate: Rate,
+  place: u32,
+  pitch: Pitch,
+  height: Faint,
+  gain: Gain,
+) {
+  set_time_limit(120s)
+  highest_dial = min(rate.hertz * 45 / 100 - pitch, 120_000)
+  dial = highest_dial - place % (highest_dial - 15_000 + 1)
+  audio = hear(tone_file(rate, dial + pitch, F64(height), 0.0), dial, gain: gain).audio
+  wanted = F64(gain * height) / 2.0
+  expect (tones.measure(audio, pitch, 0, audio.size).0 - wanted).abs()
+    <= max(wanted / 100.0, F64(gain))
+
+  // It keeps its pitch, since it's in step with a true tone to the end, but for the hiss.
+  for n, sample in audio {
+    expect (F64(sample) - wanted * heard_angle(dial, dial + pitch, n).cos()).abs()
+      <= wanted / 500.0 + 1.5 * F64(gain)
+  }
+}
+
+test "so is one that's too faint for the audio to hold without the gain" {
+  rate = each(Rate.all)
+  audio = hear(tone_file(rate, 43_210, 1.0, 0.0), 40_000, gain: 8).audio
+
+  // Rounding so faint a cosine for the file makes it a tenth higher.
+  expect (tones.measure(audio, 3210, 0, audio.size).0 - 4.4).abs() <= 0.2
+}
+
+test "a tone that the gain makes too loud is held at the limit, and doesn't wrap" {
+  (rate, gain) = (each(Rate.all), each(3, 8))
+  for n, sample in hear(tone_file(rate, 43_210, 32_767.0, 0.0), 40_000, gain: gain).audio {
+    wanted = F64(gain) * 16_383.5 * heard_angle(40_000, 43_210, n).cos()
+    expect (F64(sample) - wanted.clamp(-32_768.0, 32_767.0)).abs() <= 33.0 * F64(gain)
+  }
+}
+
+// If the microphone were overloaded, the loud tone's third overtone would be heard at 48 kHz.
+test "a faint tone is turned up alone, beside a loud one that's outside the band" {
+  rate = each(Rate.all)
+  file = file_of(rate, List.filled_by(rate.hertz / 10, n => {
+    value = 32_000.0 * tones.angle_at(16_000.0, n, rate.hertz).cos()
+      + 60.0 * tones.angle_at(45_000.0, n, rate.hertz).cos()
+    i16(value.round().to_int() else panic("a cosine is finite"))
+  }))
+
+  heard = hear(file, 40_000, gain: 8)
+  expect (tones.measure(heard.audio, 5000, 0, heard.audio.size).0 - 240.0).abs() <= 8.0
+  for row in heard.text.lines()[..11] {
+    expect row[9..11] == if row.starts_with("     45 |") { "::" } else { "  " }
+  }
+}
+
+// Nothing is heard or drawn, from the file's first sample to its last, even at the most gain.
 fn check_silence(rate: Rate, dial: Dial, hertz: Int, phase: F64 = 0.0) {
-  heard = hear(tone_file(rate, hertz, 32_767.0, phase), dial)
-  expect tones.peak(heard.audio) <= 5  // 70 dB below a tone in the band
-  for row in heard.text.lines()[..11] { expect row[9..11].is_blank() }
+  file = tone_file(rate, hertz, 32_767.0, phase)
+  for gain in [1, 8] {
+    heard = hear(file, dial, gain: gain)
+    expect tones.peak(heard.audio) <= 5 * gain  // 70 dB below a tone in the band
+    for row in heard.text.lines()[..11] { expect row[9..11].is_blank() }
+  }
 }
 
 test "the loudest tone outside the band isn't heard, and its ends don't click" (
