@@ -8,7 +8,7 @@ import ./mixer
 import ./oscillator { angle_at, rounds }
 import ./rotation { Point, point }
 import ./sharp
-import ./signal { Boost, Hertz, thinning }
+import ./signal { Boost, Gain, Hertz, thinning }
 import ./weighting
 
 // All that a detector has been given. Its input began at time `start`, and has silence on each
@@ -90,6 +90,22 @@ pub proof fn heard_agrees(one: History, other: History, from: Int, to: Int) {
   claim every time in from + heard_reach..to - heard_reach { one.heard(time) == other.heard(time) }
 
   thinned_agrees(one, other, from, to)
+}
+
+// For any input, a gain multiplies each audio sample, but for rounding and the limit. So it never
+// wraps one around, or brings in a sound of its own until that limit is reached. Nothing calls
+// this: it's here for its claim.
+pub proof fn gain_turns_it_up(usual: History, gain: Gain, time: Int) {
+  require gain * usual.boost <= 32
+
+  spec louder = History { ..usual, boost: gain * usual.boost }
+  claim sharp.is_turned_up(louder.heard(time), usual.heard(time), gain)
+
+  spec from = time - sharp.reach * coarse.stride
+  prove every at: Int { louder.mixed(at) == usual.mixed(at) }
+  prove every at: Int { louder.thinned(at) == usual.thinned(at) }
+  prove louder.thinned_run(from, sharp.tap_count) == usual.thinned_run(from, sharp.tap_count)
+  sharp.gain_multiplies(usual.thinned_run(from, sharp.tap_count), usual.boost, gain)
 }
 
 pub proof fn mixed_is_silent(empty: History, from: Int, to: Int) {

@@ -37,7 +37,7 @@ pub fn stretch_of(
     stretch.size == (if most is some(seconds) { min(rest, seconds * 24_000) } else { rest })
       and stretch.dial == dial
       and stretch.start_second == start_second
-      and stretch.boost == gain * resampler.boost_for(file.rate)
+      and stretch.boost == (if file.rate is :full { gain } else { 4 * gain })
   }
 
   // It stops as far short of the end as it starts in, so that neither end clicks.

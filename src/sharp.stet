@@ -15,7 +15,7 @@ import ./design { Taps, minor_bits }
 import ./mixer
 import ./products { fits, slid, slide }
 import ./rotation { Point }
-import ./signal { Boost, Sum, Within, audio_block_size, meadow_rate }
+import ./signal { Boost, Gain, Sum, Within, audio_block_size, meadow_rate }
 import ./weighting { first_passes, pass_sum, weighted }
 
 pub const band_low = 1000
@@ -71,6 +71,18 @@ spec fn sample_for(sum: Int, boost: Boost) -> i16 {
   opaque
   bits = tap_bits + mixer.fraction_bits
   i16(max(-32_768, min((boost * sum + (1 << (bits - 1))) >> bits, 32_767)))
+}
+
+pub proof fn gain_multiplies(samples: [Point], boost: Boost, gain: Gain) {
+  require gain * boost <= 32
+  claim is_turned_up(output_for(samples, gain * boost), output_for(samples, boost), gain) by {
+    cases gain
+  }
+}
+
+// Whether a sample is N times another, held within 16 bits, to within N / 2.
+pub spec fn is_turned_up(louder: i16, usual: i16, gain: Gain) -> Bool {
+  2 * (louder - max(-32_768, min(gain * usual, 32_767))).abs() <= gain
 }
 
 // Of the 128 pairs of taps, the outer half stay whole, and the rest have a major and a minor part.
