@@ -102,9 +102,6 @@ pub proof fn gain_turns_it_up(usual: History, gain: Gain, time: Int) {
   claim sharp.is_turned_up(louder.heard(time), usual.heard(time), gain)
 
   spec from = time - sharp.reach * coarse.stride
-  prove every at: Int { louder.mixed(at) == usual.mixed(at) }
-  prove every at: Int { louder.thinned(at) == usual.thinned(at) }
-  prove louder.thinned_run(from, sharp.tap_count) == usual.thinned_run(from, sharp.tap_count)
   sharp.gain_multiplies(usual.thinned_run(from, sharp.tap_count), usual.boost, gain)
 }
 

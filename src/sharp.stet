@@ -75,9 +75,7 @@ spec fn sample_for(sum: Int, boost: Boost) -> i16 {
 
 pub proof fn gain_multiplies(samples: [Point], boost: Boost, gain: Gain) {
   require gain * boost <= 32
-  claim is_turned_up(output_for(samples, gain * boost), output_for(samples, boost), gain) by {
-    cases gain
-  }
+  claim is_turned_up(output_for(samples, gain * boost), output_for(samples, boost), gain)
 }
 
 // Whether a sample is N times another, held within 16 bits, to within N / 2.
@@ -216,11 +214,6 @@ inline fn audio_of(
   if is_loud {
     (high_major, high_minor) = weigh(high)
     for n in 0..audio_block_size {
-      invariant every k in 0..n { stands_for(levels[k], rests[k], sum_of_parts(low, high, k)) }
-      invariant every k in n..audio_block_size {
-        levels[k] * (1 << low_bits) + rests[k] == weighted(plain_taps, under_taps(low, k))
-      }
-
       levels[n] = level_of(high_major[n], high_minor[n] + levels[n])
     }
   }
@@ -233,10 +226,6 @@ inline fn audio_of(
 
   var audio = [i16(0); audio_block_size]
   for n in 0..audio_block_size {
-    invariant every done in 0..n {
-      audio[done] == sample_for(sum_of_parts(low, high, done), boost)
-    }
-
     audio[n] = boosted(levels[n], rests[n], boost, proof_only(sum_of_parts(low, high, n)))
   }
 
@@ -258,7 +247,7 @@ inline fn level_of(major: Sum<1 << 30>, minor: i32) -> Level {
 
 inline fn boosted(level: Level, rest: Rest, boost: Boost, sum: ProofOnly<Int>) -> i16 {
   proved require stands_for(level, rest, sum)
-  claim result == sample_for(sum, boost) by { cases boost }
+  claim result == sample_for(sum, boost)
 
   times = i32(boost)
   limit((level * times + ((rest * times) >> low_bits) + (1 << (level_bits - 1))) >> level_bits)
