@@ -30,6 +30,10 @@ test "$milliseconds" -le 2000
 measure 1 --dial 77.777 --seed 5 --seconds 60 --chunk 1
 test "$milliseconds" -le 10000
 
+# The trace takes longest over loud audio, and this is loud throughout.
+measure 1 --dial 40 --tone 43 --seconds 60 --gain 8
+test "$milliseconds" -le 2000
+
 # On one core, the peak repeats to within a few pages. Keeping even the trace's marks, which are the
 # least that the program makes, would add 600 KB in half an hour.
 measure 1 --dial 41 --seed 3 --seconds 60

@@ -5,10 +5,11 @@ set -eu
 # A saved night sounds as it did live, as far as its audio goes, on any number of cores.
 "$PROGRAM" record --seed 5 --seconds 11 --out night.wav
 test "$(wc -c < night.wav)" -eq $((44 + 768000 * 11))
-for run in '1 15 1' '2 77.777 4099' '4 120 384000'; do
+for run in '1 15 1 1' '2 77.777 4099 1' '4 120 384000 1' '3 77.777 1000 8'; do
   set -- $run
-  "$PROGRAM" listen --dial "$2" --seed 5 --seconds 11 --out live.wav > live.txt
-  STET_CORES=$1 "$PROGRAM" listen --dial "$2" --in night.wav --chunk "$3" --out heard.wav > heard.txt
+  "$PROGRAM" listen --dial "$2" --seed 5 --seconds 11 --gain "$4" --out live.wav > live.txt
+  STET_CORES=$1 "$PROGRAM" listen --dial "$2" --in night.wav --chunk "$3" --gain "$4" \
+    --out heard.wav > heard.txt
   test "$(wc -c < heard.wav)" -eq $((44 + 2 * (24000 * 11 - 184)))
   cmp -i 44 -n $((2 * (24000 * 11 - 184))) live.wav heard.wav
   test "$(head -n 60 live.txt)" = "$(head -n 60 heard.txt)"

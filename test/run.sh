@@ -40,3 +40,18 @@ expect_sum 1414088894 --dial 15 --seed 4
 expect_sum 2789170452 --dial 77.777 --seed 5
 expect_sum 558569248 --dial 82.2 --seed 6
 expect_sum 47376678 --dial 120 --tone 123.456
+expect_sum 237711944 --dial 41 --seed 3 --gain 1
+
+# At the most gain, the loudest calls reach the limit. Chunks and cores still make no difference.
+"$PROGRAM" listen --dial 41 --seed 3 --seconds 6 --out usual.wav > usual.txt
+"$PROGRAM" listen --dial 41 --seed 3 --seconds 6 --gain 8 --out loud.wav > loud.txt
+cmp -n 44 usual.wav loud.wav
+test "$(tr '.:+*#' ' ' < loud.txt | cksum)" = "$(tr '.:+*#' ' ' < usual.txt | cksum)"
+test "$(tr -cd '#' < loud.txt | wc -c)" -gt "$(tr -cd '#' < usual.txt | wc -c)"
+for run in '1 1' '3 384000'; do
+  set -- $run
+  STET_CORES=$1 "$PROGRAM" listen --dial 41 --seed 3 --seconds 6 --gain 8 --chunk "$2" \
+    --out other.wav > other.txt
+  cmp loud.wav other.wav
+  cmp loud.txt other.txt
+done
