@@ -11,6 +11,7 @@ to hear. Turn the dial to bring their calls down into hearing, read the trace, a
     tmp/bats listen --dial 40 --tone 43 -o a.wav    # a test tone: 43 kHz comes out at 3 kHz
     tmp/bats record --seed 3 --out friend.wav       # save a night, without its number
     tmp/bats listen --dial 41 --in friend.wav       # tune across that, or a real bat recorder's file
+    tmp/bats listen --dial 41 --in b.wav --gain 8   # turn up a faint bat
 
 That first `listen` ends with a Clover pip's feeding buzz, and then its usual calls:
 
@@ -50,6 +51,21 @@ A tone keeps its pitch, and its height to within 1%, up to 45% of the file's rat
 fades, and its mirror image beyond half the rate is stopped. Full scale isn't clipped. The price is
 a hiss of one unit in a few of the audio's samples, which the 70 dB below doesn't count.
 
+## Gain
+`listen --gain N` takes a whole number from 1 to 8, and is as if the microphone were N times as
+sensitive. The audio and the trace both show the louder sound, and the marks keep their scale. A
+tone of 45 kHz and height 60 comes out at height 30 at dial 40, and leaves no mark. With `--gain 8`
+it comes out at 240, and fills its row with `:`. The default is 1, and `play` and `record` have no
+gain.
+
+Noise is turned up too, and so is the lower rates' hiss. The gain comes after the filters, so a loud
+bat outside the band can't overload anything, and is still 70 dB down.
+
+**A sound in the band can be turned up too far.** Samples that don't fit in 16 bits are held at the
+limit, which gives the sound overtones, in the audio and in the trace. At `--gain 8`, a test tone of
+43 kHz at dial 40 also fills the row for 49 kHz. If marks come and go with a loud bat's calls, turn
+the gain down. A lone tone fits if its height times the gain is under 65,000.
+
 ## The detector
     16-bit samples, 384,000 a second
       -> Hilbert transformer, 63 taps                      src/hilbert.stet
@@ -59,9 +75,9 @@ a hiss of one unit in a few of the audio's samples, which the 70 dB below doesn'
     16-bit mono WAV, 24,000 a second
 
 The dial runs from 15 to 120 kHz, and **the tuned band is 1 to 11 kHz above it.** A tone there comes
-out at its own frequency minus the dial's, **to within 0.01 Hz,** and at half its height. Tones below
-the dial, or 12 kHz and more above it, are at least 70 dB down. Samples only ever meet integers:
-floats are used just to work out the tables, when the program is built.
+out at its own frequency minus the dial's, **to within 0.01 Hz,** and at half its height times the
+gain. Tones below the dial, or 12 kHz and more above it, are at least 70 dB down. Samples only ever
+meet integers: floats are used just to work out the tables, when the program is built.
 
 `listen --chunk N` feeds the detector N samples at a time, to show that it makes no difference.
 
@@ -78,10 +94,11 @@ is cut into parts, and each core hears one at a time, with a detector of its own
 little early and ends a little late. Set `STET_CORES=1` to use just one core.
 
 ## What's proved
-Much of this rests on src/model.stet, a plain detector that works a sample at a time, on numbers with
-no limit. **The real detector's audio is exactly the model's,** for any input and any dial. The model
-has the real taps and CORDIC angles, so that those make good filters is only tested. The claims are
-about runs that finish, with no failed write. The numbers are those of the rules in NOTES.md.
+Much of this rests on src/model.stet, a plain detector that works a sample at a time, on numbers
+with no limit. **The real detector's audio is exactly the model's,** for any input, dial and gain.
+The model has the real taps and CORDIC angles, so that those make good filters is only tested. The
+claims are about runs that finish, with no failed write. The numbers are those of the rules in
+NOTES.md.
 
 1. **Pitch.** The mixer turns each sample by one step more than the last, and that step is within
    0.00005 Hz of the dial, however long it runs. The CORDIC's choices, fresh or kept, add up to each
@@ -110,16 +127,19 @@ about runs that finish, with no failed write. The numbers are those of the rules
    three, and the game is over exactly when you've won or missed three times. The score is as above,
    and any win beats any loss. That the answer and the score are then shown to you is only tested.
 7. **Saved nights.** `record` passes on just the microphone's samples, each in its place. A file of
-   those has the live audio, at any dial, as far as its own goes. If a file doesn't change while it's
-   heard, its parts give just the audio and columns that one detector would for all of it, whatever
-   the chunk size, and `--from` and `--seconds` give exactly their share of those. That audio is as
-   long as the file, less 184 samples. Only the bytes that were found to be the sound are heard.
-   Writing the header and finding the sound again are only tested.
+   those has the live audio, at any dial and gain, as far as its own goes. If a file doesn't change
+   while it's heard, its parts give just the audio and columns that one detector would for all of
+   it, whatever the chunk size, and `--from` and `--seconds` give exactly their share of those. That
+   audio is as long as the file, less 184 samples. Only the bytes that were found to be the sound
+   are heard. Writing the header and finding the sound again are only tested.
 8. **The file that's heard.** The only file that's opened for writing is one that was found not to
    be the `--in` file, and only once that's known to have audio. That the trace and the messages
    can't be redirected into it is only tested.
 9. **Any file.** No contents can cause a panic, or overflow the resampler, which has no clamp. Its
    samples are exactly the plain sums', but that its taps make a good filter is only tested.
+10. **Gain.** `listen` uses the gain that you gave, and a game has none. For any input, an audio
+    sample at a gain of N is within N / 2 of N times that sample with no gain, once that product is
+    held within 16 bits.
 
 ## What's only tested
 1. The pitch and height of the tone that comes out, across the band and at the end of a day. The
@@ -131,8 +151,8 @@ about runs that finish, with no failed write. The numbers are those of the rules
    true sine.
 3. That the file and the printed trace get what was handed on, in its place, with 1 to 4 cores.
    That a failed write or sync is reported, and that a recording that's cut short still plays.
-4. That the loudest tones and square waves stay below the limit, and so aren't distorted, and that
-   the tables of the sine and the trace hold the right values.
+4. That with no gain the loudest tones and square waves stay below the limit, and so aren't
+   distorted, and that the tables of the sine and the trace hold the right values.
 5. test/cost.sh allows a minute of meadow two seconds, and half an hour no more memory than a minute,
    to within 256 KB on one core and 2 MB on four. test/instructions.sh fails if the program does a
    tenth more work, but only counts the AVX2 code. They need GNU time and valgrind, and are skipped
@@ -144,6 +164,9 @@ about runs that finish, with no failed write. The numbers are those of the rules
    that the ends don't click. Both headers, other sections, damaged files and each refusal.
    test/cost.sh checks that a longer file takes no more memory, and that 64 GB of zeros is refused
    in time. test/streams.sh checks that nothing is written to the `--in` file, by any name.
+8. With a gain, at each of a file's rates: a faint tone's pitch and height, even beside a loud one
+   outside the band, and that the loudest tone outside the band leaves no mark. That `--gain 1`
+   gives the old answers is tested by checksums, and its speed by test/instructions.sh.
 
 test/run.sh checks whole recordings against checksums. slow/load.sh does so for two hours of
 listening and games, slow/day.sh records a whole day, and slow/hour.sh saves the longest night and
