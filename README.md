@@ -96,50 +96,54 @@ little early and ends a little late. Set `STET_CORES=1` to use just one core.
 ## What's proved
 Much of this rests on src/model.stet, a plain detector that works a sample at a time, on numbers
 with no limit. **The real detector's audio is exactly the model's,** for any input, dial and gain.
-The model has the real taps and CORDIC angles, so that those make good filters is only tested. The
-claims are about runs that finish, with no failed write. The numbers are those of the rules in
-NOTES.md.
+The two share their filters' taps and their table of angles, so that those are good ones is only
+tested.
 
-1. **Pitch.** The mixer turns each sample by one step more than the last, and that step is within
-   0.00005 Hz of the dial, however long it runs. The CORDIC's choices, fresh or kept, add up to each
-   sample's angle to within 0.000016 of a radian, going by its table. A turn listens at the dial that
-   was read from your line. The proof stops short of the pitch that comes out.
-2. **Other bats.** Nothing is proved of this, beyond the model.
-3. **Chunks.** The meadow and the test tone are the same in any chunks, and skipping ahead leaves
-   them where listening would. A stretch's parts cover it, and together they pass on just the audio
-   that one detector would give for all of it, whatever the chunk size. The trace gets that audio's
-   columns in order, and how they're divided doesn't change its text. The proof stops where audio and
-   text are handed on to be saved and printed. It takes for granted that std's fold on several cores
-   has a plain loop's result.
-4. **Wrapping.** No input at all can overflow the detector's arithmetic, or the meadow's, or a
-   column's of the trace. Their 16-bit parts, clamps and skipped work lose nothing, the sine's
-   saturating sum never saturates, and a saved sample's two bytes hold all of it. Angles, the count
-   of a call's progress and the noise's hash wrap, as they're meant to. An audio sample that would be
-   too large for 16 bits is held at the limit.
+The proofs are about runs that finish, with no failed write, and take for granted that Stet's
+library shares work among the cores correctly. They stop at the audio's samples and the trace's
+marks. Saving the samples in the right place, and printing all the marks with the right labels, are
+only tested. So is that `--seed` and `--tone` choose the sound that you asked for.
+
+The numbers below are those of the rules in NOTES.md.
+
+1. **Pitch.** The mixer shifts the sound by the dial's frequency, to within 0.00005 Hz, however long
+   it runs. It turns each sample by the right angle, to within 0.000016 of a radian. The pitch that
+   finally comes out is only tested.
+2. **Other bats.** That you don't hear them is only tested.
+3. **Chunks.** The meadow, the test tone, the audio and the trace's marks are the same in any chunks.
+   Sharing the work among the cores changes none of them, and the marks reach the trace in order.
+4. **Wrapping.** No input can overflow the arithmetic of the detector, the meadow or the trace's
+   marks, and the shortcuts that make them fast lose nothing. An audio sample that would be too large
+   for 16 bits is held at the limit. Only angles, a call's progress and the noise's hash wrap, as
+   they're meant to.
 5. **Memory.** Between chunks, fewer than 1,024 samples wait in the detector, whose other buffers
-   have a fixed size, and less than one strip waits in the trace. What you type is only asked for
-   in lines of up to 1,024 bytes, and a file in pieces of up to 200,000. Nothing is proved of the
-   whole program's memory, or of its time.
-6. **The game.** On every turn, the game's hunters are the three different bats that sing. Each call
-   is planned with its species' curve, within 3 kHz of its frequencies (6 for a seesaw), with a height
-   of at least 2,000, and under half a second before the next. A guess is right exactly when it's new
-   and that bat is a hunter, and no bat is counted twice. You win exactly when you've named all
-   three, and the game is over exactly when you've won or missed three times. The score is as above,
-   and any win beats any loss. That the answer and the score are then shown to you is only tested.
-7. **Saved nights.** `record` passes on just the microphone's samples, each in its place. A file of
-   those has the live audio, at any dial and gain, as far as its own goes. If a file doesn't change
-   while it's heard, its parts give just the audio and columns that one detector would for all of
-   it, whatever the chunk size, and `--from` and `--seconds` give exactly their share of those. That
-   audio is as long as the file, less 184 samples. Only the bytes that were found to be the sound
-   are heard. Writing the header and finding the sound again are only tested.
+   have a fixed size, and less than two seconds of marks wait in the trace. What you type is read up
+   to 1,024 bytes at a time, and a file up to 200,000. The whole program's memory and time are only
+   tested.
+6. **The game.** On every turn, the hunters are the three different bats that sing, and you listen at
+   the dial that was read from your line. Each call is planned with its species' curve, within 3 kHz
+   of its frequencies (6 for a seesaw), with a height of at least 2,000, and under half a second
+   before the next. That you can then pick it out in the trace is only tested.
+
+   A guess is right exactly when it's new and that bat is a hunter, and no bat is counted twice. You
+   win exactly when you've named all three, and the game is over exactly when you've won or missed
+   three times. The score is as above, and any win beats any loss. That each listen is charged its
+   two seconds of light, and that you're shown the right answer and score, are only tested.
+7. **Saved nights.** `record` gives exactly the microphone's samples, and hearing those gives the
+   live audio, at any dial and gain, as far as the file's audio goes. Any file's audio is as long as
+   the file, less 184 samples. It and its marks are the same in any chunks, and `--from` and
+   `--seconds` give exactly their share of them, so long as the file doesn't change while it's heard.
+   Only the bytes that were found to be the sound are heard. Finding them, writing the header and
+   that `record` runs for the seconds that you asked for are only tested.
 8. **The file that's heard.** The only file that's opened for writing is one that was found not to
-   be the `--in` file, and only once that's known to have audio. That the trace and the messages
-   can't be redirected into it is only tested.
-9. **Any file.** No contents can cause a panic, or overflow the resampler, which has no clamp. Its
-   samples are exactly the plain sums', but that its taps make a good filter is only tested.
-10. **Gain.** `listen` uses the gain that you gave, and a game has none. For any input, an audio
-    sample at a gain of N is within N / 2 of N times that sample with no gain, once that product is
-    held within 16 bits.
+   be the `--in` file, and only once the `--in` file is known to have audio. That the trace and the
+   messages can't be redirected into the `--in` file is only tested, and has one exception: the
+   message for a command line that can't be read, such as one with `--gain 9`, does go there.
+9. **Any file.** No contents can crash the program, or overflow the filter that brings the lower
+   rates up to 384,000. That this filter keeps a tone's pitch and height is only tested.
+10. **Gain.** `listen` uses the gain that you gave, and a game has none. For any input, each audio
+    sample at a gain of N is N times what it is with no gain, to within N / 2, or is held at the
+    limit of 16 bits if that's too large.
 
 ## What's only tested
 1. The pitch and height of the tone that comes out, across the band and at the end of a day. The
@@ -163,7 +167,8 @@ NOTES.md.
 7. At each of a file's rates: pitch and height, the 70 dB with mirror images too, full scale, and
    that the ends don't click. Both headers, other sections, damaged files and each refusal.
    test/cost.sh checks that a longer file takes no more memory, and that 64 GB of zeros is refused
-   in time. test/streams.sh checks that nothing is written to the `--in` file, by any name.
+   in time. test/streams.sh checks that nothing is written to the `--in` file, by any name, once
+   the command line has been read.
 8. With a gain, at each of a file's rates: a faint tone's pitch and height, even beside a loud one
    outside the band, and that the loudest tone outside the band leaves no mark. That `--gain 1`
    gives the old answers is tested by checksums, and its speed by test/instructions.sh.
