@@ -589,3 +589,44 @@ test "the help describes the gain" with scenarios {
       .any(line => line.contains("--gain N") and line.ends_with("(1 to 8) (1 by default)"))
   })
 }
+
+// The rows of a strip at a whole dial. Each is blank, unless `filled` has its kHz and its mark.
+fn steady_rows(dial: Int, width: Size, filled: [(Int, Str)]) -> Text {
+  var text = ""
+  for kilohertz in reverse dial + 1..=dial + 11 {
+    mark = filled.first_where(row => row.0 == kilohertz)?.1 else " "
+    text.add("     {kilohertz} |{mark.repeat(width)}|\n")
+  }
+
+  text
+}
+
+test "a tone that's turned up past the limit is drawn with no overtones" with scenarios {
+  set_time_limit(120s)
+  with_tool(() => {
+    axis = "    kHz +- 0 s --------------------------+\n"
+    expect run_command("listen --dial 40 --tone 43 --seconds 1 --gain 8")
+      == CommandResult { exit_code: 0, stdout: steady_rows(40, 32, [(43, "#")]) + axis }
+    expect run_command("listen --dial 60 --tone 61 --seconds 1 --gain 7")
+      == CommandResult { exit_code: 0, stdout: steady_rows(60, 32, [(61, "#")]) + axis }
+    expect run_command("listen --dial 70 --tone 74.55 --seconds 1 --gain 8") == CommandResult {
+      exit_code: 0,
+      stdout: steady_rows(70, 32, [(73, ":"), (74, "#"), (75, "#"), (76, ":")]) + axis,
+    }
+  })
+}
+
+test "so is one in a file, though its saved audio is held at the limit" with scenarios {
+  set_time_limit(120s)
+  with_tool(() => {
+    expect run_command("record --tone 73.5 --seconds 12 --out tone.wav")
+      == CommandResult { exit_code: 0 }
+    axis = "    kHz +- 10 s -------------------------- 11 s ------------------------+\n"
+    expect run_command("listen --dial 70 --in tone.wav --from 10 --gain 8 --chunk 7 --out a.wav")
+      == CommandResult { exit_code: 0, stdout: steady_rows(70, 63, [(73, "#"), (74, "#")]) + axis }
+    audio = played_samples()
+    expect audio.size == 47_816 and audio.min() == -32_768 and audio.max() == 32_767
+    expect run_command("listen --dial 70 --in tone.wav --gain 9")
+      == CommandResult { exit_code: 2, stderr: "bats: --gain must be 1 to 8 (see --help)\n" }
+  })
+}
