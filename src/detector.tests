@@ -137,7 +137,7 @@ test "a click is heard when it happened" {
 fn check_against_plain(dial: Dial, samples: [i16]) {
   audio = detect(dial, samples)
   expected = plain.detect(dial, reach - hilbert.reach, samples)
-  expect audio == exact.detect(dial, samples) and audio.size == expected.size
+  expect audio == exact.saved(exact.detect(dial, samples)) and audio.size == expected.size
   for n, sample in audio {
     expect (F64(sample) - expected[n].clamp(-32_768.0, 32_767.0)).abs() <= 4.0
   }
@@ -198,16 +198,16 @@ fn medley(seed: Int, dial: Dial, size: Size) -> List<i16> {
 
 test "a medley gives exactly the slow version's audio, at any dial" (dial: Dial, seed: u32) {
   samples = medley(seed, dial, 12_000)
-  expect detect(dial, samples) == exact.detect(dial, samples)
+  expect detect(dial, samples) == exact.saved(exact.detect(dial, samples))
 }
 
 test "so does a long one, at the dials that people choose" {
   dial = each(18_000, 41_500, 55_000, 77_250, 82_200)
   samples = medley(dial, dial, 100_000)
-  expect detect(dial, samples) == exact.detect(dial, samples)
+  expect detect(dial, samples) == exact.saved(exact.detect(dial, samples))
 }
 
 test "so does one that's boosted, with no steps in it" (dial: Dial, seed: u32, boost: Boost) {
   samples = medley(seed, dial, 12_000)
-  expect detect(dial, samples, boost) == exact.detect(dial, samples, boost)
+  expect detect(dial, samples, boost) == exact.saved(exact.detect(dial, samples, boost))
 }

@@ -1,7 +1,9 @@
-// The detector's integer arithmetic, written the slow and obvious way: on the whole signal at once,
-// a sample at a time, in 64 bits. The real one has to give exactly these numbers.
+// The integer arithmetic of the detector and the trace, written the slow and obvious way: on the
+// whole signal at once, a sample at a time, in 64 bits. The real ones have to give exactly these
+// numbers.
 import math { tau }
 import ./textbook { hilbert, kaiser, low_pass, rounded }
+import ./tones
 
 const hilbert_taps: List<Int> =
   List.filled_by(63, k => { rounded(hilbert(31 - k) * kaiser(31 - k, 32, 7.0), 14) })
@@ -61,14 +63,14 @@ pub fn thin(mixed: [Int]) -> List<Int> {
 }
 
 // Item n belongs to `real[2 * n + 127]`.
-pub fn select_band(real: [Int], imaginary: [Int], boost: Int = 1) -> List<i16> {
+pub fn select_band(real: [Int], imaginary: [Int], boost: Int = 1) -> List<Int> {
   List.filled_by((real.size - 255) / 2 + 1, n => {
     sum = apply(real_taps, real, 2 * n) + apply(imaginary_taps, imaginary, 2 * n)
-    i16(((sum * boost + (1 << 23)) >> 24).clamp(-32_768, 32_767))
+    (sum * boost + (1 << 23)) >> 24
   })
 }
 
-pub fn detect(dial: Int, samples: [i16], boost: Int = 1) -> List<i16> {
+pub fn detect(dial: Int, samples: [i16], boost: Int = 1) -> List<Int> {
   reach = 31 + 47 + 8 * 127
   input = List.filled(reach, 0) + samples.map(sample => Int(sample)) + List.filled(reach, 0)
   step = ((dial << 32) + 192_000) / 384_000
@@ -80,4 +82,31 @@ pub fn detect(dial: Int, samples: [i16], boost: Int = 1) -> List<i16> {
   }
 
   select_band(thin(real), thin(imaginary), boost)
+}
+
+pub fn saved(audio: [Int]) -> List<i16> { audio.map(sample => i16(sample.clamp(-32_768, 32_767))) }
+
+// A Hann window of 48 samples times a wave at the row's pitch, scaled to give a height times 2^16.
+fn probe(row: Int, wave: fn(F64) -> F64) -> List<Int> {
+  List.filled_by(48, n => {
+    hann = tones.angle_at(0.5, n, 48).sin().powi(2)
+    textbook.rounded(hann * wave(tones.angle_at(F64(row + 1), n, 24)) / 12.0, 16)
+  })
+}
+
+// One row's mark, for a column's audio and the 23 samples before it.
+pub fn mark(audio: [Int], row: Int) -> u8 {
+  (cosines, sines) = (probe(row, F64.cos), probe(row, F64.sin))
+  var height = 0
+  for start in 0..750 by 25 {
+    var x = 0, y = 0
+    for n in 0..48 {
+      x += audio[start + n] * cosines[n]
+      y += audio[start + n] * sines[n]
+    }
+
+    height = max(height, ((x >> 16).pow(2) + (y >> 16).pow(2)).isqrt())
+  }
+
+  " .:+*#"[[46, 110, 350, 1100, 3000].count(least => height >= least)]
 }

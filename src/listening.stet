@@ -218,15 +218,20 @@ spec fn Stretch.whole(self, origin: Sound) -> History {
 }
 
 // That detector's audio, which is numbered from the end of its run-up.
-spec fn audio_at(whole: History, position: Int) -> i16 {
+spec fn audio_at(whole: History, position: Int) -> Int {
   whole.heard(whole.start + thinning * (run_up + position))
 }
 
-spec fn audio_from(whole: History, position: Int, size: Int) -> [i16] {
+spec fn audio_from(whole: History, position: Int, size: Int) -> [Int] {
   range_list(0, size).map(n => audio_at(whole, position + n))
 }
 
-// Whether these are all the whole columns of that audio, between two positions.
+spec fn saved_from(whole: History, position: Int, size: Int) -> [i16] {
+  range_list(0, size).map(n => model.saved(audio_at(whole, position + n)))
+}
+
+// Whether these are all the whole columns of that audio, between two positions. They're of the
+// audio as it's heard, with no limit, and not as it's saved.
 spec fn has_columns(whole: History, from: Int, to: Int, columns: [Column]) -> Bool {
   columns.size == (to - from) / trace.column_size and every n, column in columns {
     trace.is_column(
@@ -311,7 +316,7 @@ fn Outlet.empty<E>(
 ) {
   proved require @follows(whole, first)
   claim before pass_on(position, piece, _) {
-    piece == audio_from(whole, position, piece.size)
+    piece == saved_from(whole, position, piece.size)
       and old @from <= position <= old @to - piece.size
   }
 
@@ -346,7 +351,7 @@ fn Part.hear<E>(self, save: fn(Position, [i16]) fails E) -> Heard {
   // give for the whole stretch. So are its columns.
   spec whole = @stretch.whole(@origin)
   claim before pass_on(position, piece, _) {
-    piece == audio_from(whole, position, piece.size) and @from <= position <= @to - piece.size
+    piece == saved_from(whole, position, piece.size) and @from <= position <= @to - piece.size
   }
 
   claim if succeeds {

@@ -49,15 +49,18 @@ pub spec fn History.thinned_run(self, from: Int, count: Int) -> [Point] {
   range_list(0, count).map(n => @thinned(from + coarse.stride * n))
 }
 
-pub spec fn History.heard(self, time: Int) -> i16 {
+pub spec fn History.heard(self, time: Int) -> Int {
   opaque
   sharp.output_for(@thinned_run(time - sharp.reach * coarse.stride, sharp.tap_count), @boost)
 }
 
 // Some of the audio samples, which are numbered from the input's start.
-pub spec fn History.audio(self, from: Int, to: Int) -> [i16] {
+pub spec fn History.audio(self, from: Int, to: Int) -> [Int] {
   range_list(from, to).map(n => @heard(@start + thinning * n))
 }
+
+// A sample as it's saved, in 16 bits. Nothing else has a limit.
+pub spec fn saved(sample: Int) -> i16 { i16(max(-32_768, min(sample, 32_767))) }
 
 pub spec fn agree(one: History, other: History, from: Int, to: Int) -> Bool {
   one.dial == other.dial
@@ -92,14 +95,15 @@ pub proof fn heard_agrees(one: History, other: History, from: Int, to: Int) {
   thinned_agrees(one, other, from, to)
 }
 
-// For any input, a gain multiplies each audio sample, but for rounding and the limit. So it never
-// wraps one around, or brings in a sound of its own until that limit is reached. Nothing calls
-// this: it's here for its claim.
+// For any input, a gain multiplies each audio sample, but for rounding. So it never wraps one
+// around, or brings in a sound of its own until a saved one reaches the limit. Nothing calls this:
+// it's here for its claims.
 pub proof fn gain_turns_it_up(usual: History, gain: Gain, time: Int) {
   require gain * usual.boost <= 32
 
   spec louder = History { ..usual, boost: gain * usual.boost }
   claim sharp.is_turned_up(louder.heard(time), usual.heard(time), gain)
+  claim 2 * (saved(louder.heard(time)) - saved(gain * saved(usual.heard(time)))).abs() <= gain
 
   spec from = time - sharp.reach * coarse.stride
   sharp.gain_multiplies(usual.thinned_run(from, sharp.tap_count), usual.boost, gain)

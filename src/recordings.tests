@@ -52,16 +52,20 @@ fn loudest_noise(seed: Int, size: Size) -> List<i16> {
   List.filled_by(size, _ => if rng.chance(0.5) { 32_767 } else { -32_768 })
 }
 
+// All that the slow detector hears in a file's sound, with no limit.
+fn heard_slowly(rate: Rate, samples: [i16], dial: Dial, gain: Gain) -> List<Int> {
+  count = samples.size * 384_000 / rate.hertz
+  input = List.filled(resampler.lead, i16(0)) + samples + List.filled(65, i16(0))
+  exact.detect(dial, resampler.resample(rate, input, count), gain * resampler.boost_for(rate))
+}
+
 test "the parts of the loudest noise join up into what the slow detector hears in the whole" {
   set_time_limit(120s)
   (rate, gain) = (each(Rate.all), each(1, 7))
   samples = loudest_noise(1, rate.hertz * 27 / 100)
-  count = samples.size * 384_000 / rate.hertz
-  input = List.filled(resampler.lead, i16(0)) + samples + List.filled(65, i16(0))
-  whole =
-    exact.detect(77_777, resampler.resample(rate, input, count), gain * resampler.boost_for(rate))
+  whole = heard_slowly(rate, samples, 77_777, gain)
   expect hear(file_of(rate, samples), 77_777, chunk_size: 1001, gain: gain).audio
-    == whole[92..whole.size - 92]
+    == exact.saved(whole[92..whole.size - 92])
 }
 
 test "--from and --seconds give exactly that part of the whole" {
@@ -168,6 +172,40 @@ test "a tone that the gain makes too loud is held at the limit, and doesn't wrap
     wanted = F64(gain) * 16_383.5 * heard_angle(40_000, 43_210, n).cos()
     expect (F64(sample) - wanted.clamp(-32_768.0, 32_767.0)).abs() <= 33.0 * F64(gain)
   }
+}
+
+// A tenth of a second of a loud call, which sweeps steadily from one pitch to another.
+fn sweep(rate: Rate, from: Int, to: Int, height: Int) -> List<i16> {
+  size = rate.hertz / 10
+  List.filled_by(size, n => {
+    so_far = F64(from) + F64((to - from) * n) / F64(2 * size)
+    value = F64(height) * tones.angle_at(so_far, n, rate.hertz).cos()
+    i16(value.round().to_int() else panic("a cosine is finite"))
+  })
+}
+
+type Loud = Int where 8000 <= it <= 32_767
+
+fn check_against_slow(rate: Rate, samples: [i16], dial: Dial, gain: Gain) {
+  heard = hear(file_of(rate, samples), dial, gain: gain)
+  whole = heard_slowly(rate, samples, dial, gain)
+  expect heard.audio == exact.saved(whole[92..whole.size - 92])
+  for row in 0..11 {
+    marks = List.filled_by(heard.audio.size / 750, n => exact.mark(whole[92 - 23 + 750 * n..], row))
+    expect heard.text.lines()[10 - row].bytes[9..] == marks + ['|']
+  }
+}
+
+test "at any gain, a call is saved within the limit, and drawn as if there were none" (
+  rate: Rate,
+  dial: Dial,
+  from: Pitch,
+  to: Pitch,
+  height: Loud,
+  gain: Gain,
+) {
+  set_time_limit(120s)
+  check_against_slow(rate, sweep(rate, dial + from, dial + to, height), dial, gain)
 }
 
 // If the microphone were overloaded, the loud tone's third overtone would be heard at 48 kHz.

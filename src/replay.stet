@@ -114,7 +114,7 @@ fn Cut.hear(self, file: Track, save: fn(Position, [i16]) fails io.Error) -> Hear
   claim before pass_on(position, piece, _) {
     @from <= position <= @to - piece.size and every contents: List<u8> {
       if fits and file.holds(contents) {
-        piece == audio_from(
+        piece == saved_from(
           whole_file(@stretch, file.rate, file.samples(contents)),
           earlier + position,
           piece.size,

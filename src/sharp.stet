@@ -62,15 +62,15 @@ pub spec fn parts_for(samples: [Point]) -> [Int] {
 }
 
 // The output for the samples that are under the taps.
-pub spec fn output_for(samples: [Point], boost: Boost) -> i16 {
+pub spec fn output_for(samples: [Point], boost: Boost) -> Int {
   sample_for(weighted(plain_taps, parts_for(samples)), boost)
 }
 
-// A sum is boosted, then rounded, and then held within 16 bits.
-spec fn sample_for(sum: Int, boost: Boost) -> i16 {
+// A sum is boosted, and then rounded.
+spec fn sample_for(sum: Int, boost: Boost) -> Int {
   opaque
   bits = tap_bits + mixer.fraction_bits
-  i16(max(-32_768, min((boost * sum + (1 << (bits - 1))) >> bits, 32_767)))
+  (boost * sum + (1 << (bits - 1))) >> bits
 }
 
 pub proof fn gain_multiplies(samples: [Point], boost: Boost, gain: Gain) {
@@ -78,9 +78,9 @@ pub proof fn gain_multiplies(samples: [Point], boost: Boost, gain: Gain) {
   claim is_turned_up(output_for(samples, gain * boost), output_for(samples, boost), gain)
 }
 
-// Whether a sample is N times another, held within 16 bits, to within N / 2.
-pub spec fn is_turned_up(louder: i16, usual: i16, gain: Gain) -> Bool {
-  2 * (louder - max(-32_768, min(gain * usual, 32_767))).abs() <= gain
+// Whether a sample is N times another, to within N / 2.
+pub spec fn is_turned_up(louder: Int, usual: Int, gain: Gain) -> Bool {
+  2 * (louder - gain * usual).abs() <= gain
 }
 
 // Of the 128 pairs of taps, the outer half stay whole, and the rest have a major and a minor part.

@@ -42,7 +42,8 @@ test "everything below the dial, or 12 kHz and more above it, is 70 dB down" {
 
 fn check(real: [Int], imaginary: [Int]) {
   for boost in [1, 2, 3, 4, 7, 28, 32] {
-    expect blocks.select_band(real, imaginary, boost) == exact.select_band(real, imaginary, boost)
+    expect blocks.select_band(real, imaginary, boost)
+      == exact.saved(exact.select_band(real, imaginary, boost))
   }
 }
 

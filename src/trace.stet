@@ -171,9 +171,13 @@ pub fn columns_of(audio: [i16]) -> List<Column> {
   found
 }
 
-pub spec fn is_column(column: Column, audio: [i16]) -> Bool {
+// Whether each mark is for the row's true height, however loud the audio is.
+pub spec fn is_column(column: Column, audio: [Int]) -> Bool {
   opaque
-  audio.size == column_span and column == column_of(audio)
+  audio.size == column_span and every row in 0..rows {
+    Power.of(greatest_power(audio, row, column_size / frame_hop)) is some(square)
+      and column[row] == mark_for(square.isqrt())
+  }
 }
 
 // With no sample above this, a frame's sums fit in 32 bits. It takes two bats at once to get there.
@@ -182,12 +186,7 @@ const moderate = 8191
 simd fn column_of(audio: [i16]) -> Column {
   require audio.size == column_span
   claim never panics
-
-  // Each mark is for the row's true height, however loud the audio is.
-  claim every row in 0..rows {
-    Size.of(greatest_power(audio, row, column_size / frame_hop)) is some(square)
-      and result[row] == mark_for(square.isqrt())
-  }
+  claim is_column(result, audio)
 
   // The clamped samples are only used if the clamp changed none of them.
   claim before moderate_powers(used) {
@@ -209,15 +208,16 @@ simd fn column_of(audio: [i16]) -> Column {
 }
 
 // The square of each row's height, in the frame where that's greatest.
-type Powers = [Size; rows]
+type Power = Int where it >= 0
+type Powers = [Power; rows]
 
 // One row's power over a column's first frames, in numbers that have no limit.
-spec fn greatest_power(audio: [i16], row: Int, frames: Int) -> Int {
+spec fn greatest_power(audio: [Int], row: Int, frames: Int) -> Int {
   if frames <= 0 { return 0 }
   max(greatest_power(audio, row, frames - 1), frame_power(audio, row, (frames - 1) * frame_hop))
 }
 
-spec fn frame_power(audio: [i16], row: Int, start: Int) -> Int {
+spec fn frame_power(audio: [Int], row: Int, start: Int) -> Int {
   opaque
   if not 0 <= row < rows { return 0 }
   x = probed(audio, start, cosine_probes[row], frame_size) >> 16
@@ -225,7 +225,7 @@ spec fn frame_power(audio: [i16], row: Int, start: Int) -> Int {
   x * x + y * y
 }
 
-spec fn probed(audio: [i16], start: Int, weights: Probe, count: Int) -> Int {
+spec fn probed(audio: [Int], start: Int, weights: Probe, count: Int) -> Int {
   if not 0 < count <= frame_size { return 0 }
   probed(audio, start, weights, count - 1)
     + (audio.get(start + count - 1) else 0) * weights[count - 1]

@@ -1,5 +1,5 @@
 import random
-import ./textbook
+import ./exact
 import ./tones
 
 fn tone(pitch: Int, height: Int, size: Size) -> List<i16> { tones.cosine(16 * pitch, height, size) }
@@ -56,36 +56,16 @@ test "five seconds make two strips and a half, however they're divided" {
   expect drawn(audio, each(1, 7, 63, 65)) == text
 }
 
-// A Hann window of 48 samples times a wave at the row's pitch, scaled to give a height times 2^16.
-fn plain_probe(row: Int, wave: fn(F64) -> F64) -> List<Int> {
-  List.filled_by(48, n => {
-    hann = tones.angle_at(0.5, n, 48).sin().powi(2)
-    textbook.rounded(hann * wave(tones.angle_at(F64(row + 1), n, 24)) / 12.0, 16)
-  })
-}
-
-// One row's mark, worked out the slow and obvious way.
-fn plain_mark(audio: [i16], row: Int) -> u8 {
-  (cosines, sines) = (plain_probe(row, F64.cos), plain_probe(row, F64.sin))
-  var height = 0
-  for start in 0..750 by 25 {
-    var x = 0, y = 0
-    for n in 0..48 {
-      x += Int(audio[start + n]) * cosines[n]
-      y += Int(audio[start + n]) * sines[n]
-    }
-
-    height = max(height, ((x >> 16).pow(2) + (y >> 16).pow(2)).isqrt())
-  }
-
-  " .:+*#"[[46, 110, 350, 1100, 3000].count(least => height >= least)]
+fn check_marks(audio: [i16]) {
+  expect column_of(audio)[..]
+    == List.filled_by(rows, row => exact.mark(audio.map(sample => Int(sample)), row))
 }
 
 test "a column has exactly the slow version's marks" (seed: u32) {
   var rng = random.new(seed)
   for height in [160, 400, 1200, 4000, 8190, 11_000, 32_767] {
     audio = List.filled_by(column_span, _ => i16(rng.between(-height - 1, height)))
-    expect column_of(audio)[..] == List.filled_by(rows, row => plain_mark(audio, row))
+    check_marks(audio)
   }
 }
 
@@ -93,7 +73,7 @@ test "so has the loudest square wave's, and one that's just moderate" {
   pitch = 1000 * each(1..=rows)
   (low, high) = each((i16(-32_768), i16(32_767)), (-8191, 8191), (-8192, 8191))
   audio = tone(pitch, 100, column_span).map(x => if x < 0 { low } else { high })
-  expect column_of(audio)[..] == List.filled_by(rows, row => plain_mark(audio, row))
+  check_marks(audio)
 }
 
 expect kilohertz(42_000) == "42" and kilohertz(40_500) == "40.5" and kilohertz(100_001) == "100.001"

@@ -22,10 +22,10 @@ proof fn resumes(dial: Dial, second: Second, first: [Column], more: [Column], co
   }
 }
 
-spec fn widened(audio: [Within<moderate>]) -> [i16] { audio.map(sample => i16(sample)) }
+spec fn widened(audio: [Within<moderate>]) -> [Int] { audio.map(sample => Int(sample)) }
 
 // Whether each row's lane has its sums for a frame's first pairs of samples.
-spec fn has_probed(x: products.Row, y: products.Row, audio: [i16], start: Int, pairs: Int) -> Bool {
+spec fn has_probed(x: products.Row, y: products.Row, audio: [Int], start: Int, pairs: Int) -> Bool {
   every row in 0..rows {
     x[row] == probed(audio, start, cosine_probes[row], 2 * pairs)
       and y[row] == probed(audio, start, sine_probes[row], 2 * pairs)
@@ -35,7 +35,7 @@ spec fn has_probed(x: products.Row, y: products.Row, audio: [i16], start: Int, p
 spec fn takes_a_pair(
   weights: Weights,
   probes: [Probe; rows],
-  audio: [i16],
+  audio: [Int],
   start: Int,
   pair: Int,
 ) -> Bool {
@@ -49,7 +49,7 @@ spec fn takes_a_pair(
   }
 }
 
-proof fn pair_is_probed(audio: [i16], start: Int, pair: Int) {
+proof fn pair_is_probed(audio: [Int], start: Int, pair: Int) {
   require 0 <= pair < frame_size / 2 and 0 <= start <= audio.size - frame_size
   claim takes_a_pair(cosine_weights, cosine_probes, audio, start, pair)
   claim takes_a_pair(sine_weights, sine_probes, audio, start, pair)
