@@ -1,10 +1,7 @@
 # Notes
 
 ## Open questions
-1. What should `--gain` do to a sound that's then too loud for 16 bits? For now, its samples are held
-   at the limit, as any such sample is. That distorts it, so while it lasts it has overtones, in the
-   audio and in the trace's other rows. Turning the gain down around it would avoid those, but a
-   faint bat beside it would then no longer be N times as high.
+None.
 
 ## Rules that must always hold
 1. A tone in the tuned band comes out at its own frequency minus the dial's, to within 0.01 Hz. In a
@@ -24,7 +21,8 @@
 10. With `--gain N`, a faint tone in the band keeps its pitch, and comes out N times as high, to
     within 1% or N units, whichever is more.
 11. Without `--gain`, or with `--gain 1`, every answer is as it was before there was a gain, byte for
-    byte, and comes as fast.
+    byte, and comes as fast, except where another rule here asks for a different one.
+12. At any gain, the limit on the audio never adds or changes a mark in the trace.
 
 ## Other rules
 - The gain never overloads the microphone. By rule 2, only what's in the band can reach the limit,

@@ -61,10 +61,9 @@ gain.
 Noise is turned up too, and so is the lower rates' hiss. The gain comes after the filters, so a loud
 bat outside the band can't overload anything, and is still 70 dB down.
 
-**A sound in the band can be turned up too far.** Samples that don't fit in 16 bits are held at the
-limit, which gives the sound overtones, in the audio and in the trace. At `--gain 8`, a test tone of
-43 kHz at dial 40 also fills the row for 49 kHz. If marks come and go with a loud bat's calls, turn
-the gain down. A lone tone fits if its height times the gain is under 65,000.
+**A sound in the band can be turned up too far for the saved audio.** Samples that don't fit in 16
+bits are held at the limit, which gives the sound overtones. A lone tone fits if its height times the
+gain is under 65,000. The trace has no such limit, and shows the sound as if no sample were held.
 
 ## The detector
     16-bit samples, 384,000 a second
@@ -114,8 +113,8 @@ The numbers below are those of the rules in NOTES.md.
    Sharing the work among the cores changes none of them, and the marks reach the trace in order.
 4. **Wrapping.** No input can overflow the arithmetic of the detector, the meadow or the trace's
    marks, and the shortcuts that make them fast lose nothing. An audio sample that would be too large
-   for 16 bits is held at the limit. Only angles, a call's progress and the noise's hash wrap, as
-   they're meant to.
+   for 16 bits is held at the limit as it's saved. Only angles, a call's progress and the noise's
+   hash wrap, as they're meant to.
 5. **Memory.** Between chunks, fewer than 1,024 samples wait in the detector, whose other buffers
    have a fixed size, and less than two seconds of marks wait in the trace. What you type is read up
    to 1,024 bytes at a time, and a file up to 200,000. The whole program's memory and time are only
@@ -144,6 +143,9 @@ The numbers below are those of the rules in NOTES.md.
 10. **Gain.** `listen` uses the gain that you gave, and a game has none. For any input, each audio
     sample at a gain of N is N times what it is with no gain, to within N / 2, or is held at the
     limit of 16 bits if that's too large.
+11. **Old answers.** That they stay the same is only tested.
+12. **The limit.** For any input and gain, each mark is for its row's height in the model's audio,
+    which has no limit. So the limit on the saved audio never adds or changes a mark.
 
 ## What's only tested
 1. The pitch and height of the tone that comes out, across the band and at the end of a day. The
@@ -171,7 +173,8 @@ The numbers below are those of the rules in NOTES.md.
    the command line has been read.
 8. With a gain, at each of a file's rates: a faint tone's pitch and height, even beside a loud one
    outside the band, and that the loudest tone outside the band leaves no mark. That `--gain 1`
-   gives the old answers is tested by checksums, and its speed by test/instructions.sh.
+   gives the old answers is tested by checksums, and its speed by test/instructions.sh. Loud calls'
+   audio and printed marks are compared with the slow version's, at any gain.
 
 test/run.sh checks whole recordings against checksums. slow/load.sh does so for two hours of
 listening and games, slow/day.sh records a whole day, and slow/hour.sh saves the longest night and

@@ -1,4 +1,5 @@
 import ./detector { Detector }
+import ./signal { Audio }
 import ./trace { Trace, columns_of }
 
 fn beats_of(species: Species, seed: Int, seconds: Int) -> List<Beat> {
@@ -86,7 +87,7 @@ test "even from the far end of the meadow, a bat leaves a mark that noise can't"
   var voice: List<Voice> = List.filled(meadow_rate / 4, 0), phase: Phase = 0
   faint.sing(0, edit phase, edit voice[..faint.length])
 
-  var detector = Detector((species.to - 4) * 1000), audio = List<i16>()
+  var detector = Detector((species.to - 4) * 1000), audio = List<Audio>()
   detector.feed(voice.map(sample => i16(sample)), edit audio)
   detector.finish(edit audio)
   var trace = Trace(20_000, 0), text = ""
@@ -108,7 +109,7 @@ test "a bat that's 3 kHz outside the band leaves no mark, even overhead or in a 
   highest = max(species.from, species.to) + if species is :seesaw { 5 } else { 0 }
   for kilohertz in [lowest - 3 - 11, highest + 3 - 1] {
     dial = detector.Dial.of(1000 * kilohertz) else continue
-    var listener = Detector(dial), audio = List<i16>()
+    var listener = Detector(dial), audio = List<Audio>()
     listener.feed(voice.map(sample => i16(sample)), edit audio)
 
     // The first column is left out, since a call that's joined in the middle starts with a click.

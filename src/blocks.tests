@@ -3,7 +3,7 @@ import random
 import ./coarse
 import ./mixer { Mixed }
 import ./sharp
-import ./signal { Boost, block_size }
+import ./signal { Audio, Boost, block_size }
 
 fn mixed_of(real: [Int], imaginary: [Int]) -> Mixed {
   var mixed = Mixed {}
@@ -44,8 +44,8 @@ fn thinned_of(samples: [Int]) -> coarse.Thinned {
 }
 
 // Item n of the result belongs to the input's item 2 n + 127.
-pub fn select_band(real: [Int], imaginary: [Int], boost: Boost = 1) -> List<i16> {
-  var filter = sharp.Filter(), audio = List<i16>()
+pub fn select_band(real: [Int], imaginary: [Int], boost: Boost = 1) -> List<Audio> {
+  var filter = sharp.Filter(), audio = List<Audio>()
   for at in 0..real.size by block_size / 8 {
     end = min(at + block_size / 8, real.size)
     audio.extend(

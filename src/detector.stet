@@ -5,7 +5,7 @@
 must only panic explicitly
 
 import ./model { History }
-import ./signal { Boost, audio_block_size, block_size, thinning }
+import ./signal { Audio, Boost, audio_block_size, block_size, thinning }
 import ./stages { Stages }
 
 pub const lowest_dial = 15_000
@@ -43,7 +43,7 @@ pub fn Detector.new(dial: Dial, start: Size = 0, boost: Boost = 1) -> Detector {
 }
 
 // Takes the next chunk of input, of any size, and appends the audio that it completes.
-pub fn Detector.feed(edit self, samples: [i16], edit audio: List<i16>) {
+pub fn Detector.feed(edit self, samples: [i16], edit audio: List<Audio>) {
   claim never panics
 
   // It stays on its dial, no sample is lost or repeated, and the audio is exactly the model's.
@@ -96,7 +96,7 @@ pub fn Detector.feed(edit self, samples: [i16], edit audio: List<i16>) {
 // Appends the rest of the audio, as if silence followed the input. In all, there's then one audio
 // sample for every 16 of input, rounded up. This is for a signal that really ends, as the tests'
 // do, since one that's cut off clicks.
-pub fn Detector.finish(take self, edit audio: List<i16>) {
+pub fn Detector.finish(take self, edit audio: List<Audio>) {
   claim never panics
 
   spec whole = (old self).history()
@@ -114,7 +114,7 @@ pub fn Detector.finish(take self, edit audio: List<i16>) {
 }
 
 // What the stages give for a block, and how it leaves them. Only claims call this.
-fn step(take stages: Stages, block: [i16]) -> (List<i16>, Stages) {
+fn step(take stages: Stages, block: [i16]) -> (List<Audio>, Stages) {
   require block.size == block_size
 
   heard = copy stages.run(block)
@@ -122,7 +122,7 @@ fn step(take stages: Stages, block: [i16]) -> (List<i16>, Stages) {
 }
 
 // The audio of each whole block in a stream.
-spec fn audio_of(stream: [i16], stages: Stages) -> [i16] {
+spec fn audio_of(stream: [i16], stages: Stages) -> [Audio] {
   if stream.size < block_size { return [] }
   (heard, next) = step(stages, stream[..block_size])
   heard + audio_of(stream[block_size..], next)
@@ -157,10 +157,10 @@ pub fn cut_changes_nothing(start: Detector, samples: [i16], cut: Size) -> ProofO
   require cut <= samples.size
   claim result
 
-  var whole = copy start, whole_audio = List<i16>()
+  var whole = copy start, whole_audio = List<Audio>()
   whole.feed(samples, edit whole_audio)
 
-  var divided = copy start, divided_audio = List<i16>()
+  var divided = copy start, divided_audio = List<Audio>()
   divided.feed(samples[..cut], edit divided_audio)
   divided.feed(samples[cut..], edit divided_audio)
 

@@ -7,12 +7,14 @@ import ./tones
 
 type Pitch = Int where 1000 <= it <= 11_000
 
-fn detect(dial: Dial, samples: [i16], boost: Boost = 1) -> List<i16> {
-  var detector = Detector(dial, boost: boost), audio = List<i16>()
+fn detect(dial: Dial, samples: [i16], boost: Boost = 1) -> List<Audio> {
+  var detector = Detector(dial, boost: boost), audio = List<Audio>()
   detector.feed(samples, edit audio)
   detector.finish(edit audio)
   audio
 }
+
+fn saved(dial: Dial, samples: [i16]) -> List<i16> { exact.saved(detect(dial, samples)) }
 
 fn noise(seed: Int, size: Size) -> List<i16> {
   var rng = random.new(seed)
@@ -21,7 +23,7 @@ fn noise(seed: Int, size: Size) -> List<i16> {
 
 // A tone that's off its pitch drifts in phase. This compares two stretches, in different blocks.
 fn check_pitch(dial: Dial, pitch: Pitch) {
-  audio = detect(dial, tones.cosine(dial + pitch, 32_767, 34_000))
+  audio = saved(dial, tones.cosine(dial + pitch, 32_767, 34_000))
   (height, early) = tones.measure(audio, pitch, 100, 580)
   (_, late) = tones.measure(audio, pitch, 1540, 2020)
   drift = (late - early).sin().atan2((late - early).cos())
@@ -48,7 +50,7 @@ test "so do tones at the ends of the band and the dial" {
 
 // The largest audio sample that the loudest tone gives, once the filters have filled.
 fn leak(dial: Dial, hertz: signal.Hertz) -> Int {
-  tones.peak(detect(dial, tones.cosine(hertz, 32_767, 9600))[80..520])
+  tones.peak(saved(dial, tones.cosine(hertz, 32_767, 9600))[80..520])
 }
 
 const largest_leak = 5  // 70 dB below a tone in the band
@@ -91,13 +93,13 @@ test "nor is any other, at any dial" (dial: Dial, distance: signal.Hertz) {
 }
 
 test "a loud tone outside the band clicks for under 3 ms, as the detector starts and stops" {
-  audio = detect(40_000, tones.cosine(each(38_000, 39_934, 52_066), 32_767, 9600))
+  audio = saved(40_000, tones.cosine(each(38_000, 39_934, 52_066), 32_767, 9600))
   expect tones.peak(audio[69..audio.size - 69]) <= largest_leak
 }
 
 test "the audio is the same however the input is divided" (seed: u8, sizes: [u16; 6]) {
   samples = noise(seed, 36_000)
-  var detector = Detector(42_123), audio = List<i16>(), at = 0
+  var detector = Detector(42_123), audio = List<Audio>(), at = 0
   for size in sizes {
     end = min(at + size, samples.size)
     detector.feed(samples[at..end], edit audio)
@@ -112,7 +114,7 @@ test "the audio is the same however the input is divided" (seed: u8, sizes: [u16
 test "chunks of one sample, and those that end near a block's edge, change nothing" {
   samples = noise(1, 52_000)
   size = each(1, block_size - 1, block_size, block_size + 1, 16 * block_size)
-  var detector = Detector(77_777), audio = List<i16>()
+  var detector = Detector(77_777), audio = List<Audio>()
   for chunk in samples.chunks(size) { detector.feed(chunk, edit audio) }
   detector.finish(edit audio)
   expect audio == detect(77_777, samples)
@@ -137,10 +139,8 @@ test "a click is heard when it happened" {
 fn check_against_plain(dial: Dial, samples: [i16]) {
   audio = detect(dial, samples)
   expected = plain.detect(dial, reach - hilbert.reach, samples)
-  expect audio == exact.saved(exact.detect(dial, samples)) and audio.size == expected.size
-  for n, sample in audio {
-    expect (F64(sample) - expected[n].clamp(-32_768.0, 32_767.0)).abs() <= 4.0
-  }
+  expect audio == exact.detect(dial, samples) and audio.size == expected.size
+  for n, sample in audio { expect (F64(sample) - expected[n]).abs() <= 4.0 }
 }
 
 fn full_scale(is_high: Bool) -> i16 {
@@ -159,10 +159,10 @@ test "the loudest square wave neither wraps nor clips" {
   dial = each(15_000, 45_000, 120_000)
   samples = List.filled_by(6000, n => full_scale(2 * n * (dial + 3000) / 384_000 % 2 == 0))
   check_against_plain(dial, samples)
-  expect 20_000 < tones.peak(detect(dial, samples)) < 26_000
+  expect 20_000 < tones.peak(saved(dial, samples)) < 26_000
 }
 
-test "input that's built to overload the filters is limited, and doesn't wrap" {
+test "input that's built to overload the filters goes past 16 bits, and doesn't wrap" {
   // Each sample has the sign of the whole detector's response to it, at audio sample 100.
   is_up = each(true, false)
   samples = List.filled_by(3200, n => {
@@ -173,7 +173,7 @@ test "input that's built to overload the filters is limited, and doesn't wrap" {
   })
 
   check_against_plain(40_000, samples)
-  expect detect(40_000, samples)[100] == full_scale(is_up)
+  expect detect(40_000, samples)[100] * (if is_up { 1 } else { -1 }) > 32_768
 }
 
 // Stretches of noise and tones, from silent to the loudest, with the odd click.
@@ -198,16 +198,16 @@ fn medley(seed: Int, dial: Dial, size: Size) -> List<i16> {
 
 test "a medley gives exactly the slow version's audio, at any dial" (dial: Dial, seed: u32) {
   samples = medley(seed, dial, 12_000)
-  expect detect(dial, samples) == exact.saved(exact.detect(dial, samples))
+  expect detect(dial, samples) == exact.detect(dial, samples)
 }
 
 test "so does a long one, at the dials that people choose" {
   dial = each(18_000, 41_500, 55_000, 77_250, 82_200)
   samples = medley(dial, dial, 100_000)
-  expect detect(dial, samples) == exact.saved(exact.detect(dial, samples))
+  expect detect(dial, samples) == exact.detect(dial, samples)
 }
 
 test "so does one that's boosted, with no steps in it" (dial: Dial, seed: u32, boost: Boost) {
   samples = medley(seed, dial, 12_000)
-  expect detect(dial, samples, boost) == exact.saved(exact.detect(dial, samples, boost))
+  expect detect(dial, samples, boost) == exact.detect(dial, samples, boost)
 }

@@ -63,14 +63,14 @@ pub fn thin(mixed: [Int]) -> List<Int> {
 }
 
 // Item n belongs to `real[2 * n + 127]`.
-pub fn select_band(real: [Int], imaginary: [Int], boost: Int = 1) -> List<Int> {
+pub fn select_band(real: [Int], imaginary: [Int], boost: Int = 1) -> List<i32> {
   List.filled_by((real.size - 255) / 2 + 1, n => {
     sum = apply(real_taps, real, 2 * n) + apply(imaginary_taps, imaginary, 2 * n)
-    (sum * boost + (1 << 23)) >> 24
+    i32((sum * boost + (1 << 23)) >> 24)
   })
 }
 
-pub fn detect(dial: Int, samples: [i16], boost: Int = 1) -> List<Int> {
+pub fn detect(dial: Int, samples: [i16], boost: Int = 1) -> List<i32> {
   reach = 31 + 47 + 8 * 127
   input = List.filled(reach, 0) + samples.map(sample => Int(sample)) + List.filled(reach, 0)
   step = ((dial << 32) + 192_000) / 384_000
@@ -84,7 +84,7 @@ pub fn detect(dial: Int, samples: [i16], boost: Int = 1) -> List<Int> {
   select_band(thin(real), thin(imaginary), boost)
 }
 
-pub fn saved(audio: [Int]) -> List<i16> { audio.map(sample => i16(sample.clamp(-32_768, 32_767))) }
+pub fn saved(audio: [i32]) -> List<i16> { audio.map(sample => i16(sample.clamp(-32_768, 32_767))) }
 
 // A Hann window of 48 samples times a wave at the row's pitch, scaled to give a height times 2^16.
 fn probe(row: Int, wave: fn(F64) -> F64) -> List<Int> {
@@ -95,14 +95,14 @@ fn probe(row: Int, wave: fn(F64) -> F64) -> List<Int> {
 }
 
 // One row's mark, for a column's audio and the 23 samples before it.
-pub fn mark(audio: [Int], row: Int) -> u8 {
+pub fn mark(audio: [i32], row: Int) -> u8 {
   (cosines, sines) = (probe(row, F64.cos), probe(row, F64.sin))
   var height = 0
   for start in 0..750 by 25 {
     var x = 0, y = 0
     for n in 0..48 {
-      x += audio[start + n] * cosines[n]
-      y += audio[start + n] * sines[n]
+      x += Int(audio[start + n]) * cosines[n]
+      y += Int(audio[start + n]) * sines[n]
     }
 
     height = max(height, ((x >> 16).pow(2) + (y >> 16).pow(2)).isqrt())

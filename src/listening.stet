@@ -15,7 +15,7 @@ import ./meadow { Meadow, Night }
 import ./model { History }
 import ./resampler
 import ./signal {
-  Boost, Gain, Hertz, Phase, Rate, audio_rate, block_size, meadow_rate, thinning, wrapped,
+  Audio, Boost, Gain, Hertz, Phase, Rate, audio_rate, block_size, meadow_rate, thinning, wrapped,
 }
 import ./sine
 import ./species { Species }
@@ -305,7 +305,7 @@ spec fn is_passed_on(n: Int) -> Bool {
 }
 
 // The audio from `from` on hasn't been passed on yet, and is kept after a run-up.
-data Outlet { from: Position, to: Position, audio: List<i16> = [], columns: List<Column> = [] }
+data Outlet { from: Position, to: Position, audio: List<Audio> = [], columns: List<Column> = [] }
 
 // Passes on the whole columns of audio that are waiting, or all the rest if that's the part's end.
 fn Outlet.empty<E>(
@@ -336,12 +336,22 @@ fn Outlet.empty<E>(
   (waiting, left) = (@audio.size - run_up, @to - @from)
   size = if waiting >= left { left } else { waiting / trace.column_size * trace.column_size }
   if size <= 0 { return }
-  pass_on(@from, @audio[run_up..run_up + size], save)
+  pass_on(@from, limited(@audio[run_up..run_up + size]), save)
   drawn = @audio[run_up - trace.lead_in..run_up + size]
   more = trace.columns_of(drawn)
   @columns.append(more)
   @audio.remove_range(0, size)
   @from += size
+}
+
+// Holds each sample within 16 bits.
+simd fn limited(audio: [Audio]) -> List<i16> {
+  claim result.size == audio.size
+  claim every n, sample in audio { result[n] == model.saved(sample) }
+
+  var samples = List.filled(audio.size, i16(0))
+  for n, sample in audio { samples[n] = i16(sample.clamp(-32_768, 32_767)) }
+  samples
 }
 
 data Heard { to: Position, columns: List<Column> }

@@ -1,4 +1,5 @@
 import math { tau }
+import ./exact
 import ./listener { Notes }
 import ./textbook
 import ./tones
@@ -13,10 +14,10 @@ fn hear_plainly(edit source: Source, stretch: Stretch) -> Notes {
   var later = copy source, more = List.filled(meadow_rate / 10, i16(0))
   later.fill(edit more)
 
-  var whole = Detector(stretch.dial, boost: stretch.boost), audio = List<i16>()
+  var whole = Detector(stretch.dial, boost: stretch.boost), audio = List<Audio>()
   whole.feed(samples + more, edit audio)
   audio.truncate(skipped_audio + stretch.size)
-  notes.audio.extend(audio[skipped_audio..])
+  notes.audio.extend(exact.saved(audio[skipped_audio..]))
 
   var drawing = Trace(stretch.dial, stretch.start_second)
   drawing.feed(trace.columns_of(audio[skipped_audio - trace.lead_in..]), edit notes.text)

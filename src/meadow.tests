@@ -1,4 +1,5 @@
 import ./detector { Detector, Dial }
+import ./signal { Audio }
 import ./signal { meadow_rate }
 import ./trace { Column }
 
@@ -81,7 +82,7 @@ test "skipping is like listening and forgetting" (seed: Int, counts: [u16; 3]) {
 
 // The columns at each end are left out, since a call that's cut off there clicks.
 fn columns_at(dial: Dial, samples: [i16]) -> List<Column> {
-  var listener = Detector(dial), audio = List<i16>()
+  var listener = Detector(dial), audio = List<Audio>()
   listener.feed(samples, edit audio)
   trace.columns_of(audio[100..])
 }

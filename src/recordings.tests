@@ -53,7 +53,7 @@ fn loudest_noise(seed: Int, size: Size) -> List<i16> {
 }
 
 // All that the slow detector hears in a file's sound, with no limit.
-fn heard_slowly(rate: Rate, samples: [i16], dial: Dial, gain: Gain) -> List<Int> {
+fn heard_slowly(rate: Rate, samples: [i16], dial: Dial, gain: Gain) -> List<i32> {
   count = samples.size * 384_000 / rate.hertz
   input = List.filled(resampler.lead, i16(0)) + samples + List.filled(65, i16(0))
   exact.detect(dial, resampler.resample(rate, input, count), gain * resampler.boost_for(rate))

@@ -15,7 +15,7 @@ import ./design { Taps, minor_bits }
 import ./mixer
 import ./products { fits, slid, slide }
 import ./rotation { Point }
-import ./signal { Boost, Gain, Sum, Within, audio_block_size, meadow_rate }
+import ./signal { Audio, Boost, Gain, Sum, Within, audio_block_size, meadow_rate }
 import ./weighting { first_passes, pass_sum, weighted }
 
 pub const band_low = 1000
@@ -137,7 +137,7 @@ pub simd fn Filter.select_band(
   real: Thinned,
   imaginary: Thinned,
   boost: Boost,
-) -> [i16; audio_block_size] {
+) -> [Audio; audio_block_size] {
   // Each output is the plain sum, however the samples are split and whichever parts are skipped.
   spec input = (old @recent)[2 * audio_block_size..] + coarse.points_of(real, imaginary)
   claim every n in 0..audio_block_size {
@@ -187,7 +187,7 @@ inline fn audio_of(
   is_loud: Bool,
   boost: Boost,
   input: ProofOnly<List<Point>>,
-) -> [i16; audio_block_size] {
+) -> [Audio; audio_block_size] {
   proved require input.size == list_size and hold(low, high, input, list_size)
   proved require is_loud or is_quiet(high, 0, list_size)
   claim every n in 0..audio_block_size {
@@ -196,61 +196,34 @@ inline fn audio_of(
     parts_give_sum(low, high, input, n)
   }
 
-  // A whole sum would need 64 bits, which is slower. So it's kept as level * 2^15 + rest.
-  var levels: [Level; audio_block_size] = [0; audio_block_size]
-  var rests: [Rest; audio_block_size] = [0; audio_block_size]
+  var sums: [Total; audio_block_size] = [0; audio_block_size]
   (major, minor) = weigh(low)
-  for n in 0..audio_block_size {
-    invariant every k in 0..n {
-      levels[k] * (1 << low_bits) + rests[k] == weighted(plain_taps, under_taps(low, k))
-    }
-
-    upper = major[n] + (minor[n] >> minor_bits)
-    levels[n] = upper >> (low_bits - minor_bits)
-    rests[n] = upper.floor_mod(1 << (low_bits - minor_bits)) * (1 << minor_bits)
-      + minor[n].floor_mod(1 << minor_bits)
-  }
+  for n in 0..audio_block_size { sums[n] = joined(major[n], minor[n]) }
 
   if is_loud {
     (high_major, high_minor) = weigh(high)
     for n in 0..audio_block_size {
-      levels[n] = level_of(high_major[n], high_minor[n] + levels[n])
+      proof sum_fits(low, high, n)
+      sums[n] += joined(high_major[n], high_minor[n]) * (1 << low_bits)
     }
   }
 
-  prove every n in 0..audio_block_size {
-    stands_for(levels[n], rests[n], sum_of_parts(low, high, n))
-  } by {
-    parts_give_sum(low, high, input, n)
-  }
-
-  var audio = [i16(0); audio_block_size]
-  for n in 0..audio_block_size {
-    audio[n] = boosted(levels[n], rests[n], boost, proof_only(sum_of_parts(low, high, n)))
-  }
-
+  var audio: [Audio; audio_block_size] = [0; audio_block_size]
+  for n in 0..audio_block_size { audio[n] = boosted(sums[n], boost) }
   audio
 }
 
-type Level = Sum<1 << 25>
-type Rest = i32 where 0 <= it < 1 << low_bits
+// Each tap times the sample that's under it, added up.
+type Total = Int where -largest_sum <= it <= largest_sum
+const largest_sum = 1 << 48
 
-// An audio sample's unit is this many bits above a level's.
-const level_bits = tap_bits + mixer.fraction_bits - low_bits
+inline fn joined(major: i32, minor: i32) -> Int { Int(major) * (1 << minor_bits) + minor }
 
-// Returns major * 2^7 + minor, or a smaller level if that's far too loud for the audio, even with
-// no boost.
-inline fn level_of(major: Sum<1 << 30>, minor: i32) -> Level {
-  upper = (major + (minor >> minor_bits)).clamp(-200_000, 200_000)
-  upper * (1 << minor_bits) + minor.floor_mod(1 << minor_bits)
-}
-
-inline fn boosted(level: Level, rest: Rest, boost: Boost, sum: ProofOnly<Int>) -> i16 {
-  proved require stands_for(level, rest, sum)
+inline fn boosted(sum: Total, boost: Boost) -> Audio {
   claim result == sample_for(sum, boost)
 
-  times = i32(boost)
-  limit((level * times + ((rest * times) >> low_bits) + (1 << (level_bits - 1))) >> level_bits)
+  bits = tap_bits + mixer.fraction_bits
+  i32((boost * sum + (1 << (bits - 1))) >> bits)
 }
 
 inline fn parts_of(sample: Sum<1 << 28>) -> (Sum<highest>, Sum<lowest>) {
@@ -320,14 +293,4 @@ simd fn weigh<most>(
   var rest: Sums<most * 128 * (largest_tap + 64)> = [0; audio_block_size]
   for n in 0..audio_block_size { (majors[n], rest[n]) = (major[n], outer[n] + minor[n]) }
   (majors, rest)
-}
-
-// A loud call needs this if it's boosted, and so does a signal that's built to match the taps'
-// signs.
-inline fn limit(level: i32) -> i16 {
-  claim if -32_768 <= level <= 32_767 { result == level }
-  claim if level > 32_767 { result == 32_767 }
-  claim if level < -32_768 { result == -32_768 }
-
-  i16(level.clamp(-32_768, 32_767))
 }

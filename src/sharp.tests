@@ -11,7 +11,7 @@ fn gain_at(hertz: Int) -> F64 {
   F64(first).hypot(F64(second)) / 16_000.0
 }
 
-fn first_sample(hertz: Int, phase: F64) -> i16 {
+fn first_sample(hertz: Int, phase: F64) -> Audio {
   height = 32_000.0 * 16.0 * mixer.gain
   size = 255 * coarse.stride + 96
   (real, imaginary) =
@@ -42,8 +42,7 @@ test "everything below the dial, or 12 kHz and more above it, is 70 dB down" {
 
 fn check(real: [Int], imaginary: [Int]) {
   for boost in [1, 2, 3, 4, 7, 28, 32] {
-    expect blocks.select_band(real, imaginary, boost)
-      == exact.saved(exact.select_band(real, imaginary, boost))
+    expect blocks.select_band(real, imaginary, boost) == exact.select_band(real, imaginary, boost)
   }
 }
 

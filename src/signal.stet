@@ -27,6 +27,10 @@ pub type Gain = Int where 1 <= it <= 8
 // band, and put their overtones inside it.
 pub type Boost = Int where 1 <= it <= 32
 
+// An audio sample as the detector gives it, with room for any input and boost. It's only held
+// within 16 bits to be saved, since that gives it overtones, which the trace would draw as bats.
+pub type Audio = Sum<1 << 29>
+
 // A frequency that the meadow's sample rate can carry.
 pub type Hertz = Int where 0 <= it < meadow_rate / 2
 

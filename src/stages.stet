@@ -11,7 +11,7 @@ import ./model { History }
 import ./oscillator { angle_at }
 import ./rotation { Point }
 import ./sharp
-import ./signal { Boost, Hertz, audio_block_size, block_size, thinning }
+import ./signal { Audio, Boost, Hertz, audio_block_size, block_size, thinning }
 
 // An audio sample depends on this many input samples on each side of the one that it belongs to.
 pub const reach = hilbert.reach + coarse.reach + sharp.reach * coarse.stride
@@ -30,7 +30,7 @@ pub type Stages {
   mixed: mixer.Mixed = mixer.Mixed {},
   coarse: coarse.Filter = coarse.Filter(),
   sharp: sharp.Filter = sharp.Filter(),
-  heard: [i16; audio_block_size] = [0; audio_block_size],
+  heard: [Audio; audio_block_size] = [0; audio_block_size],
   pub readonly history: ProofOnly<History>,
 }
   // The mixer is tuned to the dial, and has taken one step for each sample so far.
@@ -54,7 +54,7 @@ pub fn Stages.new(dial: Hertz, start: Size, boost: Boost) -> Stages {
 }
 
 // Takes the next block of input, and returns the audio that it completes.
-pub fn Stages.run(edit self, block: [i16]) -> edit [i16] {
+pub fn Stages.run(edit self, block: [i16]) -> edit [Audio] {
   require block.size == block_size
 
   @pass_through(block)

@@ -8,7 +8,7 @@ import math { tau }
 import ./design
 import ./detector { Dial }
 import ./products { add, fits, zeros }
-import ./signal { Within, audio_rate }
+import ./signal { Audio, Within, audio_rate }
 
 pub const strip_seconds = 2
 
@@ -155,7 +155,7 @@ pub const lead_in = frame_size - frame_hop
 pub const column_span = lead_in + column_size
 
 // Returns the whole columns in some audio, which begins with their lead-in.
-pub fn columns_of(audio: [i16]) -> List<Column> {
+pub fn columns_of(audio: [Audio]) -> List<Column> {
   // Each column depends on its own audio alone, wherever that was cut from.
   claim result.size == max(audio.size - lead_in, 0) / column_size
   claim every n, column in result {
@@ -183,7 +183,7 @@ pub spec fn is_column(column: Column, audio: [Int]) -> Bool {
 // With no sample above this, a frame's sums fit in 32 bits. It takes two bats at once to get there.
 const moderate = 8191
 
-simd fn column_of(audio: [i16]) -> Column {
+simd fn column_of(audio: [Audio]) -> Column {
   require audio.size == column_span
   claim never panics
   claim is_column(result, audio)
@@ -193,12 +193,12 @@ simd fn column_of(audio: [i16]) -> Column {
     every n in 0..column_span { used[n] == audio[n] }
   }
 
-  var samples: [Within<moderate>; column_span] = [0; column_span], changed: i16 = 0
+  var samples: [Within<moderate>; column_span] = [0; column_span], changed: i32 = 0
   for n in 0..column_span {
     invariant changed != 0 or every k in 0..n { samples[k] == audio[k] }
 
-    samples[n] = audio[n].clamp(-moderate, moderate)
-    changed |= samples[n] ^ audio[n]
+    samples[n] = i16(audio[n].clamp(-moderate, moderate))
+    changed |= i32(samples[n]) ^ audio[n]
   }
 
   powers = if changed == 0 { moderate_powers(samples) } else { any_powers(audio) }
@@ -231,7 +231,7 @@ spec fn probed(audio: [Int], start: Int, weights: Probe, count: Int) -> Int {
     + (audio.get(start + count - 1) else 0) * weights[count - 1]
 }
 
-simd fn any_powers(audio: [i16]) -> Powers {
+simd fn any_powers(audio: [Audio]) -> Powers {
   require audio.size == column_span
   claim every row in 0..rows {
     result[row] == greatest_power(audio, row, column_size / frame_hop)
@@ -266,14 +266,12 @@ simd fn any_powers(audio: [i16]) -> Powers {
 
 simd fn moderate_powers(audio: [Within<moderate>; column_span]) -> Powers {
   claim every row in 0..rows {
-    result[row] == greatest_power(widened(audio), row, column_size / frame_hop)
+    result[row] == greatest_power(audio, row, column_size / frame_hop)
   }
 
   var strongest = [u32(0); 16]
   for trio in 0..column_size / (3 * frame_hop) {
-    invariant every row in 0..rows {
-      strongest[row] == greatest_power(widened(audio), row, 3 * trio)
-    }
+    invariant every row in 0..rows { strongest[row] == greatest_power(audio, row, 3 * trio) }
 
     powers = powers_of_three(audio, 3 * trio * frame_hop)
     for k in 0..16 { strongest[k] = max(strongest[k], powers[k]) }
@@ -287,23 +285,25 @@ simd fn moderate_powers(audio: [Within<moderate>; column_span]) -> Powers {
 // Works on three frames side by side.
 simd fn powers_of_three(audio: [Within<moderate>; column_span], start: Size) -> [u32; 16] {
   require start <= column_size - 3 * frame_hop
-  spec wide = widened(audio)
   claim every row in 0..rows {
     result[row] == max(
-      frame_power(wide, row, start),
-      max(frame_power(wide, row, start + frame_hop), frame_power(wide, row, start + 2 * frame_hop)),
+      frame_power(audio, row, start),
+      max(
+        frame_power(audio, row, start + frame_hop),
+        frame_power(audio, row, start + 2 * frame_hop),
+      ),
     )
   }
 
   var x0 = zeros, y0 = zeros, x1 = zeros, y1 = zeros, x2 = zeros, y2 = zeros
   for pair in 0..frame_size / 2 {
-    invariant has_probed(x0, y0, wide, start, pair)
-    invariant has_probed(x1, y1, wide, start + frame_hop, pair)
-    invariant has_probed(x2, y2, wide, start + 2 * frame_hop, pair)
+    invariant has_probed(x0, y0, audio, start, pair)
+    invariant has_probed(x1, y1, audio, start + frame_hop, pair)
+    invariant has_probed(x2, y2, audio, start + 2 * frame_hop, pair)
 
-    proof pair_is_probed(wide, start, pair)
-    proof pair_is_probed(wide, start + frame_hop, pair)
-    proof pair_is_probed(wide, start + 2 * frame_hop, pair)
+    proof pair_is_probed(audio, start, pair)
+    proof pair_is_probed(audio, start + frame_hop, pair)
+    proof pair_is_probed(audio, start + 2 * frame_hop, pair)
     size = largest_term * pair
     first = pair_at(audio, start + 2 * pair)
     second = pair_at(audio, start + 2 * pair + frame_hop)

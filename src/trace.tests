@@ -2,11 +2,13 @@ import random
 import ./exact
 import ./tones
 
-fn tone(pitch: Int, height: Int, size: Size) -> List<i16> { tones.cosine(16 * pitch, height, size) }
+fn tone(pitch: Int, height: Int, size: Size) -> List<Audio> {
+  tones.cosine(16 * pitch, height, size).map(sample => Audio(sample))
+}
 
-fn drawn(audio: [i16], chunk_size: Size) -> Text {
+fn drawn(audio: [Audio], chunk_size: Size) -> Text {
   var trace = Trace(40_000, 6), text = ""
-  for chunk in columns_of(List.filled(lead_in, i16(0)) + audio).chunks(chunk_size) {
+  for chunk in columns_of(List.filled(lead_in, Audio(0)) + audio).chunks(chunk_size) {
     trace.feed(chunk, edit text)
   }
 
@@ -15,7 +17,7 @@ fn drawn(audio: [i16], chunk_size: Size) -> Text {
 }
 
 test "a quiet tone is drawn on its row, while it lasts" {
-  silence = List.filled(6000, i16(0))
+  silence = List.filled(6000, Audio(0))
   expect drawn(silence + tone(3000, 80, 6000) + silence + tone(11_000, 80, 6000), 1000) == """
          51 |                        ........|
          50 |                                |
@@ -42,7 +44,7 @@ test "a louder tone has a darker mark, and stays on its row" {
 
 test "a click isn't missed, wherever it falls in a column" {
   for at in column_size..2 * column_size {
-    var audio = List.filled(3 * column_size, i16(0))
+    var audio = List.filled(3 * column_size, Audio(0))
     audio[at] = 4000  // This gives a height of 333 in the middle of a frame, and half between two.
     expect drawn(audio, 5000).contains(":")
   }
@@ -56,23 +58,22 @@ test "five seconds make two strips and a half, however they're divided" {
   expect drawn(audio, each(1, 7, 63, 65)) == text
 }
 
-fn check_marks(audio: [i16]) {
-  expect column_of(audio)[..]
-    == List.filled_by(rows, row => exact.mark(audio.map(sample => Int(sample)), row))
+fn check_marks(audio: [Audio]) {
+  expect column_of(audio)[..] == List.filled_by(rows, row => exact.mark(audio, row))
 }
 
 test "a column has exactly the slow version's marks" (seed: u32) {
   var rng = random.new(seed)
-  for height in [160, 400, 1200, 4000, 8190, 11_000, 32_767] {
-    audio = List.filled_by(column_span, _ => i16(rng.between(-height - 1, height)))
+  for height in [160, 400, 1200, 4000, 8190, 11_000, 32_767, 300_000, (1 << 29) - 1] {
+    audio = List.filled_by(column_span, _ => Audio(rng.between(-height - 1, height)))
     check_marks(audio)
   }
 }
 
 test "so has the loudest square wave's, and one that's just moderate" {
   pitch = 1000 * each(1..=rows)
-  (low, high) = each((i16(-32_768), i16(32_767)), (-8191, 8191), (-8192, 8191))
-  audio = tone(pitch, 100, column_span).map(x => if x < 0 { low } else { high })
+  (low, high) = each((-(1 << 29), 1 << 29), (-32_768, 32_767), (-8191, 8191), (-8192, 8191))
+  audio = tone(pitch, 100, column_span).map(x => Audio(if x < 0 { low } else { high }))
   check_marks(audio)
 }
 

@@ -69,3 +69,27 @@ pub proof fn silence_weighs_nothing(taps: [i32], samples: [Int]) {
   require every k in 0..samples.size { samples[k] == 0 }
   claim weighted(taps, samples) == 0
 }
+
+// No sum is larger than that of the largest samples, with the taps' own signs.
+pub proof fn weight_is_bounded(taps: [i32], samples: [Int], most: Int) {
+  require most >= 0 and taps.size % 2 == 0
+  require every k in 0..samples.size { samples[k].abs() <= most }
+  claim weighted(taps, samples).abs() <= most * taps.sum(tap => Int(tap).abs())
+
+  pairs_are_bounded(taps, samples, most, taps.size / 2)
+}
+
+proof fn pairs_are_bounded(taps: [i32], samples: [Int], most: Int, count: Int) {
+  require most >= 0 and 0 <= count <= taps.size / 2
+  require every k in 0..samples.size { samples[k].abs() <= most }
+  claim first_pairs(taps, samples, count).abs()
+    <= most * taps[..2 * count].sum(tap => Int(tap).abs())
+
+  if count > 0 {
+    pairs_are_bounded(taps, samples, most, count - 1)
+    spec size = Int(taps[2 * count - 2]).abs() + Int(taps[2 * count - 1]).abs()
+    prove pair_sum(taps, samples, count - 1).abs() <= most * size
+    prove taps[..2 * count].sum(tap => Int(tap).abs())
+      == taps[..2 * count - 2].sum(tap => Int(tap).abs()) + size
+  }
+}

@@ -46,6 +46,7 @@ expect_sum 237711944 --dial 41 --seed 3 --gain 1
 "$PROGRAM" listen --dial 41 --seed 3 --seconds 6 --out usual.wav > usual.txt
 "$PROGRAM" listen --dial 41 --seed 3 --seconds 6 --gain 8 --out loud.wav > loud.txt
 cmp -n 44 usual.wav loud.wav
+test "$(cksum < loud.wav)" = '4071043969 288044'
 test "$(tr '.:+*#' ' ' < loud.txt | cksum)" = "$(tr '.:+*#' ' ' < usual.txt | cksum)"
 test "$(tr -cd '#' < loud.txt | wc -c)" -gt "$(tr -cd '#' < usual.txt | wc -c)"
 for run in '1 1' '3 384000'; do

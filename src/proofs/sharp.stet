@@ -102,10 +102,13 @@ spec fn sum_of_parts(low: Lists<lowest>, high: Lists<highest>, n: Int) -> Int {
     + weighted(plain_taps, under_taps(low, n))
 }
 
-// Whether a level and its rest make up the sum, or else are past the same limit of the audio as it
-// is.
-spec fn stands_for(level: Level, rest: Rest, sum: Int) -> Bool {
-  kept = level * (1 << low_bits) + rest
-  loudest = 32_768 * (1 << (low_bits + level_bits))
-  kept == sum or min(kept, sum) >= loudest or max(kept, sum) <= -loudest
+// The sum fits because most of the taps are small.
+proof fn sum_fits(low: Lists<lowest>, high: Lists<highest>, n: Int) {
+  require 0 <= n < audio_block_size
+  claim sum_of_parts(low, high, n).abs() <= largest_sum
+
+  prove plain_taps.sum(tap => Int(tap).abs()) <= 1_000_000
+
+  weighting.weight_is_bounded(plain_taps, under_taps(high, n), highest)
+  weighting.weight_is_bounded(plain_taps, under_taps(low, n), lowest)
 }

@@ -84,7 +84,7 @@ proof fn coarse_follows(history: History, end: Int, input: [Point], output: [Poi
   }
 }
 
-proof fn sharp_follows(history: History, end: Int, input: [Point], output: [i16]) {
+proof fn sharp_follows(history: History, end: Int, input: [Point], output: [Audio]) {
   spec count = 2 * audio_block_size
 
   require input

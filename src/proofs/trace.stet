@@ -22,8 +22,6 @@ proof fn resumes(dial: Dial, second: Second, first: [Column], more: [Column], co
   }
 }
 
-spec fn widened(audio: [Within<moderate>]) -> [Int] { audio.map(sample => Int(sample)) }
-
 // Whether each row's lane has its sums for a frame's first pairs of samples.
 spec fn has_probed(x: products.Row, y: products.Row, audio: [Int], start: Int, pairs: Int) -> Bool {
   every row in 0..rows {
