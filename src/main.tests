@@ -630,3 +630,37 @@ test "so is one in a file, though its saved audio is held at the limit" with sce
       == CommandResult { exit_code: 2, stderr: "bats: --gain must be 1 to 8 (see --help)\n" }
   })
 }
+
+// The file, with other sizes in its header for the whole file and for its sound.
+fn with_sizes(take contents: List<u8>, whole: u32, sound: u32) -> List<u8> {
+  contents[4..8].copy_from(whole.le_bytes())
+  contents[40..44].copy_from(sound.le_bytes())
+  contents
+}
+
+test "a file that's longer than its header says is heard that far, and the rest is reported"
+    with scenarios {
+  set_time_limit(120s)
+  with_tool(() => {
+    write_file("a.wav", silence(384_000, 384_000))
+    first_second = run_command("listen --dial 40 --in a.wav").stdout
+    write_file("a.wav", with_sizes(silence(384_000, 1_152_000), 36 + 768_000, 768_000))
+    expect run_command("listen --dial 40 --in a.wav") == CommandResult {
+      exit_code: 0,
+      stdout: first_second,
+      stderr: "bats: a.wav: it's 1536000 bytes longer than its header says, and those aren't heard\n",
+    }
+  })
+}
+
+test "so is the sound after a header that says there's none" with scenarios {
+  set_time_limit(120s)
+  with_tool(() => {
+    write_file("a.wav", with_sizes(silence(384_000, 1_152_000), 36, 0))
+    expect run_command("listen --dial 40 --in a.wav") == CommandResult {
+      exit_code: 1,
+      stderr: "bats: a.wav: the recording is too short, and there's no audio to hear, but "
+        + "it's 2304000 bytes longer than its header says, and those aren't heard\n",
+    }
+  })
+}
