@@ -664,3 +664,53 @@ test "so is the sound after a header that says there's none" with scenarios {
     }
   })
 }
+
+// The header of a file with 6,000 bytes of sound puts the sound's end and the whole file's this far
+// before the real end, or after it if that's negative.
+fn check_ends(notes_size: u8, sound_short_by: Int, whole_short_by: Int, options: Str) {
+  var contents = wav_files.file_of([
+    wav_files.section("fmt ", wav_files.format(192_000)),
+    wav_files.section("LIST", List.filled(notes_size, u8(1))),
+    wav_files.sound(tones.cosine(86_000, 1000, 3000)),
+  ])
+  start = contents.size - 6000
+  contents[start - 4..start].copy_from(u32(6000 - sound_short_by).le_bytes())
+  with_tool(() => {
+    command = "listen --dial 40 --in in.wav {options} -o a.wav"
+    write_file("in.wav", contents)
+    (usual, saved) = (run_command(command), read_file_bytes("a.wav"))
+    expect not usual.stderr.contains("longer")
+
+    // The same is heard, whatever the header says of the whole file.
+    contents[4..8].copy_from(u32(contents.size - 8 - whole_short_by).le_bytes())
+    write_file("in.wav", contents)
+    result = run_command(command)
+    expect result.exit_code == usual.exit_code and result.stdout == usual.stdout
+    expect read_file_bytes("a.wav") == saved
+
+    past_both = min(sound_short_by, whole_short_by)
+    if past_both >= 2 {
+      expect result.stderr.lines().size == 1 and result.stderr.starts_with("bats: in.wav: ")
+      expect result.stderr.contains(" {past_both} bytes longer than its header says")
+      expect result.stderr.contains("too short") == (result.exit_code == 1)
+    } else {
+      expect result.stderr == usual.stderr
+    }
+  })
+}
+
+type Shortfall = Int where -2000 <= it <= 6000
+
+test "a file is called longer than its header says exactly when it goes on past both ends" (
+  notes_size: u8,
+  sound_short_by: Shortfall,
+  whole_short_by: Shortfall,
+) with scenarios {
+  set_time_limit(120s)
+  check_ends(notes_size, sound_short_by, whole_short_by, "")
+}
+
+test "that takes two bytes, and holds with --from and --seconds" with scenarios {
+  set_time_limit(120s)
+  check_ends(3, each(1, 2, 3), each(1, 2, 3), each("--from 0 --seconds 1", "--from 1"))
+}

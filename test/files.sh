@@ -20,7 +20,11 @@ done
 printf 'RIFF\377\377\377\377WAVEfmt \20\0\0\0\1\0\1\0\0\356\2\0\0\334\5\0\2\0\20\0' > long.wav
 printf 'data\377\377\377\377' >> long.wav
 truncate -s 5G long.wav
-timeout 20 "$PROGRAM" listen --dial 40 --in long.wav --from 11184 --out heard.wav > heard.txt
+timeout 20 "$PROGRAM" listen --dial 40 --in long.wav --from 11184 --out heard.wav > heard.txt 2>&1
 grep -q 'kHz +- 11184 s' heard.txt
 test "$(wc -c < heard.wav)" -eq $((44 + 2 * (2147483647 / 8 - 184 - 24000 * 11184)))
+
+# What goes on after the header's ends is reported in one line, which follows the trace.
+test "$(wc -l < heard.txt)" -eq 13
+tail -n 1 heard.txt | grep "long.wav: .* $((5 * 1073741824 - 44 - 4294967295)) bytes longer than its"
 rm long.wav
