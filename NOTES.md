@@ -45,6 +45,8 @@ None.
   sound, which has to start in the first 4 GB. Only its first section of sound is heard.
 - A file that can't be read, isn't of a kind that works or has no audio to hear gives exit code 1,
   and one line that names it. Every refusal prints no trace, and comes before `--out` is touched.
+- A file that's longer than its header says is only called so once it's been heard, or refused as
+  having no audio. Any other refusal or failure keeps its own one line.
 - A file that's cut short while it's being heard counts as a failed read.
 - `listen` runs for a day at most, since a WAV file holds little more, and `record` for an hour. A
   chunk is a second at most, and is counted at 384,000 samples a second, whatever a file's rate.

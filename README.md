@@ -46,6 +46,12 @@ short, it's heard as far as its last whole sample. So that its ends don't click,
 samples (3.8 ms) in, and stops as far short of the end. The trace shows whole columns only.
 `--from S` leaves out the first S seconds, taking no time over them, and `--seconds N` stops after N.
 
+**Nothing is heard beyond the end that the header gives for the sound.** A recorder whose battery
+dies can leave that out of date, and no header can give more than 4 GB. If a file goes on for two
+bytes or more past both that end and the one for the whole file, a line on standard error, after the
+trace, says that it's "longer than its header says", and by how many bytes. The exit code is still 0.
+A refusal as "too short" says so too, in its one line.
+
 The two lower rates are first brought up to 384,000, by a filter of 128 taps (src/resampler.stet).
 A tone keeps its pitch, and its height to within 1%, up to 45% of the file's rate. Above that it
 fades, and its mirror image beyond half the rate is stopped. Full scale isn't clipped. The price is
@@ -167,7 +173,8 @@ The numbers below are those of the rules in NOTES.md.
    hunters and on generated nights, and that noise doesn't. Also the rhythms, reading what you type,
    and the game's words.
 7. At each of a file's rates: pitch and height, the 70 dB with mirror images too, full scale, and
-   that the ends don't click. Both headers, other sections, damaged files and each refusal.
+   that the ends don't click. Both headers, other sections, damaged files and each refusal, and what's
+   said of a file that's longer than its header says.
    test/cost.sh checks that a longer file takes no more memory, and that 64 GB of zeros is refused
    in time. test/streams.sh checks that nothing is written to the `--in` file, by any name, once
    the command line has been read.

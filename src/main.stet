@@ -215,7 +215,7 @@ fn replay(input: Path, options: Listen) {
     options.seconds,
     options.chunk,
     options.gain,
-  ) else fail track.Refusal { name: input.display(), problem: :too_short }
+  ) else fail track.Refusal { name: input.display(), problem: :too_short(file.surplus) }
 
   recording = start_recording(out)
   with_syncing(
@@ -227,6 +227,8 @@ fn replay(input: Path, options: Listen) {
       (size, text) => report(recording, size, text),
     ),
   )
+
+  if file.surplus is some(surplus) { Log.line("bats: {input.display()}: {surplus}") }
 }
 
 fn with_syncing(recording: Recording?, work: fn() fails io.Error) {

@@ -14,7 +14,7 @@ pub type Problem =
   | channels(u16)
   | bits(u16)
   | no_sound
-  | too_short
+  | too_short(Surplus?)
 
 pub data Refusal { name: Text, problem: Problem }
 
@@ -29,8 +29,20 @@ Problem is Shown {
       :channels(count) => "it has {count} channels, and only mono works"
       :bits(count) => "its samples have {count} bits, and only 16 work"
       :no_sound => "it's too short or damaged, and has no sound after its format section"
-      :too_short => "the recording is too short, and there's no audio to hear"
+      :too_short(none) => no_audio
+      :too_short(some(surplus)) => "{no_audio}, but {surplus}"
     }
+  }
+}
+
+const no_audio: LogLine = "the recording is too short, and there's no audio to hear"
+
+// What a file has past both of the ends in its header: the sound's, and the whole file's.
+pub data Surplus { bytes: Size }
+
+Surplus is Shown {
+  fn text(self) -> LogLine {
+    "it's {@bytes} bytes longer than its header says, and those aren't heard"
   }
 }
 
@@ -46,6 +58,7 @@ pub type Track {
   pub readonly rate: Rate,
   start: Size,
   pub readonly size: SampleCount,
+  pub readonly surplus: Surplus?,
 }
 
 // Whether every read of the file so far has agreed with these contents.
@@ -84,7 +97,11 @@ fn Track.of(take file: io.File) -> Track {
   sound = find_section(file, file_size, "data", format.start + padded(format.size))
     else fail Problem.no_sound
 
-  Track { file, rate, start: sound.start, size: min(sound.size, file_size - sound.start) / 2 }
+  // One byte more may just be a section's spare one.
+  bytes = file_size - max(sound.start + sound.size, 8 + Int(riff.load_le32(4)))
+  surplus = if bytes >= 2 { Surplus { bytes } } else { none }
+  size = min(sound.size, file_size - sound.start) / 2
+  Track { file, rate, start: sound.start, size, surplus }
 }
 
 // A section's contents, which may go on past the end of a file that was cut short.
