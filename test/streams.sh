@@ -63,6 +63,10 @@ for name in night.wav ./night.wav "$PWD/night.wav" hard.wav soft.wav; do
   expect_status 2 --in "$name" --from 9 2>> night.wav
 done
 
+expect_status 2 --in night.wav --gain 9 2>> night.wav
+expect_status 2 --in night.wav --gain 9 2<> night.wav
+expect_status 2 --in night.wav --help >> night.wav
+
 expect_status 2 --in /dev/stdin --out night.wav < night.wav
 expect_status 0 --in /dev/stdin < night.wav > trace.txt
 
