@@ -1,0 +1,85 @@
+#!/bin/sh
+# Whatever is wrong with a command line, neither its message nor the help is written to the file
+# that --in names. Where they go anywhere else, they're as usual.
+set -eu
+
+"$PROGRAM" record --seconds 1 --out night.wav
+cp night.wav kept.wav
+cp night.wav other.wav
+ln night.wav hard.wav
+ln night.wav ./-dash.wav
+mkdir folder
+ln -s ../night.wav folder/soft.wav
+
+run() {
+  status=0
+  "$PROGRAM" "$@" < /dev/null || status=$?
+}
+
+give_up() {
+  echo "$line: $1" >&2
+  exit 1
+}
+
+# The last run left the file alone, exited with $1, and printed what the file $2 has.
+expect() {
+  cmp -s night.wav kept.wav || give_up 'the file was changed'
+  test "$status" -eq "$1" || give_up "the exit code was $status"
+  cmp -s printed.txt "$2" || give_up "it printed $(cat printed.txt)"
+}
+
+# Sends standard error to the file, and then both streams.
+check() {
+  line=$*
+  run "$@" > help.txt 2> message.txt
+  usual=$status
+  test -s help.txt || test -s message.txt || give_up 'it said nothing'
+
+  run "$@" > printed.txt 2<> night.wav
+  if test -s message.txt; then expect 2 /dev/null; else expect "$usual" help.txt; fi
+
+  : > printed.txt
+  run "$@" >> night.wav 2>&1
+  expect 2 /dev/null
+}
+
+# For a command line that can't be read, standard output only matters to the help.
+check_unreadable() {
+  check "$@"
+  run "$@" >> night.wav 2> printed.txt
+  if test -s help.txt; then expect 2 /dev/null; else expect "$usual" message.txt; fi
+}
+
+for input in '--in night.wav' --in=hard.wav '--in folder/soft.wav' --in=-dash.wav; do
+  for wrong in '--gain 9' '--seconds x' '--gain 9 --chunk' --bogus -x -h=1 extra '-- extra' \
+    --out= '--gain 9 --in other.wav' '--gain 9 --in' '--gain 9 --out folder' --help -h \
+    '--gain 9 --help'; do
+    check_unreadable listen --dial 41 $input $wrong
+    check_unreadable listen $wrong $input --dial 41
+    check_unreadable $input $wrong listen --dial 41
+  done
+
+  for clash in '--seed 1' '--tone 43 --in other.wav' '--out night.wav --in night.wav'; do
+    check listen --dial 41 $input $clash
+    check listen $clash $input --dial 41
+  done
+
+  for command in listen 'listen --dial' 'help listen' lisen play record guide ''; do
+    check_unreadable $command $input
+  done
+done
+
+check_unreadable listen --dial 41 --in -dash.wav
+
+# Nor is the file told that the help was lost, or that --out is a folder with a link to it.
+for line in 'listen --in night.wav --help' 'listen --dial 41 --in folder/soft.wav --out folder'; do
+  run $line > /dev/full 2>> night.wav
+  expect 2 /dev/null
+done
+
+# A file that's given to some other option, or a pipe, gets the message.
+line='a message for a log'
+run listen --dial 41 --in night.wav --gain 9 2> message.txt
+run listen --dial 41 --in night.wav --gain 9 --tone printed.txt --tone 43 2> printed.txt
+expect 2 message.txt
+"$PROGRAM" listen --dial 41 --in /dev/stderr --gain 9 2>&1 | cmp - message.txt
