@@ -1,7 +1,8 @@
 # Notes
 
 ## Open questions
-None.
+1. Should a file be protected if it's `--in` itself that's mistyped, as in `--inn k.wav 2>> k.wav`?
+   For now it isn't, since `--in` names no file there, and other messages have to stay as they are.
 
 ## Rules that must always hold
 1. A tone in the tuned band comes out at its own frequency minus the dial's, to within 0.01 Hz. In a
@@ -15,7 +16,7 @@ None.
    is hunting.
 7. A night that I saved sounds exactly as it did live, sample for sample and column for column, at
    any dial and gain, as far as its audio goes.
-8. Listening never changes the file that I'm listening to.
+8. Listening never changes the file that I'm listening to, even if I mistype an option.
 9. No file, however long, loud or damaged, makes the program crash, hang, wrap around or take more
    than a small, fixed amount of memory.
 10. With `--gain N`, a faint tone in the band keeps its pitch, and comes out N times as high, to
@@ -39,8 +40,8 @@ None.
 - It's a wrong option if `--out` is the same file as standard input or output, or as `--in`, by any
   name. So is `--in` with `--seed` or `--tone`, and `--from` without `--in`.
 - By rule 8, it's also a wrong option if standard output or standard error goes to the `--in` file.
-  If standard error does, the refusal has no message. A command line that can't be read at all is
-  still reported there, since no file has been named yet.
+  If a wrong option's message or the help would go there, nothing is printed, and the exit code is 2.
+  That covers the file after each `--in`, wherever it stands, though only the last is ever heard.
 - `--in` has to be an ordinary file, and not a pipe or a device. Its format has to come before its
   sound, which has to start in the first 4 GB. Only its first section of sound is heard.
 - A file that can't be read, isn't of a kind that works or has no audio to hear gives exit code 1,

@@ -141,9 +141,10 @@ The numbers below are those of the rules in NOTES.md.
    Only the bytes that were found to be the sound are heard. Finding them, writing the header and
    that `record` runs for the seconds that you asked for are only tested.
 8. **The file that's heard.** The only file that's opened for writing is one that was found not to
-   be the `--in` file, and only once the `--in` file is known to have audio. That the trace and the
-   messages can't be redirected into the `--in` file is only tested, and has one exception: the
-   message for a command line that can't be read, such as one with `--gain 9`, does go there.
+   be the `--in` file, and only once the `--in` file is known to have audio. No other file is opened
+   to be read, apart from standard input. The help and a wrong option's message are only printed once
+   their stream has been checked. That the check finds the `--in` file, and that the trace and other
+   messages can't be redirected into it, are only tested.
 9. **Any file.** No contents can crash the program, or overflow the filter that brings the lower
    rates up to 384,000. That this filter keeps a tone's pitch and height is only tested.
 10. **Gain.** `listen` uses the gain that you gave, and a game has none. For any input, each audio
@@ -176,8 +177,8 @@ The numbers below are those of the rules in NOTES.md.
    that the ends don't click. Both headers, other sections, damaged files and each refusal, and what's
    said of a file that's longer than its header says.
    test/cost.sh checks that a longer file takes no more memory, and that 64 GB of zeros is refused
-   in time. test/streams.sh checks that nothing is written to the `--in` file, by any name, once
-   the command line has been read.
+   in time. test/streams.sh checks that nothing is written to the `--in` file, by any name, and
+   test/messages.sh does so for wrong command lines and the help.
 8. With a gain, at each of a file's rates: a faint tone's pitch and height, even beside a loud one
    outside the band, and that the loudest tone outside the band leaves no mark. That `--gain 1`
    gives the old answers is tested by checksums, and its speed by test/instructions.sh. Loud calls'

@@ -3,4 +3,6 @@ stet 55 sha384:26ddffcae810c9e652173bd82c143449b901fbec22662ef3d37be99e9c436ea6b
 // All that this program may access. If its code needs more, stet check says what to add.
 limits src/main.stet
   may edit $--out
-  may read $--in, /dev/stdin, /dev/stdout, /dev/stderr
+  // A narrower list would refuse to look up the files on a command line that can't be read, and
+  // would say so on standard error, which may be one of them. src/main.stet claims what's opened.
+  may read anything

@@ -10,6 +10,7 @@ import ./game { Game }
 import ./listening { ChunkSize, Elapsed, RecordedSeconds, Seconds, Stretch }
 import ./meadow { Meadow }
 import ./signal { Gain, Hertz, Kilohertz, audio_rate, meadow_rate }
+import ./streams
 import ./track { Track }
 import ./wav { Recording }
 
@@ -85,6 +86,24 @@ claim never uses files.read except [
   io.File.stat,
   io.File.sync,
 ]
+
+// It may look up any name, but the only file that it opens to read is the one that's listened to.
+claim never uses io.open except [Track.open]
+
+claim before Track.open(opened) {
+  any cli.read<Command>(_, _, _, _, _) returned command {
+    command is :listen(options) and options.input?.path().display() == opened.display()
+  }
+}
+
+// Neither the help nor a wrong option's message is printed until its stream has been checked.
+claim before cli.read<Command>(_, _, _, _, prints_help) { not prints_help }
+
+claim before cli.report(problem) {
+  last streams.is_barred(stream) returned false
+    and stream.display()
+      == (if problem.reason is :help { streams.output } else { streams.errors }).display()
+}
 
 const first_dial = 16_000  // The lowest bat is in this band, so the player can work upward.
 
@@ -269,12 +288,9 @@ table Clash          | message: LogLine? {
 }
 
 fn refuse_to_change(input: Path, out: Path?) {
-  // Anything else, such as a terminal, is about to be refused for what it is.
-  if io.stat(input)?.kind == :file {
-    if io.is_same_file(input, "/dev/stderr") { fail Clash.input_is_errors }
-    if io.is_same_file(input, "/dev/stdout") { fail Clash.input_is_output }
-  }
-
+  // Anything but an ordinary file, such as a terminal, is about to be refused for what it is.
+  if streams.goes_to(streams.errors, input) { fail Clash.input_is_errors }
+  if streams.goes_to(streams.output, input) { fail Clash.input_is_output }
   if out is some(path) and io.is_same_file(input, path) { fail Clash.out_is_input }
 }
 
@@ -312,8 +328,19 @@ fn report(recording: Recording?, size: Size, text: Str) {
 
 fn show(text: Str) { io.write_stdout(text) }
 
+// Says what's wrong with the command line, or prints the help, unless that would damage a file.
+fn explain(problem: cli.Error) -> u8 {
+  is_help = problem.reason is :help
+  if streams.is_barred(if is_help { streams.output } else { streams.errors }) { return 2 }
+  code = cli.report(problem)
+
+  // If the help was lost, returning 0 would have the runtime say so.
+  if is_help and streams.is_barred(streams.errors) and Stdout.flush() is :failed(_) { return 2 }
+  code
+}
+
 fn main() -> u8 {
-  command = cli.read<Command>("bats") catch e { return cli.report(e) }
+  command = cli.read<Command>("bats", prints_help: false) catch e { return explain(e) }
   match command {
     :play(options) => play(options)
     :listen(options) => if options.input?.path() is some(input) {
@@ -325,11 +352,7 @@ fn main() -> u8 {
     :guide => show(dialogue.guide())
   } catch e {
     return match e {
-      Clash(clash) => if clash.message is some(why) {
-        cli.report(cli.invalid("bats", why))
-      } else {
-        2
-      }
+      Clash(clash) => if clash.message is some(why) { explain(cli.invalid("bats", why)) } else { 2 }
       track.Refusal(refusal) => io.report(1, "bats: {refusal.name}: {refusal.problem}")
       io.Error(error) => if error.reason is :closed { 141 } else { io.report(1, "bats: {error}") }
     }

@@ -73,6 +73,7 @@ check_unreadable listen --dial 41 --in -dash.wav
 
 # Nor is the file told that the help was lost, or that --out is a folder with a link to it.
 for line in 'listen --in night.wav --help' 'listen --dial 41 --in folder/soft.wav --out folder'; do
+  : > printed.txt
   run $line > /dev/full 2>> night.wav
   expect 2 /dev/null
 done
