@@ -714,3 +714,17 @@ test "that takes two bytes, and holds with --from and --seconds" with scenarios 
   set_time_limit(120s)
   check_ends(3, each(1, 2, 3), each(1, 2, 3), each("--from 0 --seconds 1", "--from 1"))
 }
+
+test "a file's last second has its whole number, however few columns it has" with scenarios {
+  set_time_limit(120s)
+  with_tool(() => {
+    write_file("in.wav", silence(192_000, 9000))
+    expect run_command("listen --dial 40 --in in.wav").stdout
+      == steady_rows(40, 1, []) + "    kHz +- 0+\n"
+
+    // This is 12.11 s, and test/files.sh has a longer one.
+    write_file("in.wav", silence(192_000, 2_325_120))
+    expect run_command("listen --dial 40 --in in.wav --from 12").stdout
+      == steady_rows(40, 3, []) + "    kHz +- 12+\n"
+  })
+}

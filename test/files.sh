@@ -15,6 +15,15 @@ for run in '1 15 1 1' '2 77.777 4099 1' '4 120 384000 1' '3 77.777 1000 8'; do
   test "$(head -n 60 live.txt)" = "$(head -n 60 heard.txt)"
 done
 
+# The last second of a file of 120.14 s has four columns, and its whole number.
+head -c 44 night.wav > cut.wav
+printf '\377\377\377\377' | dd of=cut.wav bs=1 seek=40 conv=notrunc 2> /dev/null
+truncate -s 92270000 cut.wav
+test "$("$PROGRAM" listen --dial 40 --in cut.wav --from 120 | tail -n 1)" = '    kHz +- 120+'
+"$PROGRAM" listen --dial 40 --in cut.wav --from 118 | grep 'kHz +' | tr -cs 0-9 ' ' > labels.txt
+test "$(cat labels.txt)" = ' 118 119 120 '
+rm cut.wav
+
 # The longest file there can be: 4 GB of silence at 192,000 samples a second, in a sparse file that
 # goes on after that. Its last second is reached without hearing the three hours before it.
 printf 'RIFF\377\377\377\377WAVEfmt \20\0\0\0\1\0\1\0\0\356\2\0\0\334\5\0\2\0\20\0' > long.wav
