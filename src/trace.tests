@@ -58,6 +58,38 @@ test "five seconds make two strips and a half, however they're divided" {
   expect drawn(audio, each(1, 7, 63, 65)) == text
 }
 
+// Reads the strips back, for a trace of this many columns.
+fn check_labels(start_second: Size, count: Size) {
+  var trace = Trace(40_000, start_second), text = "", numbers = List<Int>()
+  trace.feed(List.filled(count, [u8('#'); rows]), edit text)
+  trace.finish(edit text)
+  for number, lines in text.lines().chunks(12).list() {
+    width = min(count - 64 * number, 64)
+    for row in lines[..11] { expect row[8..] == "|{"#".repeat(width)}|" }
+
+    // Each second's label starts under its first column.
+    axis = lines[11].trim_prefix("    kHz +").strip_suffix("+") else panic("it ends with a +")
+    for at in 0..width by 32 {
+      expect axis[at..].starts_with("- ")
+      numbers.push(axis[at + 2..].cut(' ').0.to_int() else panic("a label has a number"))
+    }
+
+    // The line is only longer than the rows if it ends with a number.
+    expect axis.size == width or (axis.size > width and axis[axis.size - 1].is_digit())
+  }
+
+  expect numbers == List.filled_by(count.ceil_div(32), later => start_second + later)
+}
+
+test "every second that has a column gets its whole number" (start_second: u32, count: u8) {
+  check_labels(start_second, count)
+}
+
+test "so it does at every width, where the numbers gain a digit" {
+  start_second = each(0, 8, 9, 98, 99, 998, 999, 9998, 9999, 86_399)
+  for count in 0..=130 { check_labels(start_second, count) }
+}
+
 fn check_marks(audio: [Audio]) {
   expect column_of(audio)[..] == List.filled_by(rows, row => exact.mark(audio, row))
 }
