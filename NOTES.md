@@ -24,6 +24,7 @@
 11. Without `--gain`, or with `--gain 1`, every answer is as it was before there was a gain, byte for
     byte, and comes as fast, except where another rule here asks for a different one.
 12. At any gain, the limit on the audio never adds or changes a mark in the trace.
+13. Every number under the trace is the whole number of the second that starts there.
 
 ## Other rules
 - The gain never overloads the microphone. By rule 2, only what's in the band can reach the limit,

@@ -29,7 +29,8 @@ That first `listen` ends with a Clover pip's feeding buzz, and then its usual ca
         kHz +- 2 s --------------------------- 3 s --------------------------+
 
 Time runs to the right, and `. : + * #` go from faint to loud. A row's label is its frequency in the
-meadow. You hear it at that frequency minus the dial's.
+meadow. You hear it at that frequency minus the dial's. Every second that has a column gets its whole
+number below, even if the last line has to run on past the rows for that.
 
 ## The game
 Type a frequency in kHz to listen there for two seconds, or a bat's name to guess. You have 60
@@ -153,6 +154,7 @@ The numbers below are those of the rules in NOTES.md.
 11. **Old answers.** That they stay the same is only tested.
 12. **The limit.** For any input and gain, each mark is for its row's height in the model's audio,
     which has no limit. So the limit on the saved audio never adds or changes a mark.
+13. **Labels.** That each second has its whole number is only tested.
 
 ## What's only tested
 1. The pitch and height of the tone that comes out, across the band and at the end of a day. The
@@ -162,7 +164,8 @@ The numbers below are those of the rules in NOTES.md.
    every 317 Hz elsewhere. A bat that's 3 kHz outside the band leaves no mark, and a stretch's
    ends don't click. The 70 dB is also tested with `--tone`, which is within 2 in 10,000 of a
    true sine.
-3. That the file and the printed trace get what was handed on, in its place, with 1 to 4 cores.
+3. That the file and the printed trace get what was handed on, in its place, with 1 to 4 cores, and
+   the numbers under a trace of any width.
    That a failed write or sync is reported, and that a recording that's cut short still plays.
 4. That with no gain the loudest tones and square waves stay below the limit, and so aren't
    distorted, and that the tables of the sine and the trace hold the right values.

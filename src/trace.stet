@@ -343,12 +343,16 @@ fn strip(dial: Dial, second: Second, marks: [Column]) -> Text {
     text.add("|\n")
   }
 
-  var axis = ""
+  text.add("    kHz +")
   for later in 0..marks.size.ceil_div(columns_a_second) {
-    axis.add("- {second + later} s ".pad_end(columns_a_second, '-'))
+    width = min(marks.size - later * columns_a_second, columns_a_second)
+
+    // A label is cut to its second's columns, but never in its number.
+    number = "- {second + later}"
+    text.add("{number} s ".pad_end(width, '-').first_bytes(max(width, number.size)))
   }
 
-  text + "    kHz +{axis.first_bytes(marks.size)}+\n"
+  text + "+\n"
 }
 
 // Writes a frequency in kHz, with no more decimals than it needs.
