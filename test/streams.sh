@@ -28,6 +28,16 @@ for command in 'listen --dial 40 --seconds 2' 'play --seed 1' 'record --seconds 
   expect_refusal $command --out /dev/stdin < file > /dev/null
 done
 
+# Nor can it be standard error's, where the message for a failed write would ruin what was saved.
+status=0
+(
+  trap '' XFSZ
+  ulimit -f 2000
+  "$PROGRAM" record --seed 3 --seconds 20 --out e.wav 2> e.wav
+) || status=$?
+test "$status" -eq 2
+test ! -s e.wav
+
 # Any other file is saved, new or not, whether the streams are files or pipes.
 for command in 'listen --dial 40 --seconds 2' 'play --seed 1'; do
   echo 40 > moves
