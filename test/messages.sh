@@ -1,6 +1,7 @@
 #!/bin/sh
 # Whatever is wrong with a command line, neither its message nor the help is written to the file
-# that --in names. Where they go anywhere else, they're as usual.
+# that --in names, and nothing is written to an --out that standard error goes to. Where they go
+# anywhere else, they're as usual.
 set -eu
 
 "$PROGRAM" record --seconds 1 --out night.wav
@@ -84,3 +85,32 @@ run listen --dial 41 --in night.wav --gain 9 2> message.txt
 run listen --dial 41 --in night.wav --gain 9 --tone printed.txt --tone 43 2> printed.txt
 expect 2 message.txt
 "$PROGRAM" listen --dial 41 --in /dev/stderr --gain 9 2>&1 | cmp - message.txt
+
+# In every command, and whatever else is wrong or would fail, such an --out is refused in silence.
+for out in '--out night.wav' --out=hard.wav '-o folder/soft.wav' -o./night.wav '-o /dev/stderr' \
+  --out=/dev/fd/2; do
+  for command in record 'play --seed 1' 'listen --dial 41' 'listen --dial 41 --in other.wav' \
+    'listen --dial 41 --in missing.wav' 'listen --dial 41 --from 1' listen guide; do
+    for line in "$command $out" "$command $out --bogus" "$command --seconds 0 $out"; do
+      run $line > printed.txt 2<> night.wav
+      expect 2 /dev/null
+      run $line >> night.wav 2>&1
+      expect 2 /dev/null
+    done
+  done
+
+  line="record $out --help"
+  run record --help > help.txt
+  run $line > printed.txt 2>> night.wav
+  expect 0 help.txt
+  : > printed.txt
+  run $line >> night.wav 2>&1
+  expect 2 /dev/null
+done
+
+# Standard error's file may be an --out that a later one replaces, and a pipe gets its message.
+line='an --out that is not refused in silence'
+run record --seconds 1 --out night.wav --out new.wav > printed.txt 2>> night.wav
+expect 0 /dev/null
+cmp new.wav kept.wav
+"$PROGRAM" record --out /dev/stderr 2>&1 > /dev/null | grep -q "it's a pipe"
