@@ -40,6 +40,8 @@
   may have bytes after that which a player ignores.
 - It's a wrong option if `--out` is the same file as standard input or output, or as `--in`, by any
   name. So is `--in` with `--seed` or `--tone`, and `--from` without `--in`.
+- It's a wrong option, with no message, if `--out` is the ordinary file that standard error goes to,
+  by any name. That comes before any other refusal. The help isn't written to that file either.
 - By rule 8, it's also a wrong option if standard output or standard error goes to the `--in` file.
   If a wrong option's message or the help would go there, nothing is printed, and the exit code is 2.
   That covers the file after each `--in`, wherever it stands, though only the last is ever heard.

@@ -143,7 +143,8 @@ The numbers below are those of the rules in NOTES.md.
    that `record` runs for the seconds that you asked for are only tested.
 8. **The file that's heard.** The only file that's opened for writing is one that was found not to
    be the `--in` file, and only once the `--in` file is known to have audio. No other file is opened
-   to be read, apart from standard input. The help and a wrong option's message are only printed once
+   to be read, apart from standard input, and none to be written until it has been compared with
+   standard error's. The help and a wrong option's message are only printed once
    their stream has been checked. That the check finds the `--in` file, and that the trace and other
    messages can't be redirected into it, are only tested.
 9. **Any file.** No contents can crash the program, or overflow the filter that brings the lower
@@ -167,6 +168,7 @@ The numbers below are those of the rules in NOTES.md.
 3. That the file and the printed trace get what was handed on, in its place, with 1 to 4 cores, and
    the numbers under a trace of any width.
    That a failed write or sync is reported, and that a recording that's cut short still plays.
+   That an `--out` that standard error goes to is refused in silence, and left as it was.
 4. That with no gain the loudest tones and square waves stay below the limit, and so aren't
    distorted, and that the tables of the sine and the trace hold the right values.
 5. test/cost.sh allows a minute of meadow two seconds, and half an hour no more memory than a minute,

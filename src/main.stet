@@ -105,6 +105,13 @@ claim before cli.report(problem) {
       == (if problem.reason is :help { streams.output } else { streams.errors }).display()
 }
 
+// No file is opened for writing until it has been compared with standard error's.
+claim before io.open_to_write(written, _, _) {
+  any streams.is_seen_to_go_to(stream, path) returned false {
+    stream.display() == streams.errors.display() and path.display() == written.display()
+  }
+}
+
 const first_dial = 16_000  // The lowest bat is in this band, so the player can work upward.
 
 fn play(options: Play) {
@@ -285,6 +292,7 @@ table Clash          | message: LogLine? {
   out_is_input       | "--out can't be the --in file"
   input_is_output    | "--in can't be standard output"
   input_is_errors    | none  // A message would land in the file.
+  out_is_errors      | none
 }
 
 fn refuse_to_change(input: Path, out: Path?) {
@@ -339,8 +347,21 @@ fn explain(problem: cli.Error) -> u8 {
   code
 }
 
-fn main() -> u8 {
-  command = cli.read<Command>("bats", prints_help: false) catch e { return explain(e) }
+fn Command.out(self) -> Path? {
+  match self {
+    :play(options) => options.out?.path()
+    :listen(options) => options.out?.path()
+    :record(options) => options.out.path()
+    :guide => none
+  }
+}
+
+fn run(command: Command) {
+  // This comes first, since anything else could fail with a message.
+  if command.out() is some(out) and streams.is_seen_to_go_to(streams.errors, out) {
+    fail Clash.out_is_errors
+  }
+
   match command {
     :play(options) => play(options)
     :listen(options) => if options.input?.path() is some(input) {
@@ -350,7 +371,12 @@ fn main() -> u8 {
     }
     :record(options) => record(options)
     :guide => show(dialogue.guide())
-  } catch e {
+  }
+}
+
+fn main() -> u8 {
+  command = cli.read<Command>("bats", prints_help: false) catch e { return explain(e) }
+  run(command) catch e {
     return match e {
       Clash(clash) => if clash.message is some(why) { explain(cli.invalid("bats", why)) } else { 2 }
       track.Refusal(refusal) => io.report(1, "bats: {refusal.name}: {refusal.problem}")

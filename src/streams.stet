@@ -11,12 +11,17 @@ pub fn goes_to(stream: Path, path: Path) -> Bool {
   io.stat(path)?.kind == :file and io.is_same_file(path, stream)
 }
 
-// Whether the stream goes to a file that --in names, however wrong the command line is.
+// The same, but a name that can't be looked up leads to no file. Whatever opens it will say why.
+pub fn is_seen_to_go_to(stream: Path, path: Path) -> Bool {
+  goes_to(stream, path) catch _ { false }
+}
+
+// Whether the stream goes to a file that --in names, or to an --out that's standard error's,
+// however wrong the command line is.
 pub fn is_barred(stream: Path) -> Bool {
-  named_by("--in", "--in=").any(path => {
-    // A name that can't be looked up leads to no file.
-    goes_to(stream, path) catch _ { false }
-  })
+  outs = named_by("--out", "--out=") + named_by("-o", "-o")
+  barred = named_by("--in", "--in=") + outs.filter(out => is_seen_to_go_to(errors, out))
+  barred.any(path => is_seen_to_go_to(stream, path))
 }
 
 // Every value that an option is given, as the next word or after `joined`. This doesn't parse the
