@@ -89,7 +89,5 @@ proof fn pairs_are_bounded(taps: [i32], samples: [Int], most: Int, count: Int) {
     pairs_are_bounded(taps, samples, most, count - 1)
     spec size = Int(taps[2 * count - 2]).abs() + Int(taps[2 * count - 1]).abs()
     prove pair_sum(taps, samples, count - 1).abs() <= most * size
-    prove taps[..2 * count].sum(tap => Int(tap).abs())
-      == taps[..2 * count - 2].sum(tap => Int(tap).abs()) + size
   }
 }

@@ -102,11 +102,11 @@ spec fn sum_of_parts(low: Lists<lowest>, high: Lists<highest>, n: Int) -> Int {
     + weighted(plain_taps, under_taps(low, n))
 }
 
-// The sum fits because most of the taps are small.
 proof fn sum_fits(low: Lists<lowest>, high: Lists<highest>, n: Int) {
   require 0 <= n < audio_block_size
   claim sum_of_parts(low, high, n).abs() <= largest_sum
 
+  // The sum fits because most of the taps are small.
   prove plain_taps.sum(tap => Int(tap).abs()) <= 1_000_000
 
   weighting.weight_is_bounded(plain_taps, under_taps(high, n), highest)
