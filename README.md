@@ -89,8 +89,9 @@ meet integers: floats are used just to work out the tables, when the program is 
 
 ## Speed
 On four cores with AVX-512, twenty minutes of meadow took about 0.6 s, with the trace printed and
-the audio saved, and a whole game took 0.05 s. The memory was 3.4 MB, of which 2 MB is the program's
-own code, and a run of 200 minutes took the same. With only AVX2 it's two or three times slower.
+the audio saved, and a whole game took 0.05 s. The memory was 4 MB, of which 2 MB is the program's
+own code, and a run of 200 minutes took about the same. With only AVX2 it's two or three times
+slower.
 
 An hour's recording took 3 s to save and 1.5 s to hear. At the lower rates, a minute takes about
 0.25 s. Hearing a file of any length takes about 4 MB on one core, and 1 MB for each of the others.
@@ -142,11 +143,10 @@ The numbers below are those of the rules in NOTES.md.
    Only the bytes that were found to be the sound are heard. Finding them, writing the header and
    that `record` runs for the seconds that you asked for are only tested.
 8. **The file that's heard.** The only file that's opened for writing is one that was found not to
-   be the `--in` file, and only once the `--in` file is known to have audio. No other file is opened
-   to be read, apart from standard input, and none to be written until it has been compared with
-   standard error's. The help and a wrong option's message are only printed once
-   their stream has been checked. That the check finds the `--in` file, and that the trace and other
-   messages can't be redirected into it, are only tested.
+   be the `--in` file, and only once the `--in` file is known to have audio. In any command, it has
+   also been compared with standard error's file. Only the `--in` file is opened by name to be read.
+   The option reader's help and messages are only printed once their stream has been checked. That
+   those checks find the file, and that nothing else can be redirected into it, are only tested.
 9. **Any file.** No contents can crash the program, or overflow the filter that brings the lower
    rates up to 384,000. That this filter keeps a tone's pitch and height is only tested.
 10. **Gain.** `listen` uses the gain that you gave, and a game has none. For any input, each audio
@@ -154,7 +154,8 @@ The numbers below are those of the rules in NOTES.md.
     limit of 16 bits if that's too large.
 11. **Old answers.** That they stay the same is only tested.
 12. **The limit.** For any input and gain, each mark is for its row's height in the model's audio,
-    which has no limit. So the limit on the saved audio never adds or changes a mark.
+    which has no limit. So the limit on the saved audio never adds or changes a mark. That the
+    tables for finding a height and its mark are good ones is only tested.
 13. **Labels.** That each second has its whole number is only tested.
 
 ## What's only tested
@@ -166,9 +167,9 @@ The numbers below are those of the rules in NOTES.md.
    ends don't click. The 70 dB is also tested with `--tone`, which is within 2 in 10,000 of a
    true sine.
 3. That the file and the printed trace get what was handed on, in its place, with 1 to 4 cores, and
-   the numbers under a trace of any width.
-   That a failed write or sync is reported, and that a recording that's cut short still plays.
-   That an `--out` that standard error goes to is refused in silence, and left as it was.
+   the numbers under a trace of any width. That a failed write or sync is reported, and that a
+   recording that's cut short still plays. That an `--out` that standard error goes to is refused in
+   silence, and left as it was.
 4. That with no gain the loudest tones and square waves stay below the limit, and so aren't
    distorted, and that the tables of the sine and the trace hold the right values.
 5. test/cost.sh allows a minute of meadow two seconds, and half an hour no more memory than a minute,
@@ -179,11 +180,11 @@ The numbers below are those of the rules in NOTES.md.
    hunters and on generated nights, and that noise doesn't. Also the rhythms, reading what you type,
    and the game's words.
 7. At each of a file's rates: pitch and height, the 70 dB with mirror images too, full scale, and
-   that the ends don't click. Both headers, other sections, damaged files and each refusal, and what's
-   said of a file that's longer than its header says.
-   test/cost.sh checks that a longer file takes no more memory, and that 64 GB of zeros is refused
-   in time. test/streams.sh checks that nothing is written to the `--in` file, by any name, and
-   test/messages.sh does so for wrong command lines and the help.
+   that the ends don't click. Both headers, other sections, damaged files, each refusal, and what's
+   said of a file that's longer than its header says. test/cost.sh checks that a longer file takes no
+   more memory, and that 64 GB of zeros is refused in time. test/streams.sh checks that nothing is
+   written to the `--in` file, by any name, and test/messages.sh does so for wrong command lines and
+   the help.
 8. With a gain, at each of a file's rates: a faint tone's pitch and height, even beside a loud one
    outside the band, and that the loudest tone outside the band leaves no mark. That `--gain 1`
    gives the old answers is tested by checksums, and its speed by test/instructions.sh. Loud calls'
