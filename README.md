@@ -72,6 +72,15 @@ bat outside the band can't overload anything, and is still 70 dB down.
 bits are held at the limit, which gives the sound overtones. A lone tone fits if its height times the
 gain is under 65,000. The trace has no such limit, and shows the sound as if no sample were held.
 
+## Limits
+- A call in a file's last 35 ms can be missing from the trace, which only shows whole columns.
+- RF64 files are refused. So is a file that has a section of odd length, with no spare byte, before
+  its sound.
+- Two commands with the same `--out` spoil it, and a file that's rewritten while it's heard gives a
+  mixture of its old and new sound. Neither is reported.
+- Messages are only kept out of a file that `--in` names. If that option itself is mistyped, as in
+  `--inn k.wav 2>> k.wav`, the message is written to the file.
+
 ## The detector
     16-bit samples, 384,000 a second
       -> Hilbert transformer, 63 taps                      src/hilbert.stet
@@ -110,8 +119,6 @@ The proofs are about runs that finish, with no failed write, and take for grante
 library shares work among the cores correctly. They stop at the audio's samples and the trace's
 marks. Saving the samples in the right place, and printing all the marks with the right labels, are
 only tested. So is that `--seed` and `--tone` choose the sound that you asked for.
-
-The numbers below are those of the rules in NOTES.md.
 
 1. **Pitch.** The mixer shifts the sound by the dial's frequency, to within 0.00005 Hz, however long
    it runs. It turns each sample by the right angle, to within 0.000016 of a radian. The pitch that
