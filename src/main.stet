@@ -9,8 +9,8 @@ import ./dialogue
 import ./game { Game }
 import ./listening { ChunkSize, Elapsed, RecordedSeconds, Seconds, Stretch }
 import ./meadow { Meadow }
+import ./protection
 import ./signal { Gain, Hertz, Kilohertz, audio_rate, meadow_rate }
-import ./streams
 import ./track { Track }
 import ./wav { Recording }
 
@@ -100,15 +100,14 @@ claim before Track.open(opened) {
 claim before cli.read<Command>(_, _, _, _, prints_help) { not prints_help }
 
 claim before cli.report(problem) {
-  last streams.is_barred(stream) returned false
-    and stream.display()
-      == (if problem.reason is :help { streams.output } else { streams.errors }).display()
+  last protection.Stream.would_damage_a_named_file(stream) returned false
+    and stream == (if problem.reason is :help { :output } else { :errors })
 }
 
 // No file is opened for writing until it has been compared with standard error's.
 claim before io.open_to_write(written, _, _) {
-  any streams.is_seen_to_go_to(stream, path) returned false {
-    stream.display() == streams.errors.display() and path.display() == written.display()
+  any protection.Stream.goes_to_ignoring_failure(stream, path) returned false {
+    stream == :errors and path.display() == written.display()
   }
 }
 
@@ -191,7 +190,7 @@ fn listen(options: Listen) {
       and tuned.size == (options.seconds else 6) * audio_rate
   }
 
-  if options.from is not none { fail Clash.from_without_input }
+  if options.from is not none { fail Conflict.from_without_input }
   source = microphone(options.seed else usual_seed, options.tone)
   stretch = Stretch {
     dial: options.dial.units,
@@ -205,16 +204,6 @@ fn listen(options: Listen) {
 }
 
 fn replay(input: Path, options: Listen) {
-  // The only file that it changes is one that it has found not to be the input.
-  claim never uses files except [
-    files.read,
-    io.open_to_write,
-    io.File.resize,
-    io.File.write_at,
-    io.File.sync,
-  ]
-  claim before io.open_to_write(written, _, _) { io.is_same_file(input, written) returned false }
-
   // --out isn't touched until the file is known to have audio, and what's heard is what was asked
   // for.
   claim before io.open_to_write(_, _, _) {
@@ -230,9 +219,7 @@ fn replay(input: Path, options: Listen) {
       and gain == options.gain
   }
 
-  out = options.out?.path()
-  refuse_to_change(input, out)
-  if options.seed is not none or options.tone is not none { fail Clash.two_sources }
+  if options.seed is not none or options.tone is not none { fail Conflict.two_sources }
   file = Track.open(input)
   stretch = listening.stretch_of(
     file,
@@ -243,7 +230,7 @@ fn replay(input: Path, options: Listen) {
     options.gain,
   ) else fail track.Refusal { name: input.display(), problem: :too_short(file.surplus) }
 
-  recording = start_recording(out)
+  recording = start_recording(options.out?.path())
   with_syncing(
     recording,
     () => listening.replay(
@@ -267,7 +254,7 @@ fn with_syncing(recording: Recording?, work: fn() fails io.Error) {
 }
 
 fn record(options: Record) {
-  recording = open_out(options.out.path(), meadow_rate)
+  recording = protection.open_out(options.out.path(), meadow_rate)
   listening.record(microphone(options.seed, options.tone), options.seconds, (position, samples) => {
     recording.write(position, samples)
     recording.set_size(position + samples.size)
@@ -284,33 +271,13 @@ fn microphone(seed: Int, tone: ToneOption?) -> listening.Source {
   }
 }
 
-// Options that don't go together, or a file with two uses, of which one would overwrite the other.
-table Clash          | message: LogLine? {
+// Options that don't go together.
+table Conflict       | message: LogLine {
   two_sources        | "--in can't be used with --seed or --tone"
   from_without_input | "--from needs --in"
-  out_is_stream      | "--out can't be standard input or output"
-  out_is_input       | "--out can't be the --in file"
-  input_is_output    | "--in can't be standard output"
-  input_is_errors    | none  // A message would land in the file.
-  out_is_errors      | none
 }
 
-fn refuse_to_change(input: Path, out: Path?) {
-  // Anything but an ordinary file, such as a terminal, is about to be refused for what it is.
-  if streams.goes_to(streams.errors, input) { fail Clash.input_is_errors }
-  if streams.goes_to(streams.output, input) { fail Clash.input_is_output }
-  if out is some(path) and io.is_same_file(input, path) { fail Clash.out_is_input }
-}
-
-fn start_recording(out: Path?) -> Recording? { open_out(try out, audio_rate) }
-
-fn open_out(path: Path, rate: wav.SampleRate) -> Recording {
-  if io.is_same_file(path, "/dev/stdin") or io.is_same_file(path, "/dev/stdout") {
-    fail Clash.out_is_stream
-  }
-
-  Recording(path, rate)
-}
+fn start_recording(out: Path?) -> Recording? { protection.open_out(try out, audio_rate) }
 
 fn hear(
   take source: listening.Source,
@@ -336,15 +303,8 @@ fn report(recording: Recording?, size: Size, text: Str) {
 
 fn show(text: Str) { io.write_stdout(text) }
 
-// Says what's wrong with the command line, or prints the help, unless that would damage a file.
-fn explain(problem: cli.Error) -> u8 {
-  is_help = problem.reason is :help
-  if streams.is_barred(if is_help { streams.output } else { streams.errors }) { return 2 }
-  code = cli.report(problem)
-
-  // If the help was lost, returning 0 would have the runtime say so.
-  if is_help and streams.is_barred(streams.errors) and Stdout.flush() is :failed(_) { return 2 }
-  code
+fn Command.input(self) -> Path? {
+  if self is :listen(options) { options.input?.path() } else { none }
 }
 
 fn Command.out(self) -> Path? {
@@ -357,11 +317,21 @@ fn Command.out(self) -> Path? {
 }
 
 fn run(command: Command) {
-  // This comes first, since anything else could fail with a message.
-  if command.out() is some(out) and streams.is_seen_to_go_to(streams.errors, out) {
-    fail Clash.out_is_errors
+  // The only file that it changes is one that it has found not to be the input.
+  claim never uses files except [
+    files.read,
+    io.open_to_write,
+    io.File.resize,
+    io.File.write_at,
+    io.File.sync,
+  ]
+  claim before io.open_to_write(written, _, _) {
+    if command is :listen(options) and options.input?.path() is some(input) {
+      io.is_same_file(input, written) returned false
+    }
   }
 
+  protection.check(command.input(), command.out())
   match command {
     :play(options) => play(options)
     :listen(options) => if options.input?.path() is some(input) {
@@ -374,11 +344,14 @@ fn run(command: Command) {
   }
 }
 
+fn refuse(why: LogLine) -> u8 { protection.explain(cli.invalid("bats", why)) }
+
 fn main() -> u8 {
-  command = cli.read<Command>("bats", prints_help: false) catch e { return explain(e) }
+  command = cli.read<Command>("bats", prints_help: false) catch e { return protection.explain(e) }
   run(command) catch e {
     return match e {
-      Clash(clash) => if clash.message is some(why) { explain(cli.invalid("bats", why)) } else { 2 }
+      protection.Clash(clash) => if clash.message is some(why) { refuse(why) } else { 2 }
+      Conflict(conflict) => refuse(conflict.message)
       track.Refusal(refusal) => io.report(1, "bats: {refusal.name}: {refusal.problem}")
       io.Error(error) => if error.reason is :closed { 141 } else { io.report(1, "bats: {error}") }
     }
