@@ -23,7 +23,7 @@ const tap_bits = 20
 fn tap_at(index: Int) -> i32 {
   offset = F64(index) - F64(reach + 1)
   ideal = design.low_pass(offset, F64(audio_rate) / F64(meadow_rate))
-  design.fixed_point(ideal * design.window(offset, F64(reach), 8.0) / mixer.gain, tap_bits)
+  design.fixed_point(ideal * design.window(offset, F64(reach), 8.0) / mixer.growth, tap_bits)
 }
 
 pub const tap_count = 2 * (reach + 1)

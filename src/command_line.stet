@@ -3,7 +3,7 @@ must only panic explicitly
 
 import cli
 import ./detector { Dial }
-import ./listening { ChunkSize, Elapsed, RecordedSeconds, Seconds }
+import ./listening { ChunkSize, RecordedSeconds, Seconds, StartSecond }
 import ./signal { Gain, Hertz, Kilohertz }
 
 // A bat detector for a made-up meadow. Turn the dial, and find out who is hunting.
@@ -24,7 +24,7 @@ pub data Listen {
   seconds: Seconds?,  // how long to listen (6, or a whole file)
   seed: Int?,  // which night it is (1 by default)
   input: cli.File?,  // listen to a WAV file, in place of the meadow
-  from: Elapsed?,  // leave out this many seconds of the file
+  from: StartSecond?,  // leave out this many seconds of the file
   out: cli.File?,  // save the audio as a WAV file
   tone: ToneOption?,  // listen to a steady tone, in place of the meadow
   chunk: ChunkSize = listening.usual_chunk_size,  // feed the detector this many samples at a time

@@ -29,20 +29,20 @@ pub type ChunkSize = Int where 1 <= it <= meadow_rate
 pub const usual_chunk_size = 16_384
 
 // What the microphone hears. A steady tone is for checking the detector.
-pub type Source = meadow(Meadow) | tone(Oscillator) | clip(Clip)
+pub type Source = meadow(Meadow) | tone(SteadyTone) | clip(Clip)
 
-pub type Oscillator { step: Phase, phase: Phase = 0 }
+pub type SteadyTone { step: Phase, phase: Phase = 0 }
 
 // A little of a file, at the meadow's rate. Silence follows it.
 pub type Clip { samples: List<i16>, at: Size = 0 } where at <= samples.size
 
 // All that a source has still to give. Only claims use this.
-pub spec type Sound = night(Night) | tone(Oscillator) | clip(List<i16>)
+pub spec type Sound = night(Night) | tone(SteadyTone) | clip(List<i16>)
 
 pub spec fn Source.sound(self) -> Sound {
   match self {
     :meadow(field) => :night(field.night())
-    :tone(oscillator) => :tone(oscillator)
+    :tone(tone) => :tone(tone)
     :clip(clip) => :clip(clip.samples[clip.at..])
   }
 }
@@ -52,7 +52,7 @@ pub spec fn Sound.sample(self, n: Int) -> i16 {
   opaque
   match self {
     :night(night) => night.sample(n)
-    :tone(oscillator) => oscillator.sample(n)
+    :tone(tone) => tone.sample(n)
     :clip(samples) => samples.get(n) else 0
   }
 }
@@ -69,15 +69,15 @@ pub spec fn Sound.after(self, count: Int) -> Sound {
 
   match self {
     :night(night) => :night(night.after(count))
-    :tone(oscillator) => :tone(oscillator.after(count))
+    :tone(tone) => :tone(tone.after(count))
     :clip(samples) => :clip(samples[max(0, min(count, samples.size))..])
   }
 }
 
-spec fn Oscillator.sample(self, n: Int) -> i16 { tone_at(@after(n).phase) }
+spec fn SteadyTone.sample(self, n: Int) -> i16 { tone_at(@after(n).phase) }
 
-spec fn Oscillator.after(self, count: Int) -> Oscillator {
-  Oscillator { step: @step, phase: wrapped(@phase + @step * count) }
+spec fn SteadyTone.after(self, count: Int) -> SteadyTone {
+  SteadyTone { step: @step, phase: wrapped(@phase + @step * count) }
 }
 
 // Stopping after `first` samples, and going on from there, is like never stopping.
@@ -92,7 +92,7 @@ proof fn sound_resumes(sound: Sound, first: Int, second: Int) {
 pub fn meadow_source(take field: Meadow) -> Source { :meadow(field) }
 
 pub fn tone_source(frequency: Hertz) -> Source {
-  :tone(Oscillator { step: signal.phase_step(frequency) })
+  :tone(SteadyTone { step: signal.phase_step(frequency) })
 }
 
 fn Source.fill(edit self, edit samples: [i16]) {
@@ -101,7 +101,7 @@ fn Source.fill(edit self, edit samples: [i16]) {
 
   match edit self {
     :meadow(meadow) => meadow.fill(edit samples)
-    :tone(oscillator) => oscillator.fill(edit samples)
+    :tone(tone) => tone.fill(edit samples)
     :clip(clip) => clip.fill(edit samples)
   }
 }
@@ -111,7 +111,7 @@ fn Source.skip(edit self, count: Size) {
 
   match edit self {
     :meadow(meadow) => meadow.skip(count)
-    :tone(oscillator) => oscillator.phase = oscillator.phase +% (oscillator.step *% u32.wrap(count))
+    :tone(tone) => tone.phase = tone.phase +% (tone.step *% u32.wrap(count))
     :clip(clip) => clip.at = min(clip.at + count, clip.samples.size)
   }
 }
@@ -126,7 +126,7 @@ fn Clip.fill(edit self, edit samples: [i16]) {
 // A tone is as loud as the loudest call.
 inline fn tone_at(phase: Phase) -> i16 { sine.smooth_wave(phase, call.loudest) }
 
-simd fn Oscillator.fill(edit self, edit samples: [i16]) {
+simd fn SteadyTone.fill(edit self, edit samples: [i16]) {
   claim every n in 0..samples.size { samples[n] == (old self).sample(n) }
   claim self == (old self).after(samples.size)
 
@@ -186,12 +186,12 @@ pub fn record<E>(take source: Source, seconds: RecordedSeconds, save: fn(Size, [
 pub data Stretch {
   dial: Dial,
   size: Position,  // A recording's may end partway through a column.
-  start_second: Elapsed = 0,
+  start_second: StartSecond = 0,
   chunk_size: ChunkSize = usual_chunk_size,
   boost: Boost = 1,
 }
 
-pub type Elapsed = Int where 0 <= it <= 86_400
+pub type StartSecond = Int where 0 <= it <= 86_400
 
 // A number of audio samples.
 pub type Position = Int where 0 <= it <= 86_400 * audio_rate

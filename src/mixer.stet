@@ -20,13 +20,13 @@ pub const fraction_bits = 4
 pub type Input = i32 where -(1 << 21) <= it <= 1 << 21
 pub type Output = i32 where -(1 << 23) <= it <= 1 << 23
 
-// Each round also stretches the point a little. The filters make up for that.
-pub const gain: F64 = total_stretch()
+// Each round also moves the point a little further out. The filters make up for that.
+pub const growth: F64 = total_growth()
 
-fn total_stretch() -> F64 {
-  var stretch = 1.0
-  for round in 0..rounds { stretch *= oscillator.round_tangent(round).hypot(1.0) }
-  stretch
+fn total_growth() -> F64 {
+  var product = 1.0
+  for round in 0..rounds { product *= oscillator.round_tangent(round).hypot(1.0) }
+  product
 }
 
 // How large a coordinate can be before each round, and after the last.
@@ -110,7 +110,7 @@ inline fn start_row(
   (x, y)
 }
 
-// Turns a group of points counterclockwise, and stretches them by `gain`.
+// Turns a group of points counterclockwise, and multiplies them by `growth`.
 inline fn rotate(
   in_phase: [i16],
   quadrature: [Input],

@@ -17,8 +17,8 @@ fn rotated(x: i16, y: Input, angle: Phase, lane: Size) -> (Int, Int) {
 fn rotates_well(sample: i16, y: Input, angle: Phase) -> Bool {
   x = 16 * Int(sample)
   radians = F64(angle) / F64(1 << 32) * tau
-  exact_x = gain * (F64(x) * radians.cos() - F64(y) * radians.sin())
-  exact_y = gain * (F64(x) * radians.sin() + F64(y) * radians.cos())
+  exact_x = growth * (F64(x) * radians.cos() - F64(y) * radians.sin())
+  exact_y = growth * (F64(x) * radians.sin() + F64(y) * radians.cos())
   (found_x, found_y) = rotated(sample, y, angle, Int(angle % 31) + Int(y & 1))
   error = (F64(found_x) - exact_x).hypot(F64(found_y) - exact_y)
   error <= exact_x.hypot(exact_y) / 65536.0 + F64(rounds)

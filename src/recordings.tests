@@ -6,7 +6,7 @@ import system { FakeDisk }
 import ./detector { Dial }
 import ./exact
 import ./listener { Notes }
-import ./listening { ChunkSize, Elapsed, Seconds, Stretch }
+import ./listening { ChunkSize, Seconds, StartSecond, Stretch }
 import ./meadow { Meadow }
 import ./resampler
 import ./signal { Gain, Rate }
@@ -24,7 +24,7 @@ fn file_of(rate: Rate, samples: [i16]) -> Track {
 fn hear(
   file: Track,
   dial: Dial,
-  from: Elapsed = 0,
+  from: StartSecond = 0,
   most: Seconds? = none,
   chunk_size: ChunkSize = 16_384,
   gain: Gain = 1,

@@ -26,7 +26,7 @@ pub spec fn Stretch.fits(self, rate: Rate, size: Int) -> Bool {
 pub fn stretch_of(
   file: Track,
   dial: Dial,
-  start_second: Elapsed,
+  start_second: StartSecond,
   most: Seconds?,
   chunk_size: ChunkSize,
   gain: Gain,

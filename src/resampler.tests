@@ -47,8 +47,8 @@ test "the input that pushes every tap the same way is neither clipped nor wrappe
   place = n * sixths_apart(rate)
   var input = List.filled(input_size(rate, 3), i16(0))
   for k, tap in taps[place % 6] { input[place / 6 + k] = i16(height * tap.sign()) }
-  gain = F64(taps[place % 6].sum(tap => Int(tap).abs())) / F64(1 << tap_bits)
-  expect (F64(resample(rate, input, 3)[n]) - F64(height) * gain / 4.0).abs() <= 1.0
+  response = F64(taps[place % 6].sum(tap => Int(tap).abs())) / F64(1 << tap_bits)
+  expect (F64(resample(rate, input, 3)[n]) - F64(height) * response / 4.0).abs() <= 1.0
 }
 
 test "samples that are at the meadow's rate are left as they are" (samples: List<i16>) {

@@ -3,8 +3,8 @@ import ./blocks
 import ./exact
 import ./tones
 
-// Returns the gain of both filters for a point that turns steadily, as the mixer's does for a tone.
-fn gain_at(hertz: Int) -> F64 {
+// Returns both filters' response to a point that turns steadily, as the mixer's does for a tone.
+fn response_at(hertz: Int) -> F64 {
   // Of two phases a quarter turn apart, one gives the height's cosine and the other its sine.
   first = first_sample(hertz, 0.0)
   second = first_sample(hertz, tau / 4.0)
@@ -12,7 +12,7 @@ fn gain_at(hertz: Int) -> F64 {
 }
 
 fn first_sample(hertz: Int, phase: F64) -> Audio {
-  height = 32_000.0 * 16.0 * mixer.gain
+  height = 32_000.0 * 16.0 * mixer.growth
   size = 255 * coarse.stride + 96
   (real, imaginary) =
     blocks.thin(wave(hertz, phase, height, size), wave(hertz, phase - tau / 4.0, height, size))
@@ -26,17 +26,17 @@ fn wave(hertz: Int, phase: F64, height: F64, size: Size) -> List<Int> {
 }
 
 test "the band is flat to within a thousandth" {
-  for hertz in 1000..=11_000 by 125 { expect (gain_at(hertz) - 1.0).abs() <= 0.001 }
+  for hertz in 1000..=11_000 by 125 { expect (response_at(hertz) - 1.0).abs() <= 0.001 }
 }
 
 test "everything below the dial, or 12 kHz and more above it, is 70 dB down" {
   // The steps are finest next to the band, where the ripples are tallest.
   for distance in 0..2000 by 25 {
-    expect gain_at(-distance) <= 0.000316 and gain_at(12_000 + distance) <= 0.000316
+    expect response_at(-distance) <= 0.000316 and response_at(12_000 + distance) <= 0.000316
   }
 
   for distance in 2000..186_000 by 1130 {
-    expect gain_at(-distance) <= 0.000316 and gain_at(12_000 + distance) <= 0.000316
+    expect response_at(-distance) <= 0.000316 and response_at(12_000 + distance) <= 0.000316
   }
 }
 

@@ -1,7 +1,7 @@
 // The bats that may be out. All of them are invented.
 import ./call { Curve }
 
-pub type Kilohertz = Int where 15 <= it <= 100
+pub type CallKilohertz = Int where 15 <= it <= 100
 pub type Milliseconds = Int where 1 <= it <= 500
 
 // How a bat groups its calls while it searches. In a seesaw, every second call is higher.
@@ -14,7 +14,7 @@ pub table Rhythm | calls_in_group: Int {
 
 // Each call sweeps `from` one frequency `to` another. `period` is the time from the start of one
 // call to the next, or from the last of a pair or a triplet to the first of the next.
-pub table Species | home: Str | from: Kilohertz | to: Kilohertz | curve: Curve
+pub table Species | home: Str | from: CallKilohertz | to: CallKilohertz | curve: Curve
     | length: Milliseconds | period: Milliseconds | rhythm: Rhythm {
   gong     | "Thistle" | 24 | 20 | :straight | 18  | 340 | :steady
   seesaw   | "Hedge"   | 31 | 28 | :hook     | 14  | 190 | :seesaw
