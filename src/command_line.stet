@@ -3,7 +3,8 @@ must only panic explicitly
 
 import cli
 import ./detector { Dial }
-import ./listening { ChunkSize, RecordedSeconds, Seconds, StartSecond }
+import ./listening { ChunkSize, Seconds, StartSecond }
+import ./recorder { RecordedSeconds }
 import ./signal { Gain, Hertz, Kilohertz }
 
 // A bat detector for a made-up meadow. Turn the dial, and find out who is hunting.

@@ -1,5 +1,6 @@
 import ./listener
 import ./listening { Stretch }
+import ./sources
 
 fn night() -> Game { Game([:gong, :pip, :piper]) }
 
@@ -28,7 +29,7 @@ test "there's light for thirty turns, and guessing goes on in the dark" {
 }
 
 // Returns the trace's rows for one turn, without their labels.
-fn marks_at(edit source: listening.Source, dial: Int) -> Text {
+fn marks_at(edit source: sources.Source, dial: Int) -> Text {
   var marks = ""
   text = listener.hear(edit source, Stretch { dial, size: turn_seconds * 24_000 }).text
   for line in text.lines().first_items(11) { marks.add(line[8..]) }
@@ -38,7 +39,7 @@ fn marks_at(edit source: listening.Source, dial: Int) -> Text {
 test "one turn at its frequency shows each hunter, and an empty band shows only specks" {
   set_time_limit(120s)
   field = meadow.Meadow(each(0..8))
-  var source = listening.meadow_source(field)
+  var source = sources.meadow_source(field)
   for bat in field.hunters {
     expect marks_at(edit source, (bat.to - 4) * 1000).contains("+")
   }

@@ -1,6 +1,7 @@
 // Listens as the program does, and keeps all that's heard.
-import ./listening { Source, Stretch }
+import ./listening { Stretch }
 import ./signal { audio_rate }
+import ./sources { Source }
 import ./track { Track }
 
 pub data Notes { audio: List<i16> = [], text: Text = "" }

@@ -9,16 +9,12 @@ part replay, proofs/listening, proofs/replay
 
 import cores
 import io
-import ./call
 import ./detector { Detector, Dial }
-import ./meadow { Meadow, Night }
 import ./model { History }
+import ./pieces { Position, is_passed_on, pass_on }
 import ./resampler
-import ./signal {
-  Audio, Boost, Gain, Hertz, Phase, Rate, audio_rate, block_size, meadow_rate, thinning, wrapped,
-}
-import ./sine
-import ./species { Species }
+import ./signal { Audio, Boost, Gain, Rate, audio_rate, block_size, meadow_rate, thinning }
+import ./sources { Clip, Sound, Source, sound_resumes }
 import ./trace { Column, Trace }
 import ./track { Track }
 
@@ -27,160 +23,6 @@ pub type Seconds = Int where 1 <= it <= 86_400
 pub type ChunkSize = Int where 1 <= it <= meadow_rate
 
 pub const usual_chunk_size = 16_384
-
-// What the microphone hears. A steady tone is for checking the detector.
-pub type Source = meadow(Meadow) | tone(SteadyTone) | clip(Clip)
-
-pub type SteadyTone { step: Phase, phase: Phase = 0 }
-
-// A little of a file, at the meadow's rate. Silence follows it.
-pub type Clip { samples: List<i16>, at: Size = 0 } where at <= samples.size
-
-// All that a source has still to give. Only claims use this.
-pub spec type Sound = night(Night) | tone(SteadyTone) | clip(List<i16>)
-
-pub spec fn Source.sound(self) -> Sound {
-  match self {
-    :meadow(field) => :night(field.night())
-    :tone(tone) => :tone(tone)
-    :clip(clip) => :clip(clip.samples[clip.at..])
-  }
-}
-
-// The sample that comes after n others.
-pub spec fn Sound.sample(self, n: Int) -> i16 {
-  opaque
-  match self {
-    :night(night) => night.sample(n)
-    :tone(tone) => tone.sample(n)
-    :clip(samples) => samples.get(n) else 0
-  }
-}
-
-// The bats that are in it.
-pub spec fn Sound.singers(self) -> [Species] {
-  if self is :night(night) { night.singers() } else { [] }
-}
-
-pub spec fn Sound.after(self, count: Int) -> Sound {
-  opaque
-
-  claim result.singers() == @singers()
-
-  match self {
-    :night(night) => :night(night.after(count))
-    :tone(tone) => :tone(tone.after(count))
-    :clip(samples) => :clip(samples[max(0, min(count, samples.size))..])
-  }
-}
-
-spec fn SteadyTone.sample(self, n: Int) -> i16 { tone_at(@after(n).phase) }
-
-spec fn SteadyTone.after(self, count: Int) -> SteadyTone {
-  SteadyTone { step: @step, phase: wrapped(@phase + @step * count) }
-}
-
-// Stopping after `first` samples, and going on from there, is like never stopping.
-proof fn sound_resumes(sound: Sound, first: Int, second: Int) {
-  require first >= 0 and second >= 0
-  claim sound.after(first).after(second) == sound.after(first + second)
-  claim sound.after(first).sample(second) == sound.sample(first + second)
-
-  if sound is :night(night) { meadow.night_resumes(night, first, second) }
-}
-
-pub fn meadow_source(take field: Meadow) -> Source { :meadow(field) }
-
-pub fn tone_source(frequency: Hertz) -> Source {
-  :tone(SteadyTone { step: signal.phase_step(frequency) })
-}
-
-fn Source.fill(edit self, edit samples: [i16]) {
-  claim every n in 0..samples.size { samples[n] == (old self).sound().sample(n) }
-  claim @sound() == (old self).sound().after(samples.size)
-
-  match edit self {
-    :meadow(meadow) => meadow.fill(edit samples)
-    :tone(tone) => tone.fill(edit samples)
-    :clip(clip) => clip.fill(edit samples)
-  }
-}
-
-fn Source.skip(edit self, count: Size) {
-  claim @sound() == (old self).sound().after(count)
-
-  match edit self {
-    :meadow(meadow) => meadow.skip(count)
-    :tone(tone) => tone.phase = tone.phase +% (tone.step *% u32.wrap(count))
-    :clip(clip) => clip.at = min(clip.at + count, clip.samples.size)
-  }
-}
-
-fn Clip.fill(edit self, edit samples: [i16]) {
-  size = min(samples.size, @samples.size - @at)
-  samples[..size].copy_from(@samples[@at..@at + size])
-  samples[size..].fill(0)
-  @at += size
-}
-
-// A tone is as loud as the loudest call.
-inline fn tone_at(phase: Phase) -> i16 { sine.smooth_wave(phase, call.loudest) }
-
-simd fn SteadyTone.fill(edit self, edit samples: [i16]) {
-  claim every n in 0..samples.size { samples[n] == (old self).sample(n) }
-  claim self == (old self).after(samples.size)
-
-  (phase, step) = (@phase, @step)
-  whole = samples.size / 32 * 32
-  for number in 0..whole / 32 {
-    invariant every n in 0..32 * number { samples[n] == @sample(n) }
-
-    at = 32 * number
-    first = phase +% (step *% u32.wrap(at))
-    var row = [i16(0); 32]
-    for k in 0..32 { row[k] = tone_at(first +% (step *% u32(k))) }
-    for k in 0..32 { samples[at + k] = row[k] }
-  }
-
-  for n in whole..samples.size { samples[n] = tone_at(phase +% (step *% u32.wrap(n))) }
-
-  @phase = phase +% (step *% u32.wrap(samples.size))
-}
-
-// A WAV file can hold about an hour and a half of what the microphone picks up.
-pub type RecordedSeconds = Int where 1 <= it <= 3600
-
-const recorded_piece_size = meadow_rate / 4
-
-// Passes on the source's next seconds just as they are, in pieces and in order. `save` gets each
-// with the number of samples before it.
-pub fn record<E>(take source: Source, seconds: RecordedSeconds, save: fn(Size, [i16]) fails E) {
-  // It passes on every sample that `listen` would hear in that time, in its place, and no others.
-  spec origin = (old source).sound()
-  claim before pass_on(position, piece, _) {
-    position + piece.size <= seconds * meadow_rate
-      and every n in 0..piece.size { piece[n] == origin.sample(position + n) }
-  }
-
-  claim if succeeds {
-    every n in 0..seconds * meadow_rate { is_passed_on(n) }
-  }
-
-  var piece = List.filled(recorded_piece_size, i16(0))
-  for number in 0..seconds * meadow_rate / recorded_piece_size {
-    invariant source.sound() == origin.after(number * recorded_piece_size)
-    invariant every n in 0..number * recorded_piece_size { is_passed_on(n) }
-
-    position = number * recorded_piece_size
-    source.fill(edit piece)
-    proof sound_resumes(origin, position, piece.size)
-    prove every n in 0..piece.size { piece[n] == origin.sample(position + n) } by {
-      sound_resumes(origin, position, n)
-    }
-
-    pass_on(position, piece, save)
-  }
-}
 
 // A stretch of listening with the dial left alone, which follows `start_second` seconds of others.
 pub data Stretch {
@@ -192,9 +34,6 @@ pub data Stretch {
 }
 
 pub type StartSecond = Int where 0 <= it <= 86_400
-
-// A number of audio samples.
-pub type Position = Int where 0 <= it <= 86_400 * audio_rate
 
 // How many audio samples a part's detector makes before those that it's for. A stretch's
 // first part has a run-up too, so its audio begins that far into the source's sound.
@@ -294,15 +133,6 @@ fn Dealer.next(edit self) -> Part? {
 
 // A part passes on its audio in pieces, so it takes little memory however long it is.
 const piece_size = audio_rate
-
-// All the audio leaves through here, so that claims can say what's saved.
-fn pass_on<E>(position: Position, piece: [i16], save: fn(Position, [i16]) fails E) {
-  save(position, piece)
-}
-
-spec fn is_passed_on(n: Int) -> Bool {
-  any pass_on(position, piece, _) returned _ { position <= n < position + piece.size }
-}
 
 // The audio from `from` on hasn't been passed on yet, and is kept after a run-up.
 data Outlet { from: Position, to: Position, audio: List<Audio> = [], columns: List<Column> = [] }

@@ -1,6 +1,9 @@
 import math { tau }
 import ./exact
 import ./listener { Notes }
+import ./meadow { Meadow }
+import ./signal { Hertz, Phase }
+import ./sources { meadow_source, tone_source }
 import ./textbook
 import ./tones
 

@@ -10,7 +10,9 @@ import ./meadow { Meadow }
 import ./output
 import ./playing
 import ./protection
+import ./recorder
 import ./signal { audio_rate, meadow_rate }
+import ./sources
 import ./track { Track }
 
 // Whatever is fed to the program, it only asks for a little of it at a time.
@@ -112,7 +114,7 @@ fn replay(input: Path, options: Listen) {
 
 fn record(options: Record) {
   recording = protection.open_out(options.out.path(), meadow_rate)
-  listening.record(microphone(options.seed, options.tone), options.seconds, (position, samples) => {
+  recorder.record(microphone(options.seed, options.tone), options.seconds, (position, samples) => {
     recording.write(position, samples)
     recording.set_size(position + samples.size)
   })
@@ -120,11 +122,11 @@ fn record(options: Record) {
   recording.finish()
 }
 
-fn microphone(seed: Int, tone: ToneOption?) -> listening.Source {
+fn microphone(seed: Int, tone: ToneOption?) -> sources.Source {
   if tone is some(frequency) {
-    listening.tone_source(frequency.units)
+    sources.tone_source(frequency.units)
   } else {
-    listening.meadow_source(Meadow(seed))
+    sources.meadow_source(Meadow(seed))
   }
 }
 

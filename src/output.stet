@@ -6,6 +6,7 @@ import tasks
 import ./listening { Stretch }
 import ./protection
 import ./signal { audio_rate }
+import ./sources { Source }
 import ./track { Track }
 import ./wav { Recording }
 
@@ -20,11 +21,7 @@ pub fn with_syncing(recording: Recording?, work: fn() fails io.Error) {
   }
 }
 
-pub fn listen(
-  take source: listening.Source,
-  stretch: Stretch,
-  recording: Recording?,
-) -> listening.Source {
+pub fn listen(take source: Source, stretch: Stretch, recording: Recording?) -> Source {
   listening.listen(
     source,
     stretch,

@@ -10,6 +10,7 @@ import ./listening { Stretch }
 import ./meadow { Meadow }
 import ./output { show }
 import ./signal { audio_rate }
+import ./sources
 
 const first_dial = 16_000  // The lowest bat is in this band, so the player can work upward.
 
@@ -36,7 +37,7 @@ pub fn play(options: Play) {
   seed = options.seed else Random.below(1_000_000)
   field = Meadow(seed)
   var night = Game(field.hunters), dial: Dial = first_dial
-  var source = listening.meadow_source(field)
+  var source = sources.meadow_source(field)
   recording = output.start_recording(options.out?.path())
   var input = io.stdin()
   show(dialogue.welcome(seed))

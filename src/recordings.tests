@@ -8,8 +8,10 @@ import ./exact
 import ./listener { Notes }
 import ./listening { ChunkSize, Seconds, StartSecond, Stretch }
 import ./meadow { Meadow }
+import ./recorder
 import ./resampler
 import ./signal { Gain, Rate }
+import ./sources
 import ./tones
 import ./track { Track }
 import ./wav_files
@@ -41,8 +43,8 @@ test "a saved night sounds exactly as it did live" (
   gain: Gain,
 ) {
   set_time_limit(120s)
-  var source = listening.meadow_source(Meadow(seed)), samples = List<i16>()
-  listening.record(source, 1, (_, piece) => samples.extend(piece))
+  var source = sources.meadow_source(Meadow(seed)), samples = List<i16>()
+  recorder.record(source, 1, (_, piece) => samples.extend(piece))
   expect hear(file_of(:full, samples), dial, chunk_size: chunk_size, gain: gain)
     == listener.hear(edit source, Stretch { dial, size: 24_000 - 184, boost: gain })
 }
