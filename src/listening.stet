@@ -3,9 +3,12 @@
 // A stretch of listening is cut into parts, and each core hears a part at a time, with a detector
 // of its own. That starts a little early and ends a little late, which is enough to give just the
 // audio of a detector that's never switched off. One that began or ended in silence would click.
+//
+// This file hears a part, and joins up the parts' columns. cutting.stet says where the parts begin
+// and end, and each gets its sound from a source in live.stet, or from a file in replay.stet.
 must only panic explicitly
 
-part replay, proofs/listening, proofs/replay
+part cutting, live, replay, proofs/listening, proofs/replay
 
 import cores
 import io
@@ -42,10 +45,6 @@ const run_up = detector.reach.ceil_div(thinning) + trace.lead_in
 // No part's detector takes more of the source's samples than this, beyond the part's own length.
 const overlap = thinning * run_up + detector.reach + block_size
 
-spec fn Stretch.can_cut_at(self, position: Int) -> Bool {
-  position == @size or (position < @size and position % trace.column_size == 0)
-}
-
 // What one detector would be given, to hear the whole stretch. The chunk size has no part in it.
 spec fn Stretch.whole(self, origin: Sound) -> History {
   History {
@@ -80,56 +79,10 @@ spec fn has_columns(whole: History, from: Int, to: Int, columns: [Column]) -> Bo
   }
 }
 
-// The audio from `from` to `to`, of a stretch that began with the sound `origin`.
-type Part {
-  stretch: Stretch,
-  origin: ProofOnly<Sound>,
-  source: Source,
-  from: Position,
-  to: Position,
-} where from <= to
-  // It's whole columns, unless it's the last, and its source is at the start of the run-up.
-  claim @from % trace.column_size == 0 and @stretch.can_cut_at(@to)
-  claim @source.sound() == @origin.after(thinning * @from)
-
-// Deals out a stretch's parts.
-type Dealer { stretch: Stretch, origin: ProofOnly<Sound>, source: Source, from: Position = 0 }
-  claim @stretch.can_cut_at(@from)
-
-  // Its source is at the start of the next one's run-up, even if that's in the next stretch.
-  claim @source.sound() == @origin.after(thinning * @from)
-
-fn Dealer.new(take source: Source, stretch: Stretch) -> Dealer {
-  spec origin = (old source).sound()
-  Dealer { stretch, origin: proof_only(origin), source }
-}
-
-fn Dealer.next(edit self) -> Part? {
-  // Each part starts where the last ended, and they only stop at the end of the stretch.
-  claim (result is none) == (old @from == @stretch.size)
-  claim if result is some(part) {
-    part.from == old @from and part.from < part.to and part.to == @from
-  } else {
-    @from == old @from
-  }
-
-  claim if result is some(part) { part.stretch == @stretch and part.origin == @origin }
-  claim @stretch == old @stretch and @origin == old @origin
-
-  total = @stretch.size
-  if @from >= total { return none }
-
-  // Each part repeats a little of the work, so they're long at first. They get shorter toward the
-  // end, so that the cores finish together.
-  columns = ((total - @from) / trace.column_size / 6).clamp(3, 2 * trace.columns_a_second)
-  to = min(@from + columns * trace.column_size, total)
-  part = Part { stretch: @stretch, origin: @origin, source: @source, from: @from, to }
-  skipped = thinning * (part.to - part.from)
-  @source.skip(skipped)
-  proof sound_resumes(@origin, thinning * part.from, skipped)
-  @from = part.to
-  part
-}
+// A cut of a stretch that began with the sound `origin`, and a source to hear it from.
+type Part { cut: Cut, origin: ProofOnly<Sound>, source: Source }
+  // Its source is at the start of the run-up.
+  claim @source.sound() == @origin.after(thinning * @cut.from)
 
 // A part passes on its audio in pieces, so it takes little memory however long it is.
 const piece_size = audio_rate
@@ -189,113 +142,67 @@ data Heard { to: Position, columns: List<Column> }
 fn Part.hear<E>(self, save: fn(Position, [i16]) fails E) -> Heard {
   // It passes on all of its own audio and nothing else, and that's just what one detector would
   // give for the whole stretch. So are its columns.
-  spec whole = @stretch.whole(@origin)
+  spec whole = @cut.stretch.whole(@origin)
   claim before pass_on(position, piece, _) {
-    piece == saved_from(whole, position, piece.size) and @from <= position <= @to - piece.size
+    piece == saved_from(whole, position, piece.size)
+      and @cut.from <= position <= @cut.to - piece.size
   }
 
   claim if succeeds {
-    every n in @from..@to { is_passed_on(n) }
+    every n in @cut.from..@cut.to { is_passed_on(n) }
   }
 
   claim if succeeds {
-    result.to == @to and has_columns(whole, @from, @to, result.columns)
+    result.to == @cut.to and has_columns(whole, @cut.from, @cut.to, result.columns)
   }
 
-  start = @stretch.start_second * meadow_rate + thinning * @from
-  total = (thinning * (run_up + @to - @from) + detector.reach).round_up(block_size)
-  var source = copy @source, listener = Detector(@stretch.dial, start, @stretch.boost)
-  var outlet = Outlet { from: @from, to: @to }
+  (stretch, from, to) = (@cut.stretch, @cut.from, @cut.to)
+  start = stretch.start_second * meadow_rate + thinning * from
+  total = (thinning * (run_up + to - from) + detector.reach).round_up(block_size)
+  var source = copy @source, listener = Detector(stretch.dial, start, stretch.boost)
+  var outlet = Outlet { from, to }
   outlet.audio.reserve(piece_size + 2 * usual_chunk_size / thinning)
-  var chunk = List.filled(min(@stretch.chunk_size, total), i16(0)), at: Size = 0
+  var chunk = List.filled(min(stretch.chunk_size, total), i16(0)), at: Size = 0
   while at < total {
     // The detector has had the stretch's samples from the run-up on, and the outlet has its audio.
-    invariant at <= total and listener.history() == excerpt(whole, @from, at)
-    invariant source.sound() == @origin.after(thinning * @from + at)
-    invariant outlet.follows(whole, @from) and outlet.to == @to
-    invariant outlet.from + outlet.audio.size == @from + listener.given()
-    invariant every n in @from..outlet.from { is_passed_on(n) }
+    invariant at <= total and listener.history() == excerpt(whole, from, at)
+    invariant source.sound() == @origin.after(thinning * from + at)
+    invariant outlet.follows(whole, from) and outlet.to == to
+    invariant outlet.from + outlet.audio.size == from + listener.given()
+    invariant every n in from..outlet.from { is_passed_on(n) }
 
     if outlet.audio.size >= run_up + piece_size {
-      outlet.empty(save, proof_only(whole), proof_only(@from))
+      outlet.empty(save, proof_only(whole), proof_only(from))
     }
 
     chunk.truncate(total - at)
     source.fill(edit chunk)
-    proof chunk_comes_next(@stretch, @origin, @from, at, chunk)
+    proof chunk_comes_next(stretch, @origin, from, at, chunk)
     listener.feed(chunk, edit outlet.audio)
     at += chunk.size
-    proof excerpt_sounds_the_same(whole, @from, at, listener.given())
+    proof excerpt_sounds_the_same(whole, from, at, listener.given())
   }
 
-  outlet.empty(save, proof_only(whole), proof_only(@from))
-  Heard { to: @to, columns: outlet.columns }
+  outlet.empty(save, proof_only(whole), proof_only(from))
+  Heard { to, columns: outlet.columns }
 }
 
 // Joins up the parts' columns, as they come.
 data Drawing { trace: Trace, columns: ProofOnly<List<Column>> = proof_only([]) }
 
-// Returns the strips that a part completes.
-fn Drawing.add(edit self, heard: Heard, stretch: Stretch) -> Text {
+fn Drawing.new(stretch: Stretch) -> Drawing {
+  Drawing { trace: Trace(stretch.dial, stretch.start_second) }
+}
+
+// Returns the strips that a part completes, or none if there's nothing to report. The last part is
+// always reported, even with no strip.
+fn Drawing.add(edit self, heard: Heard, stretch: Stretch) -> Text? {
   claim any Trace.feed(_, more, _) returned _ { @columns == old @columns + more }
 
   var text = ""
   @columns = proof_only(@columns + heard.columns)
   @trace.feed(heard.columns, edit text)
-  if heard.to == stretch.size { @trace.finish(edit text) }
-  text
-}
-
-// Listens to the source's next stretch, and returns the source, moved on by just that long.
-//
-// `save` gets the audio in pieces, in any order, each with the number of samples before it.
-// `report` gets the trace's strips in order, with the number of samples that have been saved
-// without a gap. It's always called at the end, even with no strip. Both numbers count the earlier
-// stretches too.
-pub fn listen<E: Copy>(
-  take source: Source,
-  stretch: Stretch,
-  save: concurrent fn(Size, [i16]) fails E,
-  report: concurrent fn(Size, Str) fails E,
-) -> Source {
-  claim if succeeds {
-    result.sound() == (old source).sound().after(thinning * stretch.size)
-  }
-
-  (_, dealer) = hear_parts(source, stretch, save, report)
-  dealer.source
-}
-
-fn hear_parts<E: Copy>(
-  take source: Source,
-  stretch: Stretch,
-  save: concurrent fn(Size, [i16]) fails E,
-  report: concurrent fn(Size, Str) fails E,
-) -> (Drawing, Dealer) {
-  // Every part is heard, and the trace gets the whole stretch's columns, in order.
-  spec origin = (old source).sound()
-  claim if succeeds {
-    has_columns(stretch.whole(origin), 0, stretch.size, result.0.columns)
-  }
-
-  claim if succeeds {
-    result.1.source.sound() == origin.after(thinning * stretch.size)
-  }
-
-  earlier = stretch.start_second * audio_rate
-  (drawn, dealer) = cores.fold_stream(
-    Dealer(source, stretch),
-    Dealer.next,
-    :in_order,
-    Drawing { trace: Trace(stretch.dial, stretch.start_second) },
-    (take part) => part.hear((position, audio) => save(earlier + position, audio)),
-    (edit drawing, take heard) => {
-      text = drawing.add(heard, stretch)
-      if not text.is_empty() or heard.to == stretch.size { report(earlier + heard.to, text) }
-    },
-  )
-
-  // The drawing keeps up with the dealer.
-  prove has_columns(dealer.stretch.whole(dealer.origin), 0, dealer.from, drawn.columns)
-  (drawn, dealer)
+  is_last = heard.to == stretch.size
+  if is_last { @trace.finish(edit text) }
+  if is_last or not text.is_empty() { text } else { none }
 }

@@ -76,8 +76,8 @@ test "a stretch of any length is dealt out whole, in whole columns" (seconds: Se
   var dealer = Dealer(tone_source(1000), Stretch { dial: 40_000, size: seconds * audio_rate })
   var at = 0
   while dealer.next() is some(part) {
-    expect part.from == at and part.to > at and part.to % trace.column_size == 0
-    at = part.to
+    expect part.cut.from == at and part.cut.to > at and part.cut.to % trace.column_size == 0
+    at = part.cut.to
   }
 
   expect at == seconds * audio_rate
@@ -89,11 +89,14 @@ test "a tone still has its pitch and its phase at the end of a day" {
   (dial, pitch) = each((15_001, 1000), (77_777, 4321), (120_000, 11_000))
   var dealer = Dealer(tone_source(dial + pitch), Stretch { dial, size: 86_400 * audio_rate })
   var part = dealer.next() else panic("a day has parts"), audio = List<i16>()
-  while part.from < 86_399 * audio_rate { part = dealer.next() else panic("the last are short") }
+  while part.cut.from < 86_399 * audio_rate {
+    part = dealer.next() else panic("the last are short")
+  }
+
   _ = part.hear((_, piece) => audio.extend(piece))
 
   // The oscillator is at angle zero 1,063 samples before the sound begins.
-  time = 16 * (skipped_audio + part.from)
+  time = 16 * (skipped_audio + part.cut.from)
   angle =
     (u32.wrap(time) *% plain_step(dial + pitch)) -% (u32.wrap(time + 1063) *% plain_step(dial))
   for n, sample in audio {

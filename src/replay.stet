@@ -48,35 +48,19 @@ pub fn stretch_of(
 }
 
 // A clip is held whole, so these parts are only a quarter of a second long.
-const clip_size = 8 * trace.column_size
+const clip_columns = 8
+const clip_size = clip_columns * trace.column_size
 
-// The audio from `from` to `to`, before its clip has been read.
-type Cut { stretch: Stretch, from: Position, to: Position } where from <= to <= from + clip_size
-  claim @from % trace.column_size == 0 and @stretch.can_cut_at(@to)
+type ClipCut = Cut where it.to <= it.from + clip_size
 
-type Cutter { stretch: Stretch, from: Position = 0 }
-  claim @stretch.can_cut_at(@from)
+fn Cutter.next_for_clip(edit self) -> ClipCut? {
+  claim @has_cut(old self, result)
 
-fn Cutter.next(edit self) -> Cut? {
-  // Each part starts where the last ended, and they only stop at the end of the stretch.
-  claim (result is none) == (old @from == @stretch.size) and @stretch == old @stretch
-  claim if result is some(cut) {
-    cut.stretch == @stretch and cut.from == old @from and cut.from < cut.to and cut.to == @from
-  } else {
-    @from == old @from
-  }
-
-  if @from >= @stretch.size { return none }
-  cut = Cut { stretch: @stretch, from: @from, to: min(@from + clip_size, @stretch.size) }
-  @from = cut.to
-  cut
+  @next(clip_columns)
 }
 
-fn read_part(file: Track, cut: Cut) -> Part {
-  claim if succeeds {
-    result.stretch == cut.stretch and result.from == cut.from and result.to == cut.to
-  }
-
+fn read_part(file: Track, cut: ClipCut) -> Part {
+  claim if succeeds { result.cut == cut }
   claim every contents: List<u8> {
     if succeeds and file.holds(contents) and cut.stretch.fits(file.rate, file.size) {
       result.is_from(whole_file(cut.stretch, file.rate, file.samples(contents)))
@@ -92,7 +76,7 @@ fn read_part(file: Track, cut: Cut) -> Part {
   samples = resampler.resample(file.rate, input, count)
   spec origin = Sound.clip(range_list(0, thinning * from).map(_ => i16(0)) + samples)
   spec clip = samples
-  part = Part { stretch, origin: proof_only(origin), source: :clip(Clip { samples }), from, to }
+  part = Part { cut, origin: proof_only(origin), source: :clip(Clip { samples }) }
   prove every contents: List<u8> {
     if file.holds(contents) and stretch.fits(file.rate, file.size) {
       part.is_from(whole_file(stretch, file.rate, file.samples(contents)))
@@ -106,16 +90,16 @@ fn read_part(file: Track, cut: Cut) -> Part {
   part
 }
 
-fn Cut.hear(self, file: Track, save: fn(Position, [i16]) fails io.Error) -> Heard {
+fn hear_clip(file: Track, cut: ClipCut, save: fn(Position, [i16]) fails io.Error) -> Heard {
   // It passes on all of its own audio and nothing else, and that's just what one detector would
   // give for the whole file. So are its columns.
-  spec fits = @stretch.fits(file.rate, file.size)
-  spec earlier = @stretch.earlier()
+  spec fits = cut.stretch.fits(file.rate, file.size)
+  spec earlier = cut.stretch.earlier()
   claim before pass_on(position, piece, _) {
-    @from <= position <= @to - piece.size and every contents: List<u8> {
+    cut.from <= position <= cut.to - piece.size and every contents: List<u8> {
       if fits and file.holds(contents) {
         piece == saved_from(
-          whole_file(@stretch, file.rate, file.samples(contents)),
+          whole_file(cut.stretch, file.rate, file.samples(contents)),
           earlier + position,
           piece.size,
         )
@@ -124,21 +108,21 @@ fn Cut.hear(self, file: Track, save: fn(Position, [i16]) fails io.Error) -> Hear
   }
 
   claim if succeeds {
-    result.to == @to and every n in @from..@to { is_passed_on(n) }
+    result.to == cut.to and every n in cut.from..cut.to { is_passed_on(n) }
   }
 
   claim every contents: List<u8> {
     if succeeds and fits and file.holds(contents) {
       has_columns(
-        whole_file(@stretch, file.rate, file.samples(contents)),
-        earlier + @from,
-        earlier + @to,
+        whole_file(cut.stretch, file.rate, file.samples(contents)),
+        earlier + cut.from,
+        earlier + cut.to,
         result.columns,
       )
     }
   }
 
-  read_part(file, self).hear(save)
+  read_part(file, cut).hear(save)
 }
 
 // Listens to a stretch of a file. `save` and `report` are as for `listen`, except that their
@@ -154,6 +138,8 @@ pub fn replay(
   _ = hear_cuts(file, stretch, save, report)
 }
 
+// This is apart from `hear_parts`, since a source has to be dealt out in order, while the cores can
+// all read their clips at once. Its claim differs too, and is about any contents of the file.
 fn hear_cuts(
   file: Track,
   stretch: Stretch,
@@ -170,13 +156,12 @@ fn hear_cuts(
 
   (drawn, cutter) = cores.fold_stream(
     Cutter { stretch },
-    Cutter.next,
+    Cutter.next_for_clip,
     :in_order,
-    Drawing { trace: Trace(stretch.dial, stretch.start_second) },
-    cut => cut.hear(file, (position, audio) => save(position, audio)),
+    Drawing(stretch),
+    cut => hear_clip(file, cut, (position, audio) => save(position, audio)),
     (edit drawing, take heard) => {
-      text = drawing.add(heard, stretch)
-      if not text.is_empty() or heard.to == stretch.size { report(heard.to, text) }
+      if drawing.add(heard, stretch) is some(text) { report(heard.to, text) }
     },
   )
 
