@@ -3,9 +3,7 @@ import random
 import ./exact
 import ./hilbert
 import ./plain
-import ./tones
-
-type Pitch = Int where 1000 <= it <= 11_000
+import ./tones { Pitch }
 
 fn detect(dial: Dial, samples: [i16], boost: Boost = 1) -> List<Audio> {
   var detector = Detector(dial, boost: boost), audio = List<Audio>()
@@ -23,7 +21,7 @@ fn noise(seed: Int, size: Size) -> List<i16> {
 
 // A tone that's off its pitch drifts in phase. This compares two stretches, in different blocks.
 fn check_pitch(dial: Dial, pitch: Pitch) {
-  audio = saved(dial, tones.cosine(dial + pitch, 32_767, 34_000))
+  audio = saved(dial, tones.cosine(dial + pitch, 32_767.0, 34_000))
   (height, early) = tones.measure(audio, pitch, 100, 580)
   (_, late) = tones.measure(audio, pitch, 1540, 2020)
   drift = (late - early).sin().atan2((late - early).cos())
@@ -50,7 +48,7 @@ test "so do tones at the ends of the band and the dial" {
 
 // The largest audio sample that the loudest tone gives, once the filters have filled.
 fn leak(dial: Dial, hertz: signal.Hertz) -> Int {
-  tones.peak(saved(dial, tones.cosine(hertz, 32_767, 9600))[80..520])
+  tones.peak(saved(dial, tones.cosine(hertz, 32_767.0, 9600))[80..520])
 }
 
 const largest_leak = 5  // 70 dB below a tone in the band
@@ -93,7 +91,7 @@ test "nor is any other, at any dial" (dial: Dial, distance: signal.Hertz) {
 }
 
 test "a loud tone outside the band clicks for under 3 ms, as the detector starts and stops" {
-  audio = saved(40_000, tones.cosine(each(38_000, 39_934, 52_066), 32_767, 9600))
+  audio = saved(40_000, tones.cosine(each(38_000, 39_934, 52_066), 32_767.0, 9600))
   expect tones.peak(audio[69..audio.size - 69]) <= largest_leak
 }
 
@@ -186,7 +184,7 @@ fn medley(seed: Int, dial: Dial, size: Size) -> List<i16> {
     if rng.chance(0.5) {
       for _ in 0..length { samples.push(i16(rng.between(-height, height))) }
     } else {
-      samples.append(tones.cosine(dial + rng.between(-10_000, 30_000), height, length))
+      samples.append(tones.cosine(dial + rng.between(-10_000, 30_000), F64(height), length))
     }
 
     if rng.chance(0.3) { samples.push(i16.wrap(rng.next())) }

@@ -18,7 +18,7 @@ fn pair_of(samples: [i16]) -> (List<i16>, List<Int>) {
 
 test "a cosine gains its sine, to within a thousandth" {
   for hertz in 15_000..=177_000 by 1000 {
-    samples = tones.cosine(hertz, 32_000, 100)
+    samples = tones.cosine(hertz, 32_000.0, 100)
     (in_phase, quadrature) = pair_of(samples)
     for n in 0..in_phase.size {
       sine = 32_000.0 * tones.angle_at(F64(hertz), n + reach, 384_000).sin()

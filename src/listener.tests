@@ -4,6 +4,14 @@ import ./signal { audio_rate }
 import ./sources { Source }
 import ./track { Track }
 
+// The tests' own copies of two of the program's numbers, so that a slip there can't change both. A
+// stretch's audio begins this many audio samples into its sound, and a file's stops as far short.
+pub const skipped_audio = 92
+
+// The mixer's oscillator is at angle zero this many of the meadow's samples before the sound
+// begins.
+pub const oscillator_lead = 1063
+
 pub data Notes { audio: List<i16> = [], text: Text = "" }
 
 // Pieces of audio wait here, by their position, until a report takes them in.

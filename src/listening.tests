@@ -1,14 +1,11 @@
 import math { tau }
 import ./exact
-import ./listener { Notes }
+import ./listener { Notes, oscillator_lead, skipped_audio }
 import ./meadow { Meadow }
 import ./signal { Hertz, Phase }
 import ./sources { meadow_source, tone_source }
 import ./textbook
 import ./tones
-
-// A stretch's audio begins this many samples into its sound.
-const skipped_audio = 92
 
 // One detector hears the whole stretch on one core, and a tenth of a second more.
 fn hear_plainly(edit source: Source, stretch: Stretch) -> Notes {
@@ -95,10 +92,9 @@ test "a tone still has its pitch and its phase at the end of a day" {
 
   _ = part.hear((_, piece) => audio.extend(piece))
 
-  // The oscillator is at angle zero 1,063 samples before the sound begins.
   time = 16 * (skipped_audio + part.cut.from)
-  angle =
-    (u32.wrap(time) *% plain_step(dial + pitch)) -% (u32.wrap(time + 1063) *% plain_step(dial))
+  angle = (u32.wrap(time) *% plain_step(dial + pitch))
+    -% (u32.wrap(time + oscillator_lead) *% plain_step(dial))
   for n, sample in audio {
     turned = tau * F64(angle) / F64(1 << 32) + tones.angle_at(F64(pitch), n, 24_000)
     expect (F64(sample) - 5000.0 * turned.sin()).abs() <= 10.0

@@ -540,7 +540,7 @@ test "the gain goes with --in, --from, --chunk and --out" with scenarios {
 test "a faint tone leaves no mark until it's turned up" with scenarios {
   (gain, height, marks) = each((1, 30.0, "  "), (8, 240.0, "::"))
   with_tool(() => {
-    write_file("in.wav", wav_files.plain(384_000, tones.cosine(45_000, 60, 38_400)))
+    write_file("in.wav", wav_files.plain(384_000, tones.cosine(45_000, 60.0, 38_400)))
     result = run_command("listen --dial 40 --in in.wav --gain {gain} -o a.wav")
     expect result.exit_code == 0 and result.stdout.contains("     45 |{marks}|\n")
     expect (tones.measure(played_samples(), 5000, 0, 2216).0 - height).abs() <= 1.0
@@ -671,7 +671,7 @@ fn check_ends(notes_size: u8, sound_short_by: Int, whole_short_by: Int, options:
   var contents = wav_files.file_of([
     wav_files.section("fmt ", wav_files.format(192_000)),
     wav_files.section("LIST", List.filled(notes_size, u8(1))),
-    wav_files.sound(tones.cosine(86_000, 1000, 3000)),
+    wav_files.sound(tones.cosine(86_000, 1000.0, 3000)),
   ])
   start = contents.size - 6000
   contents[start - 4..start].copy_from(u32(6000 - sound_short_by).le_bytes())

@@ -5,14 +5,14 @@ import random
 import system { FakeDisk }
 import ./detector { Dial }
 import ./exact
-import ./listener { Notes }
+import ./listener { Notes, oscillator_lead, skipped_audio }
 import ./listening { ChunkSize, Seconds, StartSecond, Stretch }
 import ./meadow { Meadow }
 import ./recorder
 import ./resampler
 import ./signal { Gain, Rate }
 import ./sources
-import ./tones
+import ./tones { Pitch }
 import ./track { Track }
 import ./wav_files
 
@@ -46,7 +46,7 @@ test "a saved night sounds exactly as it did live" (
   var source = sources.meadow_source(Meadow(seed)), samples = List<i16>()
   recorder.record(source, 1, (_, piece) => samples.extend(piece))
   expect hear(file_of(:full, samples), dial, chunk_size: chunk_size, gain: gain)
-    == listener.hear(edit source, Stretch { dial, size: 24_000 - 184, boost: gain })
+    == listener.hear(edit source, Stretch { dial, size: 24_000 - 2 * skipped_audio, boost: gain })
 }
 
 fn loudest_noise(seed: Int, size: Size) -> List<i16> {
@@ -67,7 +67,7 @@ test "the parts of the loudest noise join up into what the slow detector hears i
   samples = loudest_noise(1, rate.hertz * 27 / 100)
   whole = heard_slowly(rate, samples, 77_777, gain)
   expect hear(file_of(rate, samples), 77_777, chunk_size: 1001, gain: gain).audio
-    == exact.saved(whole[92..whole.size - 92])
+    == exact.saved(whole[skipped_audio..whole.size - skipped_audio])
 }
 
 test "--from and --seconds give exactly that part of the whole" {
@@ -86,17 +86,14 @@ test "--from and --seconds give exactly that part of the whole" {
 
 // A tone that's at this angle in the file's first sample, and lasts a tenth of a second.
 fn tone_file(rate: Rate, hertz: Int, height: F64, phase: F64) -> Track {
-  file_of(rate, List.filled_by(rate.hertz / 10, n => {
-    value = height * (tones.angle_at(F64(hertz), n, rate.hertz) + phase).cos()
-    i16(value.round().to_int() else panic("a cosine is finite"))
-  }))
+  file_of(rate, tones.cosine(hertz, height, rate.hertz / 10, rate.hertz, phase))
 }
 
-// How far a tone has turned by audio sample n. The oscillator is at angle zero 1,063 samples before
-// the sound begins.
+// How far a tone has turned by audio sample n.
 fn heard_angle(dial: Dial, hertz: Int, n: Int) -> F64 {
-  time = 16 * (92 + n)
-  tones.angle_at(F64(hertz), time, 384_000) - tones.angle_at(F64(dial), time + 1063, 384_000)
+  time = 16 * (skipped_audio + n)
+  tones.angle_at(F64(hertz), time, 384_000)
+    - tones.angle_at(F64(dial), time + oscillator_lead, 384_000)
 }
 
 // Every sample is that of a tone at half the height, on time. In the tenth of a second, a pitch
@@ -107,8 +104,6 @@ fn check_tone(rate: Rate, dial: Dial, hertz: Int, height: F64, phase: F64 = 0.0)
     expect (F64(sample) - height / 2.0 * (angle + phase).cos()).abs() <= height / 1000.0 + 1.0
   }
 }
-
-type Pitch = Int where 1000 <= it <= 11_000
 
 test "the loudest tone keeps its pitch and its height, at any rate" (
   rate: Rate,
@@ -179,10 +174,9 @@ test "a tone that the gain makes too loud is held at the limit, and doesn't wrap
 // A tenth of a second of a loud call, which sweeps steadily from one pitch to another.
 fn sweep(rate: Rate, from: Int, to: Int, height: Int) -> List<i16> {
   size = rate.hertz / 10
-  List.filled_by(size, n => {
+  tones.sampled(size, n => {
     so_far = F64(from) + F64((to - from) * n) / F64(2 * size)
-    value = F64(height) * tones.angle_at(so_far, n, rate.hertz).cos()
-    i16(value.round().to_int() else panic("a cosine is finite"))
+    F64(height) * tones.angle_at(so_far, n, rate.hertz).cos()
   })
 }
 
@@ -191,9 +185,12 @@ type Loud = Int where 8000 <= it <= 32_767
 fn check_against_slow(rate: Rate, samples: [i16], dial: Dial, gain: Gain) {
   heard = hear(file_of(rate, samples), dial, gain: gain)
   whole = heard_slowly(rate, samples, dial, gain)
-  expect heard.audio == exact.saved(whole[92..whole.size - 92])
+  expect heard.audio == exact.saved(whole[skipped_audio..whole.size - skipped_audio])
   for row in 0..11 {
-    marks = List.filled_by(heard.audio.size / 750, n => exact.mark(whole[92 - 23 + 750 * n..], row))
+    marks = List.filled_by(
+      heard.audio.size / 750,
+      n => exact.mark(whole[skipped_audio - 23 + 750 * n..], row),
+    )
     expect heard.text.lines()[10 - row].bytes[9..] == marks + ['|']
   }
 }
@@ -213,10 +210,9 @@ test "at any gain, a call is saved within the limit, and drawn as if there were 
 // If the microphone were overloaded, the loud tone's third overtone would be heard at 48 kHz.
 test "a faint tone is turned up alone, beside a loud one that's outside the band" {
   rate = each(Rate.all)
-  file = file_of(rate, List.filled_by(rate.hertz / 10, n => {
-    value = 32_000.0 * tones.angle_at(16_000.0, n, rate.hertz).cos()
+  file = file_of(rate, tones.sampled(rate.hertz / 10, n => {
+    32_000.0 * tones.angle_at(16_000.0, n, rate.hertz).cos()
       + 60.0 * tones.angle_at(45_000.0, n, rate.hertz).cos()
-    i16(value.round().to_int() else panic("a cosine is finite"))
   }))
 
   heard = hear(file, 40_000, gain: 8)

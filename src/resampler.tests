@@ -5,11 +5,7 @@ const slower_rates: List<Rate> = [:half, :two_thirds]
 
 // Resamples a tone, which is at angle `phase` when the output begins.
 fn resampled_tone(rate: Rate, hertz: Int, height: F64, phase: F64, count: Count) -> List<i16> {
-  input = List.filled_by(input_size(rate, count), n => {
-    value = height * (tones.angle_at(F64(hertz), n - lead, rate.hertz) + phase).cos()
-    i16(value.round().to_int() else panic("a cosine is finite"))
-  })
-
+  input = tones.cosine(hertz, height, input_size(rate, count), rate.hertz, phase, lead)
   resample(rate, input, count)
 }
 

@@ -1,13 +1,26 @@
 // Test signals that are made with floats, so that they share no code with the program.
 import math { tau }
 
+// How far above the dial a tone in the tuned band is, in hertz.
+pub type Pitch = Int where 1000 <= it <= 11_000
+
 pub fn angle_at(hertz: F64, n: Int, rate: Int) -> F64 { tau * hertz * F64(n) / F64(rate) }
 
-pub fn cosine(hertz: Int, amplitude: Int, size: Size) -> List<i16> {
-  List.filled_by(size, n => {
-    value = F64(amplitude) * angle_at(F64(hertz), n, 384_000).cos()
-    i16(value.round().to_int() else panic("a cosine is finite"))
-  })
+// Rounds a wave to samples. It's given each sample's number.
+pub fn sampled(size: Size, wave: fn(Int) -> F64) -> List<i16> {
+  List.filled_by(size, n => i16(wave(n).round().to_int() else panic("a wave is finite")))
+}
+
+// It's at the angle `phase` in the sample that comes after `lead` others.
+pub fn cosine(
+  hertz: Int,
+  height: F64,
+  size: Size,
+  rate: Int = 384_000,
+  phase: F64 = 0.0,
+  lead: Int = 0,
+) -> List<i16> {
+  sampled(size, n => height * (angle_at(F64(hertz), n - lead, rate) + phase).cos())
 }
 
 // Returns the height and phase of one frequency in `audio[from..to]`.

@@ -3,7 +3,7 @@ import ./exact
 import ./tones
 
 fn tone(pitch: Int, height: Int, size: Size) -> List<Audio> {
-  tones.cosine(16 * pitch, height, size).map(sample => Audio(sample))
+  tones.cosine(16 * pitch, F64(height), size).map(sample => Audio(sample))
 }
 
 fn drawn(audio: [Audio], chunk_size: Size) -> Text {
