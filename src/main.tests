@@ -4,7 +4,7 @@ import server/scenarios {
   CommandResult, main_host, read_file_bytes, run_command, start_command, write_file,
 }
 import ./tones
-import ./wav_files
+import ./wav_files { silence }
 
 fn with_tool(scene: fn()) { scenarios.run(main, autostart: false, scene) }
 
@@ -37,7 +37,7 @@ test "the audio is saved as a WAV file, in place of what was there" with scenari
       == "52494646a4bb000057415645666d74201000000001000100c05d000080bb0000020010006461746180bb0000"
 
     // At 3 kHz, a cycle is eight samples.
-    samples = List.filled_by(24_000, n => i16.wrap(saved.load_le16(44 + 2 * n)))
+    samples = played_samples()
     for n in 100..23_900 { expect (Int(samples[n]) + samples[n + 4]).abs() <= 3 }
     expect (tones.measure(samples, 3000, 0, 24_000).0 - 5000.0).abs() < 10.0
   })
@@ -47,8 +47,8 @@ test "the audio is saved as a WAV file, in place of what was there" with scenari
 test "a test tone just below the dial is 70 dB down, as README.md says" with scenarios {
   with_tool(() => {
     expect run_command("listen --dial 95.756 --tone 95.672 --seconds 1 -o a.wav").exit_code == 0
-    saved = read_file_bytes("a.wav") else panic("it was saved")
-    expect tones.peak(List.filled_by(24_000, n => i16.wrap(saved.load_le16(44 + 2 * n)))) <= 2
+    samples = played_samples()
+    expect samples.size == 24_000 and tones.peak(samples) <= 2
   })
 }
 
@@ -253,9 +253,8 @@ test "a tone is recorded from its first sample, in place of what was there" with
       == "5249464624b80b0057415645666d7420100000000100010000dc050000b80b00020010006461746100b80b00"
 
     // At 96 kHz, a cycle is four samples.
-    for n in 0..384_000 {
-      expect (Int(i16.wrap(saved.load_le16(44 + 2 * n))) - [0, 10_000, 0, -10_000][n % 4]).abs()
-        <= 2
+    for n, sample in played_samples() {
+      expect (Int(sample) - [0, 10_000, 0, -10_000][n % 4]).abs() <= 2
     }
   })
 }
@@ -295,50 +294,6 @@ test "a night whose write fails is reported, and plays as far as it got" with sc
   })
 }
 
-const whole_tone = """
-       51 |                                                                |
-       50 |                                                                |
-       49 |                                                                |
-       48 |                                                                |
-       47 |                                                                |
-       46 |                                                                |
-       45 |                                                                |
-       44 |                                                                |
-       43 |################################################################|
-       42 |                                                                |
-       41 |                                                                |
-      kHz +- 0 s --------------------------- 1 s --------------------------+
-       51 |                               |
-       50 |                               |
-       49 |                               |
-       48 |                               |
-       47 |                               |
-       46 |                               |
-       45 |                               |
-       44 |                               |
-       43 |###############################|
-       42 |                               |
-       41 |                               |
-      kHz +- 2 s -------------------------+
-
-  """
-
-const second_of_tone = """
-       46 |                                |
-       45 |                                |
-       44 |                                |
-       43 |################################|
-       42 |                                |
-       41 |                                |
-       40 |                                |
-       39 |                                |
-       38 |                                |
-       37 |                                |
-       36 |                                |
-      kHz +- 1 s --------------------------+
-
-  """
-
 test "a recorded tone is heard whole or in part, and is never overwritten" with scenarios {
   set_time_limit(120s)
   with_tool(() => {
@@ -348,8 +303,14 @@ test "a recorded tone is heard whole or in part, and is never overwritten" with 
     expect saved.size == 44 + 2 * 1_152_000
     expect run_command("listen --dial 40 --in tone.wav --out ./tone.wav")
       == CommandResult { exit_code: 2, stderr: "bats: --out can't be the --in file (see --help)\n" }
+
+    axis = "+- 0 s --------------------------- 1 s --------------------------+"
+    whole_tone = steady_strip(40, 64, [(43, "#")], axis)
+      + steady_strip(40, 31, [(43, "#")], "+- 2 s -------------------------+")
     expect run_command("listen --dial 40 --in tone.wav")
       == CommandResult { exit_code: 0, stdout: whole_tone }
+
+    second_of_tone = steady_strip(35, 32, [(43, "#")], "+- 1 s --------------------------+")
     expect run_command("listen --dial 35 --in tone.wav --from 1 --seconds 1 --chunk 7")
       == CommandResult { exit_code: 0, stdout: second_of_tone }
     expect read_file_bytes("tone.wav") == saved
@@ -397,8 +358,6 @@ test "part of a recorded night is heard just as it was live" with scenarios {
     }
   })
 }
-
-fn silence(rate: u32, size: Size) -> List<u8> { wav_files.plain(rate, List.filled(size, i16(0))) }
 
 test "a file's audio is 184 samples shorter than it is, and only whole columns are drawn"
     with scenarios {
@@ -468,69 +427,24 @@ test "a failed write or a closed pipe ends the listening to a file too" with sce
   })
 }
 
-const tone_at_gain_1 = """
-       51 |                                |
-       50 |                                |
-       49 |                                |
-       48 |                                |
-       47 |                                |
-       46 |                                |
-       45 |                                |
-       44 |********************************|
-       43 |********************************|
-       42 |                                |
-       41 |                                |
-      kHz +- 0 s --------------------------+
-
-  """
-
-const tone_at_gain_2 = """
-       51 |                                |
-       50 |                                |
-       49 |                                |
-       48 |                                |
-       47 |                                |
-       46 |                                |
-       45 |                                |
-       44 |################################|
-       43 |################################|
-       42 |                                |
-       41 |                                |
-      kHz +- 0 s --------------------------+
-
-  """
-
 test "the gain darkens the test tone's marks" with scenarios {
-  (gain, drawn) = each((1, tone_at_gain_1), (2, tone_at_gain_2))
+  (gain, mark) = each((1, "*"), (2, "#"))
+  drawn = steady_strip(40, 32, [(43, mark), (44, mark)], "+- 0 s --------------------------+")
   with_tool(() => {
     expect run_command("listen --dial 40 --tone 43.5 --seconds 1 --gain {gain}")
       == CommandResult { exit_code: 0, stdout: drawn }
   })
 }
 
-const tone_at_gain_3 = """
-       66 |                               |
-       65 |                               |
-       64 |                               |
-       63 |...............................|
-       62 |+++++++++++++++++++++++++++++++|
-       61 |###############################|
-       60 |:::::::::::::::::::::::::::::::|
-       59 |                               |
-       58 |                               |
-       57 |                               |
-       56 |                               |
-      kHz +- 2 s -------------------------+
-
-  """
-
 test "the gain goes with --in, --from, --chunk and --out" with scenarios {
   set_time_limit(120s)
   with_tool(() => {
     expect run_command("record --tone 61.1 --seconds 3 --out tone.wav")
       == CommandResult { exit_code: 0 }
+    filled = [(60, ":"), (61, "#"), (62, "+"), (63, ".")]
+    drawn = steady_strip(55, 31, filled, "+- 2 s -------------------------+")
     expect run_command("listen --dial 55 --in tone.wav --from 2 --gain 3 --chunk 1000 --out a.wav")
-      == CommandResult { exit_code: 0, stdout: tone_at_gain_3 }
+      == CommandResult { exit_code: 0, stdout: drawn }
     audio = played_samples()
     expect audio.size == 23_816
     expect (tones.measure(audio, 6100, 0, audio.size).0 - 15_000.0).abs() <= 150.0
@@ -590,28 +504,28 @@ test "the help describes the gain" with scenarios {
   })
 }
 
-// The rows of a strip at a whole dial. Each is blank, unless `filled` has its kHz and its mark.
-fn steady_rows(dial: Int, width: Size, filled: [(Int, Str)]) -> Text {
+// A trace's strip at a whole dial. Each row is blank, unless `filled` has its kHz and its mark.
+fn steady_strip(dial: Int, width: Size, filled: [(Int, Str)], axis: Str) -> Text {
   var text = ""
   for kilohertz in reverse dial + 1..=dial + 11 {
     mark = filled.first_where(row => row.0 == kilohertz)?.1 else " "
     text.add("     {kilohertz} |{mark.repeat(width)}|\n")
   }
 
-  text
+  text + "    kHz {axis}\n"
 }
 
 test "a tone that's turned up past the limit is drawn with no overtones" with scenarios {
   set_time_limit(120s)
   with_tool(() => {
-    axis = "    kHz +- 0 s --------------------------+\n"
+    axis = "+- 0 s --------------------------+"
     expect run_command("listen --dial 40 --tone 43 --seconds 1 --gain 8")
-      == CommandResult { exit_code: 0, stdout: steady_rows(40, 32, [(43, "#")]) + axis }
+      == CommandResult { exit_code: 0, stdout: steady_strip(40, 32, [(43, "#")], axis) }
     expect run_command("listen --dial 60 --tone 61 --seconds 1 --gain 7")
-      == CommandResult { exit_code: 0, stdout: steady_rows(60, 32, [(61, "#")]) + axis }
+      == CommandResult { exit_code: 0, stdout: steady_strip(60, 32, [(61, "#")], axis) }
     expect run_command("listen --dial 70 --tone 74.55 --seconds 1 --gain 8") == CommandResult {
       exit_code: 0,
-      stdout: steady_rows(70, 32, [(73, ":"), (74, "#"), (75, "#"), (76, ":")]) + axis,
+      stdout: steady_strip(70, 32, [(73, ":"), (74, "#"), (75, "#"), (76, ":")], axis),
     }
   })
 }
@@ -621,21 +535,14 @@ test "so is one in a file, though its saved audio is held at the limit" with sce
   with_tool(() => {
     expect run_command("record --tone 73.5 --seconds 12 --out tone.wav")
       == CommandResult { exit_code: 0 }
-    axis = "    kHz +- 10 s -------------------------- 11 s ------------------------+\n"
+    axis = "+- 10 s -------------------------- 11 s ------------------------+"
     expect run_command("listen --dial 70 --in tone.wav --from 10 --gain 8 --chunk 7 --out a.wav")
-      == CommandResult { exit_code: 0, stdout: steady_rows(70, 63, [(73, "#"), (74, "#")]) + axis }
+      == CommandResult { exit_code: 0, stdout: steady_strip(70, 63, [(73, "#"), (74, "#")], axis) }
     audio = played_samples()
     expect audio.size == 47_816 and audio.min() == -32_768 and audio.max() == 32_767
     expect run_command("listen --dial 70 --in tone.wav --gain 9")
       == CommandResult { exit_code: 2, stderr: "bats: --gain must be 1 to 8 (see --help)\n" }
   })
-}
-
-// The file, with other sizes in its header for the whole file and for its sound.
-fn with_sizes(take contents: List<u8>, whole: u32, sound: u32) -> List<u8> {
-  contents[4..8].copy_from(whole.le_bytes())
-  contents[40..44].copy_from(sound.le_bytes())
-  contents
 }
 
 test "a file that's longer than its header says is heard that far, and the rest is reported"
@@ -644,7 +551,7 @@ test "a file that's longer than its header says is heard that far, and the rest 
   with_tool(() => {
     write_file("a.wav", silence(384_000, 384_000))
     first_second = run_command("listen --dial 40 --in a.wav").stdout
-    write_file("a.wav", with_sizes(silence(384_000, 1_152_000), 36 + 768_000, 768_000))
+    write_file("a.wav", silence(384_000, 1_152_000, short_by: 1_536_000))
     expect run_command("listen --dial 40 --in a.wav") == CommandResult {
       exit_code: 0,
       stdout: first_second,
@@ -656,7 +563,7 @@ test "a file that's longer than its header says is heard that far, and the rest 
 test "so is the sound after a header that says there's none" with scenarios {
   set_time_limit(120s)
   with_tool(() => {
-    write_file("a.wav", with_sizes(silence(384_000, 1_152_000), 36, 0))
+    write_file("a.wav", silence(384_000, 1_152_000, short_by: 2_304_000))
     expect run_command("listen --dial 40 --in a.wav") == CommandResult {
       exit_code: 1,
       stderr: "bats: a.wav: the recording is too short, and there's no audio to hear, but "
@@ -668,22 +575,19 @@ test "so is the sound after a header that says there's none" with scenarios {
 // The header of a file with 6,000 bytes of sound puts the sound's end and the whole file's this far
 // before the real end, or after it if that's negative.
 fn check_ends(notes_size: u8, sound_short_by: Int, whole_short_by: Int, options: Str) {
-  var contents = wav_files.file_of([
+  sections = [
     wav_files.section("fmt ", wav_files.format(192_000)),
     wav_files.section("LIST", List.filled(notes_size, u8(1))),
-    wav_files.sound(tones.cosine(86_000, 1000.0, 3000)),
-  ])
-  start = contents.size - 6000
-  contents[start - 4..start].copy_from(u32(6000 - sound_short_by).le_bytes())
+    wav_files.sound(tones.cosine(86_000, 1000.0, 3000), sound_short_by),
+  ]
   with_tool(() => {
     command = "listen --dial 40 --in in.wav {options} -o a.wav"
-    write_file("in.wav", contents)
+    write_file("in.wav", wav_files.file_of(sections))
     (usual, saved) = (run_command(command), read_file_bytes("a.wav"))
     expect not usual.stderr.contains("longer")
 
     // The same is heard, whatever the header says of the whole file.
-    contents[4..8].copy_from(u32(contents.size - 8 - whole_short_by).le_bytes())
-    write_file("in.wav", contents)
+    write_file("in.wav", wav_files.file_of(sections, whole_short_by))
     result = run_command(command)
     expect result.exit_code == usual.exit_code and result.stdout == usual.stdout
     expect read_file_bytes("a.wav") == saved
@@ -719,12 +623,11 @@ test "a file's last second has its whole number, however few columns it has" wit
   set_time_limit(120s)
   with_tool(() => {
     write_file("in.wav", silence(192_000, 9000))
-    expect run_command("listen --dial 40 --in in.wav").stdout
-      == steady_rows(40, 1, []) + "    kHz +- 0+\n"
+    expect run_command("listen --dial 40 --in in.wav").stdout == steady_strip(40, 1, [], "+- 0+")
 
     // This is 12.11 s, and test/files.sh has a longer one.
     write_file("in.wav", silence(192_000, 2_325_120))
     expect run_command("listen --dial 40 --in in.wav --from 12").stdout
-      == steady_rows(40, 3, []) + "    kHz +- 12+\n"
+      == steady_strip(40, 3, [], "+- 12+")
   })
 }
