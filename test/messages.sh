@@ -3,41 +3,34 @@
 # that --in names, and nothing is written to an --out that standard error goes to. Where they go
 # anywhere else, they're as usual.
 set -eu
+. "$(dirname "$0")/refusal_helpers.sh"
+exec < /dev/null
 
-"$PROGRAM" record --seconds 1 --out night.wav
-cp night.wav kept.wav
+make_night
 cp night.wav other.wav
-ln night.wav hard.wav
 ln night.wav ./-dash.wav
-mkdir folder
-ln -s ../night.wav folder/soft.wav
-
-run() {
-  status=0
-  "$PROGRAM" "$@" < /dev/null || status=$?
-}
-
-give_up() {
-  echo "$line: $1" >&2
-  exit 1
-}
 
 # The last run left the file alone, exited with $1, and printed what the file $2 has.
 expect() {
-  cmp -s night.wav kept.wav || give_up 'the file was changed'
-  test "$status" -eq "$1" || give_up "the exit code was $status"
+  expect_status "$1"
   cmp -s printed.txt "$2" || give_up "it printed $(cat printed.txt)"
 }
 
-# Sends standard error to the file, and then both streams.
+# The last run sent standard error to the file, which only matters if there was a message.
+expect_messages_kept_out() {
+  if test -s message.txt; then expect 2 /dev/null; else expect "$usual" help.txt; fi
+}
+
+# Sends standard error to the file's start and to its end, and then both streams.
 check() {
-  line=$*
   run "$@" > help.txt 2> message.txt
   usual=$status
   test -s help.txt || test -s message.txt || give_up 'it said nothing'
 
   run "$@" > printed.txt 2<> night.wav
-  if test -s message.txt; then expect 2 /dev/null; else expect "$usual" help.txt; fi
+  expect_messages_kept_out
+  run "$@" > printed.txt 2>> night.wav
+  expect_messages_kept_out
 
   : > printed.txt
   run "$@" >> night.wav 2>&1
@@ -73,14 +66,13 @@ done
 check_unreadable listen --dial 41 --in -dash.wav
 
 # Nor is the file told that the help was lost, or that --out is a folder with a link to it.
-for line in 'listen --in night.wav --help' 'listen --dial 41 --in folder/soft.wav --out folder'; do
+for words in 'listen --in night.wav --help' 'listen --dial 41 --in folder/soft.wav --out folder'; do
   : > printed.txt
-  run $line > /dev/full 2>> night.wav
+  run $words > /dev/full 2>> night.wav
   expect 2 /dev/null
 done
 
 # A file that's given to some other option, or a pipe, gets the message.
-line='a message for a log'
 run listen --dial 41 --in night.wav --gain 9 2> message.txt
 run listen --dial 41 --in night.wav --gain 9 --tone printed.txt --tone 43 2> printed.txt
 expect 2 message.txt
@@ -91,25 +83,23 @@ for out in '--out night.wav' --out=hard.wav '-o folder/soft.wav' -o./night.wav '
   --out=/dev/fd/2; do
   for command in record 'play --seed 1' 'listen --dial 41' 'listen --dial 41 --in other.wav' \
     'listen --dial 41 --in missing.wav' 'listen --dial 41 --from 1' listen guide; do
-    for line in "$command $out" "$command $out --bogus" "$command --seconds 0 $out"; do
-      run $line > printed.txt 2<> night.wav
+    for words in "$command $out" "$command $out --bogus" "$command --seconds 0 $out"; do
+      run $words > printed.txt 2<> night.wav
       expect 2 /dev/null
-      run $line >> night.wav 2>&1
+      run $words >> night.wav 2>&1
       expect 2 /dev/null
     done
   done
 
-  line="record $out --help"
   run record --help > help.txt
-  run $line > printed.txt 2>> night.wav
+  run record $out --help > printed.txt 2>> night.wav
   expect 0 help.txt
   : > printed.txt
-  run $line >> night.wav 2>&1
+  run record $out --help >> night.wav 2>&1
   expect 2 /dev/null
 done
 
 # Standard error's file may be an --out that a later one replaces, and a pipe gets its message.
-line='an --out that is not refused in silence'
 run record --seconds 1 --out night.wav --out new.wav > printed.txt 2>> night.wav
 expect 0 /dev/null
 cmp new.wav kept.wav
