@@ -2,6 +2,7 @@
 # A minute of meadow takes the optimized program seconds at most, and a longer one takes no
 # more memory.
 set -eu
+. "$(dirname "$0")/wav_helpers.sh"
 
 if ! env time -f %M true 2> /dev/null; then
   echo 'this needs GNU time' > "$SKIP_FILE"
@@ -75,12 +76,10 @@ for_a_short_file=$kilobytes
 record 120 long.wav
 test "$kilobytes" -le $((for_a_short_file + 256))
 
-# The rate in the header is changed to 384,000, 256,000 and then 192,000. The slower two take about
-# 1 s a minute.
-for rate in '\0\334\5\0' '\0\350\3\0' '\0\356\2\0'; do
-  for file in short.wav long.wav; do
-    printf "$rate" | dd of="$file" bs=1 seek=24 conv=notrunc 2> /dev/null
-  done
+# The same samples are heard at each rate. The slower two take about 1 s a minute.
+for rate in 384000 256000 192000; do
+  set_field short.wav "$rate_at" "$rate"
+  set_field long.wav "$rate_at" "$rate"
 
   measure 1 --dial 41 --in short.wav
   for_a_short_file=$kilobytes
@@ -93,7 +92,8 @@ done
 
 # A damaged file of zeros seems to be all empty sections. However long it is, it's refused in about
 # 3 s, with no more memory.
-printf 'RIFF\377\377\377\377WAVE' > long.wav
+printf RIFFsizeWAVE > long.wav
+set_field long.wav "$file_size_at" "$largest_size"
 truncate -s 64G long.wav
 status=0
 timeout 60 env time -q -f %M -o cost.txt "$bats" listen --dial 41 --in long.wav || status=$?
