@@ -19,7 +19,8 @@ pub fn steady_strip(dial: Int, width: Size, filled: [(Int, Str)], axis: Str) -> 
   var text = ""
   for kilohertz in reverse dial + 1..=dial + 11 {
     mark = filled.first_where(row => row.0 == kilohertz)?.1 else " "
-    text.add("     {kilohertz} |{mark.repeat(width)}|\n")
+    label = "{kilohertz}".pad_start(7)
+    text.add("{label} |{mark.repeat(width)}|\n")
   }
 
   text + "    kHz {axis}\n"

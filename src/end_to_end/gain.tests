@@ -38,6 +38,14 @@ test "a faint tone leaves no mark until it's turned up" with scenarios {
   })
 }
 
+test "a tone just above the band leaves none, even at the most gain" with scenarios {
+  blank = steady_strip(40, 32, [], "+- 0 s --------------------------+")
+  with_tool(() => {
+    expect run_command("listen --dial 40 --tone 52 --seconds 1 --gain 8")
+      == CommandResult { exit_code: 0, stdout: blank }
+  })
+}
+
 test "the gain goes with --in, --from, --chunk and --out" with scenarios {
   set_time_limit(120s)
   with_tool(() => {

@@ -1,6 +1,6 @@
 // Listening to the meadow and to the test tone.
-import server/scenarios { run_command, start_command }
-import ../main { played_samples, with_tool }
+import server/scenarios { CommandResult, run_command, start_command }
+import ../main { played_samples, steady_strip, with_tool }
 import ../tones
 
 test "a test tone is drawn at its own frequency" with scenarios {
@@ -9,6 +9,16 @@ test "a test tone is drawn at its own frequency" with scenarios {
     expect result.exit_code == 0 and result.stdout.lines().size == 12
     expect result.stdout.contains("   43.5 |################################|\n")
     expect result.stdout.count("#") == 32
+  })
+}
+
+test "so is one at the top of the highest band" with scenarios {
+  axis = "+- 0 s --------------------------- 1 s --------------------------+"
+  drawn = steady_strip(120, 64, [(131, "#")], axis)
+    + steady_strip(120, 32, [(131, "#")], "+- 2 s --------------------------+")
+  with_tool(() => {
+    expect run_command("listen --dial 120 --tone 131 --seconds 3")
+      == CommandResult { exit_code: 0, stdout: drawn }
   })
 }
 

@@ -1,7 +1,90 @@
 // The game, and its recording.
-import server/scenarios { read_file_bytes, run_command }
+import server/scenarios { CommandResult, read_file_bytes, run_command }
 import ../dialogue
 import ../main { played, with_tool }
+
+const field_guide = """
+    Bat             kHz       Look for
+    Thistle gong    24 to 20  slow, deep knocks, three a second
+    Hedge seesaw    31 to 28  low, high, low, high, like a gate in the wind
+    Barley skimmer  68 to 30  quick ticks that cross the whole band
+    Clover pip      62 to 45  quick, even drips, each with a heavy foot
+    Moth stitcher   62 to 46  drips like a pip's, but always in twos
+    Dew sprite      75 to 58  high drips, in threes
+    Glass whistler  78 to 86  long whistles that climb
+    Lantern piper   83        short, level pipes on one note
+    Any of them may break into a solid smear. That's a feeding buzz.
+
+  """
+
+test "the field guide has every bat" with scenarios {
+  with_tool(() => {
+    expect run_command("guide") == CommandResult { exit_code: 0, stdout: field_guide }
+  })
+}
+
+const greeting = """
+  Dusk falls on the meadow, on night 3.
+  Three kinds of bat are hunting, and you have 60 seconds of light to find them.
+  Three wrong names end the night.
+
+
+  """
+
+const choices = """
+
+    42      turn the dial to 42 kHz, and hear 43 to 53 kHz for two seconds
+    + or -  turn it up or down by 10 kHz, and listen
+    Enter   listen again
+    pip     name a hunter: 100 points if it's out, and -25 if it isn't
+    guide   show the field guide again
+    quit    go home
+
+
+  """
+
+const winning_turns = """
+  [16 kHz, 60 s left, 0 named, 0 wrong] Yes! A Clover pip flickers past, against the last of the light.
+  [16 kHz, 60 s left, 1 named, 0 wrong] You've already tried the Clover pip.
+  [16 kHz, 60 s left, 1 named, 0 wrong] The dial runs from 15 to 120 kHz.
+  [16 kHz, 60 s left, 1 named, 0 wrong] That isn't a frequency or a bat in the guide. Type help for the choices.
+  [16 kHz, 60 s left, 1 named, 0 wrong] No, there's no Lantern piper here tonight.
+  [16 kHz, 60 s left, 1 named, 1 wrong] Yes! A Thistle gong flickers past, against the last of the light.
+  [16 kHz, 60 s left, 2 named, 1 wrong] Yes! A Dew sprite flickers past, against the last of the light.
+
+  Tonight's hunters:
+    Dew sprite      named
+    Thistle gong    named
+    Clover pip      named
+  You named them all with 60 seconds of light left, at 2 points a second.
+  Score: 395
+
+  """
+
+const losing_turns = """
+  [16 kHz, 60 s left, 0 named, 0 wrong] No, there's no Lantern piper here tonight.
+  [16 kHz, 60 s left, 0 named, 1 wrong] No, there's no Hedge seesaw here tonight.
+  [16 kHz, 60 s left, 0 named, 2 wrong] No, there's no Barley skimmer here tonight.
+
+  Tonight's hunters:
+    Dew sprite      got away
+    Thistle gong    got away
+    Clover pip      got away
+  Score: -75
+
+  """
+
+test "a game that's won and one that's lost have just these words" with scenarios {
+  (input, turns) = each(
+    ("pip\nPIP\n9\nbanana\nlantern\nthistle gong\ndew\n", winning_turns),
+    ("piper\nseesaw\nskimmer\npip\n", losing_turns),
+  )
+  with_tool(() => {
+    // Nothing echoes the input here, so the program ends each prompt's line itself.
+    stdout = greeting + field_guide + choices + turns.replace("] ", "] \n")
+    expect run_command("play --seed 3", input: input) == CommandResult { exit_code: 0, stdout }
+  })
+}
 
 // On night 3, the hunters are the gong, the pip and the sprite.
 test "a game is won by naming the three hunters" with scenarios {

@@ -86,6 +86,19 @@ test "a refusal is one line, with no trace, and comes before --out is touched" w
   })
 }
 
+test "options that don't go together are refused before the file is read" with scenarios {
+  (options, code, words) = each(
+    ("--from 1", 2, "--from"),
+    ("--in notes.wav", 1, "notes.wav"),
+    ("--in notes.wav --seed 1", 2, "--seed"),
+  )
+  with_tool(() => {
+    write_file("notes.wav", "Dusk falls on the meadow.\n")
+    result = run_command("listen --dial 40 {options}")
+    expect result.exit_code == code and result.stdout == "" and result.stderr.contains(words)
+  })
+}
+
 test "a file that can't be made is reported before any listening" with scenarios {
   with_tool(() => {
     expect run_command("listen --dial 40 --out nowhere/a.wav")
